@@ -1,0 +1,138 @@
+// The tape, and the three rules that it keeps. Other files can read a Tape but can't write its
+// fields, so the claims here hold for the whole page.
+//
+// Lengths are whole micrometers, so that nothing is lost to rounding. A *place* is a distance along
+// the tape from the start of the song.
+
+// This much tape holds one second of the song.
+pub const per_second = 100_000
+pub const song_seconds = 32
+pub const song_length = song_seconds * per_second
+
+// Blank tape comes before the song, so that there's always enough to throw.
+pub const leader_length = 1_700_000
+pub const total_length = leader_length + song_length
+
+// Tension is in grams. The gauge shows this same limit.
+pub const tension_limit = 180
+
+// A hard catch creases this much of the tape that has just come through the brake.
+const crease_length = 35_000
+
+// The places `from..to` are damaged, and `tension` is the worst that they have borne.
+pub data Crease { from: Int, to: Int, tension: Int }
+
+pub fn Crease.covers(self, place: Int) -> Bool { @from <= place < @to }
+
+// Tape leaves the supply reel, passes the brake and the head, goes round the loop in the air, and
+// ends on the take-up reel.
+pub type Tape {
+  pub readonly supply: Int,
+  pub readonly air: Int,
+  pub readonly take_up: Int,
+  pub readonly creases: List<Crease>,
+}
+  claim @supply + @air + @take_up == total_length
+  claim 0 <= @supply <= song_length and @air >= 0 and @take_up >= 0
+  claim every crease in @creases { 0 <= crease.from < crease.to <= song_length }
+  claim every crease in @creases { crease.tension > tension_limit }
+
+pub fn Tape.new() -> Tape {
+  claim result.head() == 0 and result.air == 0 and result.creases.is_empty()
+
+  Tape { supply: song_length, air: 0, take_up: leader_length, creases: [] }
+}
+
+// The place that's being heard.
+pub fn Tape.head(self) -> Int {
+  claim result == @take_up + @air - leader_length
+
+  song_length - @supply
+}
+
+pub fn Tape.is_creased_at(self, place: Int) -> Bool { @creases.any(crease => crease.covers(place)) }
+
+// Lets tape off the supply reel into the air, which plays it.
+pub fn Tape.pay_out(edit self, length: Size) {
+  claim @head() == min(old @head() + length, song_length)
+  claim @take_up == old @take_up and @creases == old @creases
+
+  paid = min(length, @supply)
+  @supply -= paid
+  @air += paid
+}
+
+// Makes the loop as near this long as it can, by turning the take-up reel. That tape has already
+// been played, so throwing a loop or gathering one in never skips the song.
+pub fn Tape.fit_loop(edit self, length: Size) {
+  claim @air == min(length, leader_length + @head())
+  claim @supply == old @supply and @creases == old @creases
+
+  played = @air + @take_up
+  @air = min(length, played)
+  @take_up = played - @air
+}
+
+// Winds tape back onto the supply reel, as far as the start of the song. The loop only shortens
+// once the take-up reel is empty.
+pub fn Tape.wind_back(edit self, length: Size) {
+  claim @head() == max(old @head() - length, 0)
+  claim @air <= old @air and @creases == old @creases
+
+  wound = min(length, @head())
+  from_reel = min(wound, @take_up)
+  @supply += wound
+  @take_up -= from_reel
+  @air -= wound - from_reel
+}
+
+// Puts the loop under tension. This is the only function that changes the creases.
+pub fn Tape.strain(edit self, tension: Int) {
+  spec head = old @head()
+  claim @supply == old @supply and @air == old @air
+  claim if tension <= tension_limit { identical(self, old self) }
+
+  // A place is creased afterward just if it was already, or if it's in the air beside the brake and
+  // the tension has passed the limit.
+  claim every place in 0..song_length {
+    is_pulled = head - min(@air, crease_length) <= place < head
+    @is_creased_at(place)
+      == ((old self).is_creased_at(place) or (is_pulled and tension > tension_limit))
+  }
+
+  // No crease moves, shrinks or heals.
+  claim @creases.size >= old @creases.size
+  claim every i, before in old @creases {
+    @creases[i].from == before.from
+      and @creases[i].to >= before.to
+      and @creases[i].tension >= before.tension
+  }
+
+  to = @head()
+  from = max(to - min(@air, crease_length), 0)
+  if tension <= tension_limit or from == to { return }
+
+  // One catch lasts for many steps, and should leave one crease.
+  if @creases.last() is some(last) and last.from <= from <= last.to {
+    grown = Crease { from: last.from, to: max(last.to, to), tension: max(last.tension, tension) }
+    @creases[@creases.size - 1] = grown
+  } else {
+    @creases.push(Crease { from, to, tension })
+  }
+}
+
+pub data Centimeters { supply: Int, air: Int, take_up: Int }
+
+// The three lengths as the page shows them. Rounding each by itself could lose a centimeter.
+pub fn Tape.in_centimeters(self) -> Centimeters {
+  claim (result.supply + result.air + result.take_up) * 10_000 == total_length
+  claim (result.supply * 10_000 - @supply).abs() < 10_000
+  claim (result.air * 10_000 - @air).abs() < 10_000
+  claim (result.take_up * 10_000 - @take_up).abs() < 10_000
+
+  supply = @supply / 10_000
+  air = (@supply + @air) / 10_000 - supply
+  Centimeters { supply, air, take_up: total_length / 10_000 - supply - air }
+}
+
+pub fn seconds_at(place: Int) -> F64 { F64(place) / F64(per_second) }

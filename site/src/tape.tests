@@ -1,0 +1,56 @@
+fn swinging_at(place: Size) -> Tape {
+  var tape = Tape()
+  tape.fit_loop(800_000)
+  tape.pay_out(place)
+  tape
+}
+
+test "tape goes from the supply reel, through the air, to the take-up reel" {
+  var tape = swinging_at(250_000)
+  expect (tape.supply, tape.air, tape.take_up) == (2_950_000, 1_050_000, 900_000)
+  tape.fit_loop(0)
+  expect (tape.supply, tape.air, tape.take_up) == (2_950_000, 0, 1_950_000)
+  expect seconds_at(tape.head()) == 2.5
+}
+
+test "the song can't be played past its end, or wound back past its start" {
+  var tape = swinging_at(9_000_000)
+  expect tape.supply == 0 and tape.head() == 3_200_000
+  tape.wind_back(9_000_000)
+  expect (tape.supply, tape.air, tape.take_up) == (3_200_000, 1_700_000, 0)
+}
+
+test "the limit itself is safe, and one gram more creases" {
+  var tape = swinging_at(500_000)
+  tape.strain(180)
+  expect tape.creases.is_empty()
+  tape.strain(181)
+  expect tape.creases == [Crease { from: 465_000, to: 500_000, tension: 181 }]
+}
+
+test "one long catch leaves one crease, which remembers its worst tension" {
+  var tape = swinging_at(500_000)
+  for tension in [190, 260, 200] {
+    tape.strain(tension)
+    tape.pay_out(10_000)
+  }
+
+  expect tape.creases == [Crease { from: 465_000, to: 520_000, tension: 260 }]
+}
+
+test "a crease stays at its place when the tape is wound back and creased earlier on" {
+  var tape = swinging_at(500_000)
+  tape.strain(200)
+  tape.wind_back(300_000)
+  tape.strain(220)
+  expect tape.creases.map(crease => (crease.from, crease.to))
+    == [(465_000, 500_000), (165_000, 200_000)]
+}
+
+test "the leader has no song on it to crease" {
+  var tape = swinging_at(0)
+  tape.strain(400)
+  expect tape.creases.is_empty()
+}
+
+expect swinging_at(5_000).in_centimeters() == Centimeters { supply: 319, air: 81, take_up: 90 }
