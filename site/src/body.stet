@@ -4,7 +4,7 @@ import ./point { Point, point }
 import ./room { Solid }
 
 // This is far less than real gravity, so that a swing lasts about a bar of the song.
-pub const gravity = 560.0
+pub const gravity = 370.0
 pub const grams = 40.0
 
 const radius = 36.0

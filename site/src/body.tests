@@ -9,7 +9,7 @@ test "the cassette comes to rest on top of the desk" {
 }
 
 test "the bed throws the cassette back up" {
-  body = after_falling(Body { at: point(7500.0, 984.0) }, 1700)
+  body = after_falling(Body { at: point(7500.0, 984.0) }, 2100)
   expect body.at.y < 1140.0
 }
 

@@ -16,7 +16,7 @@ pub data Band { low: F64, high: F64 }
 pub type Pitch = rewinding | stopped | flat | in_tune | sharp
 
 pub fn Reel.band(self) -> Band {
-  Band { low: 12.0 + 44.0 * @brake, high: 60.0 + 80.0 * @brake }
+  Band { low: 10.0 + 40.0 * @brake, high: 52.0 + 63.0 * @brake }
 }
 
 pub fn Reel.pitch(self) -> Pitch {
@@ -33,11 +33,14 @@ pub fn Reel.work_brake(edit self, is_squeezed: Bool, seconds: F64) {
 
 pub fn Reel.turn(edit self, tension: F64, seconds: F64) {
   driven = @driven_speed(tension)
-  if driven > @speed or @speed > 1.0 {
-    @speed += (max(driven, min(@speed, 0.99)) - @speed) * 14.0 * seconds
+  if driven > @speed {
+    // The reel takes a moment to spin up, which is why a sudden catch pulls so hard.
+    @speed += (driven - @speed) * 6.0 * seconds
+  } else if @speed > 1.0 {
+    @speed = max(@speed - (@speed - 0.95) * 10.0 * seconds, max(driven, 1.0))
   } else {
     // The reel coasts, so a quick change of hooks doesn't interrupt the song.
-    drag = 0.025 + (1.0 - @speed) * 2.0 + @brake * 0.25
+    drag = 0.012 + (1.0 - @speed) * 1.7 + @brake * 0.1
     @speed = max(@speed - drag * seconds, driven)
   }
 }
@@ -45,8 +48,8 @@ pub fn Reel.turn(edit self, tension: F64, seconds: F64) {
 // The speed at which the reel would settle under this tension.
 fn Reel.driven_speed(self, tension: F64) -> F64 {
   Band { low, high } = @band()
-  if tension < low { return max(4.0 * tension / low - 3.0, 0.0) }
+  if tension < low { return max(5.0 * tension / low - 4.0, 0.0) }
   if tension <= high { return 1.0 }
-  excess = (tension - high) / 48.0
-  1.0 + 0.2 * excess + 0.6 * excess * excess
+  excess = (tension - high) / 44.0
+  1.0 + 0.4 * excess + 0.45 * excess * excess
 }

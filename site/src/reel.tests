@@ -33,10 +33,10 @@ test "every tension in the band that's shown plays in tune" (brake: u8, share: u
 
 test "a slack reel coasts in tune for a moment, then droops and stops" {
   var reel = Reel { speed: 1.0 }
-  reel.run_for(500, 0.0, false)
+  reel.run_for(900, 0.0, false)
   expect reel.pitch() == :in_tune
   reel.run_for(700, 0.0, false)
   expect reel.pitch() == :flat
-  reel.run_for(1500, 0.0, false)
+  reel.run_for(1800, 0.0, false)
   expect reel.speed == 0.0
 }

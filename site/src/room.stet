@@ -42,9 +42,9 @@ pub const hooks: List<Hook> = [
   hook(:bedpost, 8550.0, 560.0),
   hook(:pencil, 9200.0, 560.0),
   hook(:peg, 9630.0, 320.0),
-  hook(:plant, 10_280.0, 430.0),
-  hook(:pendant, 10_930.0, 560.0),
-  hook(:floor_lamp, 11_550.0, 720.0),
+  hook(:plant, 10_280.0, 400.0),
+  hook(:pendant, 10_930.0, 500.0),
+  hook(:floor_lamp, 11_550.0, 620.0),
 ]
 
 // A piece of furniture that stands on the floor. It gives back `bounce` of the speed that hits it.

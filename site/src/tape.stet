@@ -6,7 +6,7 @@
 
 // This much tape holds one second of the song.
 pub const per_second = 100_000
-pub const song_seconds = 32
+pub const song_seconds = 24
 pub const song_length = song_seconds * per_second
 
 // Blank tape comes before the song, so that there's always enough to throw.
@@ -14,7 +14,7 @@ pub const leader_length = 1_700_000
 pub const total_length = leader_length + song_length
 
 // Tension is in grams. The gauge shows this same limit.
-pub const tension_limit = 180
+pub const tension_limit = 130
 
 // A hard catch creases this much of the tape that has just come through the brake.
 const crease_length = 35_000

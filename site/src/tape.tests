@@ -7,25 +7,25 @@ fn swinging_at(place: Size) -> Tape {
 
 test "tape goes from the supply reel, through the air, to the take-up reel" {
   var tape = swinging_at(250_000)
-  expect (tape.supply, tape.air, tape.take_up) == (2_950_000, 1_050_000, 900_000)
+  expect (tape.supply, tape.air, tape.take_up) == (2_150_000, 1_050_000, 900_000)
   tape.fit_loop(0)
-  expect (tape.supply, tape.air, tape.take_up) == (2_950_000, 0, 1_950_000)
+  expect (tape.supply, tape.air, tape.take_up) == (2_150_000, 0, 1_950_000)
   expect seconds_at(tape.head()) == 2.5
 }
 
 test "the song can't be played past its end, or wound back past its start" {
   var tape = swinging_at(9_000_000)
-  expect tape.supply == 0 and tape.head() == 3_200_000
+  expect tape.supply == 0 and tape.head() == 2_400_000
   tape.wind_back(9_000_000)
-  expect (tape.supply, tape.air, tape.take_up) == (3_200_000, 1_700_000, 0)
+  expect (tape.supply, tape.air, tape.take_up) == (2_400_000, 1_700_000, 0)
 }
 
 test "the limit itself is safe, and one gram more creases" {
   var tape = swinging_at(500_000)
-  tape.strain(180)
+  tape.strain(130)
   expect tape.creases.is_empty()
-  tape.strain(181)
-  expect tape.creases == [Crease { from: 465_000, to: 500_000, tension: 181 }]
+  tape.strain(131)
+  expect tape.creases == [Crease { from: 465_000, to: 500_000, tension: 131 }]
 }
 
 test "one long catch leaves one crease, which remembers its worst tension" {
@@ -53,4 +53,4 @@ test "the leader has no song on it to crease" {
   expect tape.creases.is_empty()
 }
 
-expect swinging_at(5_000).in_centimeters() == Centimeters { supply: 319, air: 81, take_up: 90 }
+expect swinging_at(5_000).in_centimeters() == Centimeters { supply: 239, air: 81, take_up: 90 }

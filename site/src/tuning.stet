@@ -2,7 +2,7 @@
 // note, and a part that's wound back gets another try.
 import ./tape
 
-pub const part_count = 128
+pub const part_count = 96
 pub const part_length = tape.song_length / part_count
 
 pub type Tuning { pub readonly is_in_tune: List<Bool> }

@@ -1,0 +1,35 @@
+// A steady hand on both controls. It plays behind the title, and in tests.
+import ./room
+import ./run { Controls, Run }
+import ./tape
+
+// It lets go this far past a hook, as a share of the loop's length.
+const release_at = 0.63
+
+pub fn controls(run: Run) -> Controls {
+  Controls { is_holding: wants_loop(run), is_braking: wants_brake(run) }
+}
+
+fn wants_loop(run: Run) -> Bool {
+  match run.stance {
+    :perched => not run.must_let_go
+    :throwing => true
+    :flying => run.body.velocity.y > 0.0 and not is_bound_for_player(run)
+    :swinging => {
+      past = (run.body.at.x - run.tip.x) / run.loop_reach()
+      is_stalling = run.body.velocity.x < 120.0 and past > 0.0 and run.target() is not none
+      past < release_at and not is_stalling
+    }
+    :winding(_) | :home => false
+  }
+}
+
+fn is_bound_for_player(run: Run) -> Bool {
+  run.hook == room.hooks.size - 1 and run.body.velocity.x > 0.0
+}
+
+// It keeps the tension in the middle of the brake's band, but eases off short of the limit.
+fn wants_brake(run: Run) -> Bool {
+  band = run.reel.band()
+  (band.low + band.high) / 2.0 < F64(run.tension) < F64(tape.tension_limit - 8)
+}

@@ -1,0 +1,236 @@
+// One trip across the room. This joins the cassette, the reel and the tape, a step at a time.
+import math { tau }
+import ./body { Body, grams, gravity }
+import ./point { Point, eased, point }
+import ./reel { Reel }
+import ./room
+import ./tape { Tape }
+import ./tuning { Tuning }
+
+// Steps all have this length, so that the game is the same on every screen.
+pub const step_seconds = 0.004
+
+// A pencil winds back this much of the song.
+pub const pencil_length = 5 * tape.per_second
+
+// The loop has two strands, so each millimeter that it spans takes two of tape.
+const tape_per_millimeter = 2000.0
+
+// The loop is a damped spring.
+const stiffness = 48.0
+const damping = 2.8
+
+// The cassette leans into its swing, as a child would, which makes up for what the brake takes.
+const lean = 42.0
+
+const throw_speed = 5000.0
+const gather_speed = 1500.0
+const leap = point(130.0, -40.0)
+const winding_seconds = 1.5
+const seconds_to_give_up = 0.7
+
+pub data Controls { is_holding: Bool = false, is_braking: Bool = false }
+
+// A pencil is drawing the cassette in from `start`, and winding the head back from `from` to `to`.
+pub data Winding { start: Body, from: Int, to: Int, is_rescue: Bool, progress: F64 = 0.0 }
+
+pub type Stance = perched | flying | throwing | swinging | winding(Winding) | home
+
+pub type Run {
+  pub readonly tape: Tape = Tape(),
+  pub readonly reel: Reel = Reel {},
+  pub readonly tuning: Tuning = Tuning(),
+  pub readonly body: Body = Body { at: room.hooks[0].at },
+  pub readonly stance: Stance = :perched,
+
+  // The far end of the loop.
+  pub readonly tip: Point = room.hooks[0].at,
+
+  // In grams. The gauge shows this number, and the tape is strained by it.
+  pub readonly tension: Int = 0,
+
+  // These are positions in `room.hooks`, of the latest hook and the latest pencil.
+  pub readonly hook: Int = 0,
+  pub readonly pencil: Int = 0,
+
+  pub readonly drops: Int = 0,
+  pub readonly seconds: F64 = 0.0,
+  head_at_pencil: Int = 0,
+  seconds_grounded: F64 = 0.0,
+
+  // The press that caught a pencil mustn't also leap off it.
+  pub readonly must_let_go: Bool = false,
+}
+
+pub fn Run.new() -> Run { Run {} }
+
+// The hook that the next throw would catch, if there's one in reach.
+pub fn Run.target(self) -> Int? {
+  if @stance is :winding(_) | :home { return none }
+  room.aim(@body.at, @hook, @stance == :flying and @body.velocity.y > 200.0)
+}
+
+pub fn Run.step(edit self, controls: Controls) {
+  // The tape only creases in a step whose tension, as the gauge is given it, is over the limit.
+  claim if @tension <= tape.tension_limit { @tape.creases == old @tape.creases }
+
+  // Nothing that happens in the room moves a crease, or takes one away.
+  claim @tape.creases.size >= old @tape.creases.size
+  claim every i, before in old @tape.creases {
+    @tape.creases[i].from == before.from and @tape.creases[i].to >= before.to
+  }
+
+  @seconds += step_seconds
+  @reel.work_brake(controls.is_braking, step_seconds)
+  @work_loop(controls.is_holding)
+  @tension = @loop_tension()
+  @tape.strain(@tension)
+  match @stance {
+    :perched | :home => @rest()
+    :winding(winding) => @wind(winding)
+    :flying | :throwing | :swinging => @fly()
+  }
+}
+
+fn Run.work_loop(edit self, is_holding: Bool) {
+  if not is_holding {
+    @must_let_go = false
+    if @stance is :throwing | :swinging { @stance = :flying }
+  } else if @stance is :perched | :flying and not @must_let_go {
+    target = @target() else return
+    if @stance == :perched { @leap_off() }
+    @hook = target
+    @stance = :throwing
+  }
+}
+
+// The leap flicks the reel too, so that the song starts at once.
+fn Run.leap_off(edit self) {
+  @body.velocity = leap
+  @reel.speed = 1.0
+}
+
+// From the cassette to the far end of the loop.
+fn Run.span(self) -> Point { @tip - @body.at }
+
+// How far the loop would reach if it were just taut.
+pub fn Run.loop_reach(self) -> F64 { F64(@tape.air) / tape_per_millimeter }
+
+fn Run.loop_tension(self) -> Int {
+  stretch = @span().length() - @loop_reach()
+  if @stance != :swinging or stretch <= 0.0 { return 0 }
+  paying = @reel.speed * F64(tape.per_second) / tape_per_millimeter
+  stretching = -@body.velocity.dot(@span().normalize_or_zero()) - paying
+  ((stretch * stiffness + stretching * damping) * grams / gravity).round().to_int_clamped(0, 9999)
+}
+
+fn Run.fly(edit self) {
+  @body.fall(@pull(), step_seconds)
+  @play()
+  if @stance == :swinging { @hang() } else { @move_tip() }
+  @seconds_grounded = if @body.is_grounded() { @seconds_grounded + step_seconds } else { 0.0 }
+  if room.is_at_player(@body.at) {
+    @stance = :home
+  } else if @seconds_grounded > seconds_to_give_up {
+    @drops += 1
+    @start_winding(@head_at_pencil, is_rescue: true)
+  }
+}
+
+fn Run.pull(self) -> Point {
+  if @stance != :swinging { return point(0.0, 0.0) }
+  up = @span().normalize_or_zero()
+  forward = up.perpendicular()
+  leaning = if @body.velocity.dot(forward) > 0.0 { lean } else { 0.0 }
+  up * (F64(@tension) * gravity / grams) + forward * leaning
+}
+
+// Turns the reel, and pays out the tape that it gives.
+fn Run.play(edit self) {
+  @reel.turn(F64(@tension), step_seconds)
+  from = @tape.head()
+  length = (@reel.speed * step_seconds * F64(tape.per_second)).round()
+  @tape.pay_out(length.to_int_clamped(0, tape.song_length))
+  if @reel.pitch() == :in_tune { @tuning.mark(from, @tape.head()) }
+  if @tape.supply == 0 { @reel.speed = 0.0 }
+}
+
+fn Run.hang(edit self) {
+  @body.lean_to(@span().x.atan2(-@span().y), step_seconds)
+
+  // The take-up reel gathers any slack.
+  if @span().length() < @loop_reach() { @fit_loop() }
+}
+
+// The far end of the loop flies to its hook, or else is gathered in.
+fn Run.move_tip(edit self) {
+  hook = room.hooks[@hook]
+  if @stance == :flying {
+    @tip = toward(@tip, @body.at, gather_speed + @body.velocity.length())
+  } else {
+    @tip = toward(@tip, hook.at, throw_speed)
+    if @tip == hook.at { @catch_hook(hook) }
+  }
+
+  @fit_loop()
+}
+
+fn toward(from: Point, to: Point, speed: F64) -> Point {
+  stride = speed * step_seconds
+  if (to - from).length() <= stride { to } else { from + (to - from).normalize_or_zero() * stride }
+}
+
+fn Run.fit_loop(edit self) {
+  @tape.fit_loop((@span().length() * tape_per_millimeter).to_int_clamped(0, tape.total_length))
+}
+
+fn Run.catch_hook(edit self, hook: room.Hook) {
+  if hook.fixture != :pencil {
+    @stance = :swinging
+    return
+  }
+
+  @pencil = @hook
+  @head_at_pencil = max(@tape.head() - pencil_length, 0)
+  @start_winding(@head_at_pencil, is_rescue: false)
+}
+
+fn Run.start_winding(edit self, to: Int, is_rescue: Bool = false) {
+  @stance = :winding(Winding { start: @body, from: @tape.head(), to, is_rescue })
+  @hook = @pencil
+  @seconds_grounded = 0.0
+  @must_let_go = true
+}
+
+fn Run.wind(edit self, winding: Winding) {
+  progress = min(winding.progress + step_seconds / winding_seconds, 1.0)
+  share = eased(progress)
+  pencil = room.hooks[@pencil].at
+
+  // The cassette keeps a little of its speed at first, so that it curves in.
+  drift = winding.start.velocity * (progress * winding_seconds * (1.0 - progress).powi(4))
+  @body = Body {
+    at: winding.start.at.mix(pencil, eased(progress * 1.6)) + drift,
+    tilt: winding.start.tilt * (1.0 - share) - 4.0 * tau * share,
+  }
+
+  @tip = if winding.is_rescue { @body.at } else { pencil }
+  @fit_loop()
+
+  left =
+    (F64(winding.from - winding.to) * (1.0 - share)).round().to_int_clamped(0, tape.song_length)
+  length = max(@tape.head() - winding.to - left, 0)
+  @tape.wind_back(length)
+  @reel.speed = -F64(length) / (step_seconds * F64(tape.per_second))
+  @stance = if progress < 1.0 { :winding(Winding { ..winding, progress }) } else { :perched }
+}
+
+fn Run.rest(edit self) {
+  seat = if @stance == :home { room.player_door } else { room.hooks[@pencil].at }
+  @body.at = @body.at.mix(seat, 6.0 * step_seconds)
+  @body.lean_to(0.0, step_seconds)
+  @body.tilt += @body.spin * step_seconds
+  @tip = @body.at
+  @fit_loop()
+  @reel.speed = 0.0
+}

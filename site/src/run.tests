@@ -1,0 +1,89 @@
+import ./autopilot
+
+const hold = Controls { is_holding: true }
+const hands_off = Controls {}
+
+fn Run.keep(edit self, controls: Controls, milliseconds: Int) {
+  for _ in 0..milliseconds by 4 { @step(controls) }
+}
+
+// Lets the autopilot play until `is_done`, or for two minutes.
+fn Run.fly_until(edit self, is_done: fn(Run) -> Bool, uses_brake: Bool = true) {
+  deadline = @seconds + 120.0
+  while not is_done(self) and @seconds < deadline {
+    controls = autopilot.controls(self)
+    @step(Controls { ..controls, is_braking: controls.is_braking and uses_brake })
+  }
+}
+
+test "the cassette waits on its pencil until a loop is thrown" {
+  var run = Run()
+  run.keep(Controls { is_braking: true }, 2000)
+  expect run.body.at == point(400.0, 560.0) and run.tape == Tape()
+  run.keep(hold, 200)
+  expect run.stance == :swinging and run.tip == point(800.0, 290.0)
+}
+
+test "a steady hand plays the whole song in tune with no creases, but only by using the brake" {
+  var braked = Run(), unbraked = Run()
+  braked.fly_until(run => run.stance == :home)
+  unbraked.fly_until(run => run.stance == :home, uses_brake: false)
+  expect braked.stance == :home and braked.drops == 0 and braked.tape.creases.is_empty()
+  expect braked.tuning.percent() == 100
+  expect unbraked.tuning.percent() < 85
+}
+
+test "a pencil winds back five seconds, and holds the cassette until the next press" {
+  var run = Run()
+  run.fly_until(it => it.stance is :winding(_))
+  head = run.tape.head()
+  run.keep(hold, 700)
+  expect run.reel.pitch() == :rewinding
+  run.keep(hold, 3000)
+  expect run.stance == :perched and run.pencil == 5 and run.tape.head() == head - 500_000
+  run.keep(hands_off, 4)
+  run.keep(hold, 200)
+  expect run.stance == :swinging and run.hook == 6
+}
+
+test "catching a long fall creases the moment that was playing" {
+  var run = Run()
+  run.keep(hold, 1000)
+  run.keep(hands_off, 500)
+  run.keep(Controls { is_braking: true }, 200)
+  head = run.tape.head()
+  run.keep(Controls { is_holding: true, is_braking: true }, 600)
+  [crease] = run.tape.creases[..] else panic("there should be one crease")
+  expect crease.from < head + 20_000 and head < crease.to <= run.tape.head()
+}
+
+test "a drop goes back to the last pencil, and to the place in the song that was there" {
+  var run = Run()
+  run.fly_until(it => it.stance == :perched and it.pencil == 5)
+  head = run.tape.head()
+  run.keep(hands_off, 4)
+  run.keep(hold, 500)
+  run.keep(hands_off, 9000)
+  expect run.drops == 1 and run.stance == :perched and run.tape.head() == head
+  expect (run.body.at - point(3250.0, 560.0)).length() < 1.0
+}
+
+// However a person has fumbled, the rules hold at every step, and they can still get home.
+test "any play keeps the rules" (moves: List<(Controls, u8)>) {
+  var run = Run()
+  for (controls, length) in moves {
+    for _ in 0..Int(length) * 2 {
+      (head, creases) = (run.tape.head(), run.tape.creases.size)
+      run.step(controls)
+      expect run.body.at.is_finite() and run.loop_reach() < room.width
+      expect run.tape.creases.size == creases or run.tension > 130
+
+      // The song moves at the reel's speed, until it comes to its end.
+      moved = F64(run.tape.head() - head)
+      expect moved.is_near(run.reel.speed * 400.0, 0.51) or run.tape.supply == 0
+    }
+  }
+
+  run.fly_until(it => it.stance == :home)
+  expect run.stance == :home
+}
