@@ -1,0 +1,49 @@
+// The state of the game, and the loop that moves it on.
+import ./camera
+import ./hands { Control, Press }
+import ./run { Run, step_seconds }
+
+pub type Phase = playing | paused
+
+pub var phase = Phase.playing
+pub var trip = Run()
+pub var view_center = camera.framing(Run().body.at)
+
+// A press of the throw control also ends a pause, so that the loop is never dropped by pausing.
+pub fn press(take press: Press, control: Control) {
+  hands.press(press, control)
+  if control == :throw and @phase == :paused { @phase = :playing }
+}
+
+pub fn pause() {
+  if @phase == :playing { @phase = :paused }
+  hands.lift_all()
+}
+
+// A key that's let go in another window is never reported.
+task pause_when_away {
+  loop {
+    await Window.wait_for(["blur", "visibilitychange"])
+    pause()
+  }
+}
+
+task play {
+  run while @phase == :playing
+
+  var last_frame = await Window.next_frame(), owed = 0.0
+  loop {
+    now = await Window.next_frame()
+
+    // After a long gap the game carries on from where it was, and doesn't leap ahead.
+    seconds = min(now - last_frame, 100.0) / 1000.0
+    last_frame = now
+    owed += seconds
+    while owed >= step_seconds {
+      @trip.step(hands.controls)
+      owed -= step_seconds
+    }
+
+    @view_center = camera.follow(@view_center, @trip.body.at, seconds)
+  }
+}

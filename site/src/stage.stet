@@ -1,0 +1,49 @@
+// The picture of the room, with the cassette and its loop.
+import ./cassette { Cassette }
+import ./game
+import ./point { Point }
+import ./ribbon { Ribbon }
+import ./room
+import ./run { Run }
+
+fn translation(at: Point) -> Text { "translate({at.x.to_fixed(1)} {at.y.to_fixed(1)})" }
+
+fn points(line: [Point]) -> Text {
+  line.map(at => "{at.x.to_fixed(1)},{at.y.to_fixed(1)}").join(" ")
+}
+
+// The view box is the least that shows. A window of another shape sees more of the room.
+pub view Stage() {
+  <svg class="stage" viewBox="-500 -620 1000 1240" role="img" aria-label="The bedroom">
+    <g transform={translation(game.view_center * -1.0)}>
+      for i, hook in room.hooks key i {
+        <circle cx={hook.at.x} cy={hook.at.y} r="10" fill="#ffd98a"/>
+      }
+      if game.trip.target() is some(target) { <Target hook={room.hooks[target]}/> }
+      <Loop run={game.trip}/>
+      <g
+        id="hero"
+        transform="{translation(game.trip.body.at)} rotate({game.trip.body.tilt.to_degrees().to_fixed(1)})"
+      >
+        <Cassette reels={game.trip.tape}/>
+      </g>
+    </g>
+  </svg>
+}
+
+view Target(hook: room.Hook) {
+  <g class="target" transform={translation(hook.at)}><circle r="40"/></g>
+}
+
+view Loop(run: Run) {
+  live ribbon = Ribbon.of(run)
+
+  <g class="loop">
+    <polyline class="leader" points={points(@ribbon.leader())}/>
+    <polyline class="song" points={points(@ribbon.song())}/>
+    for i, crease in run.tape.creases key i {
+      line = @ribbon.line(crease.from, crease.to, is_crumpled: true)
+      if not line.is_empty() { <polyline class="crease" points={points(line)}/> }
+    }
+  </g>
+}
