@@ -5,6 +5,7 @@ import ./point { Point }
 import ./ribbon { Ribbon }
 import ./room
 import ./run { Run }
+import ./scenery { Scenery }
 
 fn translation(at: Point) -> Text { "translate({at.x.to_fixed(1)} {at.y.to_fixed(1)})" }
 
@@ -16,9 +17,7 @@ fn points(line: [Point]) -> Text {
 pub view Stage() {
   <svg class="stage" viewBox="-500 -620 1000 1240" role="img" aria-label="The bedroom">
     <g transform={translation(game.view_center * -1.0)}>
-      for i, hook in room.hooks key i {
-        <circle cx={hook.at.x} cy={hook.at.y} r="10" fill="#ffd98a"/>
-      }
+      <Scenery/>
       if game.trip.target() is some(target) { <Target hook={room.hooks[target]}/> }
       <Loop run={game.trip}/>
       <g

@@ -1,0 +1,66 @@
+// Everything in the room that stays still.
+import ./fixtures { Fixture }
+import ./room
+
+// The walls run on past the room's ends, to fill a window of any shape.
+const margin = 4000.0
+const span: F64 = room.width + 2.0 * margin
+
+pub view Scenery() {
+  <Paints/>
+  <Walls/>
+  for i, hook in room.hooks key i { <Fixture hook={hook}/> }
+}
+
+view Paints() {
+  <defs>
+    <radialGradient id="glow">
+      <stop offset="0" stop-color="#ffc06a" stop-opacity="0.42"/>
+      <stop offset="0.4" stop-color="#ff9a5c" stop-opacity="0.14"/>
+      <stop offset="1" stop-color="#ff9a5c" stop-opacity="0"/>
+    </radialGradient>
+    <linearGradient id="beam" x2="0" y2="1">
+      <stop offset="0" stop-color="#ffe2a0" stop-opacity="0.2"/>
+      <stop offset="1" stop-color="#ffe2a0" stop-opacity="0"/>
+    </linearGradient>
+    <radialGradient id="paper" r="0.7">
+      <stop offset="0" stop-color="#fff6d6"/>
+      <stop offset="1" stop-color="#ffa85c"/>
+    </radialGradient>
+    <linearGradient id="wall" x2="0" y2="1">
+      <stop offset="0" stop-color="#201942"/>
+      <stop offset="1" stop-color="#3a2b62"/>
+    </linearGradient>
+  </defs>
+}
+
+// Stripes, panels and boards are each one wide line with dashes, which is quick to draw.
+view Walls() {
+  <g transform="translate({-margin} 0)">
+    <rect width={span} height={room.floor} fill="url(#wall)"/>
+    <path
+      d="M 0 580 h {span}"
+      stroke="#fff"
+      stroke-opacity="0.025"
+      stroke-width="1160"
+      stroke-dasharray="70 70"
+    />
+    <rect y="1160" width={span} height="440" fill="#2a2150"/>
+    <path d="M 0 1360 h {span}" stroke="#241c47" stroke-width="270" stroke-dasharray="300 60"/>
+    <path d="M 0 1160 h {span}" stroke="#4a3a7c" stroke-width="22"/>
+    <path d="M 0 1572 h {span}" stroke="#40326e" stroke-width="56"/>
+    <rect y={room.floor} width={span} height={margin} fill="#3d2634"/>
+    for row in 0..12 {
+      <path
+        d="M {row * 370 % 900} {1628 + row * 64} h {span}"
+        stroke="#4c2f3b"
+        stroke-width="56"
+        stroke-dasharray="892 8"
+      />
+    }
+    <rect y={-margin} width={span} height={margin} fill="#151029"/>
+    <path d="M 0 8 h {span}" stroke="#352a60" stroke-width="36"/>
+  </g>
+  <rect x={-margin} width={margin} height={room.floor} fill="#1a1436"/>
+  <rect x={room.width} width={margin} height={room.floor} fill="#1a1436"/>
+}
