@@ -3,10 +3,7 @@ import ./room
 
 // Where the middle of the picture should be, to show the cassette and what's ahead of it.
 pub fn framing(cassette: Point) -> Point {
-  point(
-    (cassette.x + 230.0).clamp(640.0, room.width - 500.0),
-    (cassette.y * 0.6 + 290.0).clamp(640.0, room.floor - 480.0),
-  )
+  point((cassette.x + 230.0).clamp(640.0, room.width - 500.0), 700.0 + cassette.y * 0.22)
 }
 
 pub fn follow(camera: Point, cassette: Point, seconds: F64) -> Point {

@@ -1,5 +1,7 @@
 // Everything in the room that stays still.
+import ./decor { Decor }
 import ./fixtures { Fixture }
+import ./furniture { Bed, Desk, Dresser, TapePlayer }
 import ./room
 
 // The walls run on past the room's ends, to fill a window of any shape.
@@ -9,6 +11,11 @@ const span: F64 = room.width + 2.0 * margin
 pub view Scenery() {
   <Paints/>
   <Walls/>
+  <Decor/>
+  <Desk solid={room.desk}/>
+  <Dresser solid={room.dresser}/>
+  <Bed solid={room.bed}/>
+  <TapePlayer solid={room.player}/>
   for i, hook in room.hooks key i { <Fixture hook={hook}/> }
 }
 
@@ -30,6 +37,10 @@ view Paints() {
     <linearGradient id="wall" x2="0" y2="1">
       <stop offset="0" stop-color="#201942"/>
       <stop offset="1" stop-color="#3a2b62"/>
+    </linearGradient>
+    <linearGradient id="sky" x2="0" y2="1">
+      <stop offset="0" stop-color="#0f1438"/>
+      <stop offset="1" stop-color="#34407e"/>
     </linearGradient>
   </defs>
 }

@@ -15,7 +15,7 @@ fn points(line: [Point]) -> Text {
 
 // The view box is the least that shows. A window of another shape sees more of the room.
 pub view Stage() {
-  <svg class="stage" viewBox="-500 -620 1000 1240" role="img" aria-label="The bedroom">
+  <svg class="stage" viewBox="-500 -780 1000 1560" role="img" aria-label="The bedroom">
     <g transform={translation(game.view_center * -1.0)}>
       <Scenery/>
       if game.trip.target() is some(target) { <Target hook={room.hooks[target]}/> }
