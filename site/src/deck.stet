@@ -1,0 +1,85 @@
+// The tape head. It reads the recording at whatever speed the tape moves, through any creases.
+import ./synth { noise, sine }
+import ./tape { Crease }
+
+// Where the tape is, and how fast it's going, where 1 is the song's own speed.
+pub data Cue { place: Int = 0, speed: F64 = 0.0, creases: List<Crease> = [] }
+
+// How badly the tape is damaged at a place, from 0 to 1, or none if it's smooth there. Nothing but
+// the place decides this, so a scar sounds at the same moment every time.
+fn damage_at(creases: [Crease], place: Int) -> F64? {
+  claim (result is not none) == creases.any(crease => crease.from <= place < crease.to)
+
+  var worst: F64? = none
+  for crease in creases {
+    if not crease.covers(place) { continue }
+    edge = F64(min(place - crease.from, crease.to - place)) / 4000.0
+    depth = 0.65 + F64(crease.tension - tape.tension_limit) / 150.0
+    worst = max(worst else 0.0, min(edge, 1.0) * min(depth, 1.0))
+  }
+
+  worst
+}
+
+// What's on the tape, `seconds` into the song. A crease makes it warble, drop out and crackle.
+pub fn sound_at(samples: [F32], creases: [Crease], seconds: F64) -> F64 {
+  place = (seconds * F64(tape.per_second)).floor().to_int_clamped(-1, tape.song_length)
+  damage = damage_at(creases, place) else return recorded_at(samples, seconds)
+  warbled = recorded_at(samples, seconds + 0.003 * damage * sine(seconds * 11.0))
+  contact = 1.0 - damage * (0.45 + 0.4 * sine(seconds * 17.0))
+  crackle = if noise(place / 150) > 0.7 { 0.3 * noise(place / 12) } else { 0.0 }
+  warbled * contact + crackle * damage
+}
+
+fn recorded_at(samples: [F32], seconds: F64) -> F64 {
+  position = seconds * F64(synth.sample_rate)
+  i = position.floor().to_int(0, max(samples.size - 2, 0)) else return 0.0
+  share = position - F64(i)
+  F64(samples[i]) * (1.0 - share) + F64(samples[i + 1]) * share
+}
+
+// Cues come once a frame, and the deck fills in the time between them. `seconds` is where it's
+// reading, and `lag` is how far that's behind the last cue.
+pub type Deck {
+  samples: List<F32>,
+  rate: F64,
+  cue: Cue = Cue {},
+  seconds: F64 = 0.0,
+  speed: F64 = 0.0,
+  lag: F64 = 0.0,
+  crunch: F64 = 0.0,
+  ticks: Int = 0,
+}
+
+pub fn Deck.new(take samples: List<F32>, rate: F64) -> Deck { Deck { samples, rate } }
+
+pub fn Deck.follow(edit self, take cue: Cue) {
+  // A fresh crease is already past the head, so the deck makes the noise of it happening.
+  if cue.creases.size > @cue.creases.size { @crunch = 1.0 }
+  @lag = tape.seconds_at(cue.place) - @seconds
+  if @lag.abs() > 0.25 or @speed.abs() < 0.01 {
+    @seconds += @lag
+    @lag = 0.0
+  }
+
+  @cue = cue
+}
+
+pub fn Deck.fill(edit self, edit block: [F32]) {
+  for edit sample in block { sample = F32(@next_sample()) }
+}
+
+fn Deck.next_sample(edit self) -> F64 {
+  // Frames come a little early or late. Chasing that would put a wobble in a steady song.
+  catch_up = 2.0 * (@lag - @lag.clamp(-0.03, 0.03))
+  @speed += (@cue.speed - @speed) * 120.0 / @rate
+  @seconds += (@speed + catch_up) / @rate
+  @lag -= catch_up / @rate
+  @crunch *= 1.0 - 14.0 / @rate
+  @ticks += 1
+
+  // A head reads nothing from tape that's standing still, and fast tape would be shrill.
+  volume = min(@speed.abs() * 4.0, 1.0) / max(@speed.abs(), 1.0).sqrt()
+  crunching = 0.5 * @crunch * noise(@ticks / 5) * noise(@ticks / 300)
+  (sound_at(@samples, @cue.creases, @seconds) * volume + crunching).clamp(-1.0, 1.0)
+}

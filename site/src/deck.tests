@@ -1,0 +1,71 @@
+import ./synth { strength }
+
+// Four seconds of the A above middle C, and then four of the E above that.
+fn two_notes() -> List<F32> {
+  List.filled_by(256_000, i => {
+    frequency = if i < 128_000 { 440.0 } else { 660.0 }
+    F32(0.5 * sine(frequency * F64(i) / 32_000.0))
+  })
+}
+
+fn Deck.listen(edit self, milliseconds: Int) -> List<F32> {
+  var block = List.filled(milliseconds * 48, F32(0.0))
+  @fill(edit block)
+  block
+}
+
+fn Deck.settle_on(edit self, cue: Cue) -> List<F32> {
+  @follow(cue)
+  _ = @listen(100)
+  @listen(250)
+}
+
+test "the pitch follows the speed of the tape, forward or back" {
+  speed = each(0.5, 1.0, 2.0, -1.0)
+  var deck = Deck(two_notes(), 48_000.0)
+  heard = deck.settle_on(Cue { place: 200_000, speed })
+  expect strength(heard, 440.0 * speed.abs(), 48_000) > 0.3
+}
+
+test "the deck jumps to a place that's far off, and is silent once the tape stops" {
+  var deck = Deck(two_notes(), 48_000.0)
+  expect strength(deck.settle_on(Cue { place: 0, speed: 1.0 }), 440.0, 48_000) > 0.45
+  expect strength(deck.settle_on(Cue { place: 500_000, speed: 1.0 }), 660.0, 48_000) > 0.45
+  expect deck.settle_on(Cue { place: 535_000, speed: 0.0 }).all(sample => sample.abs() < 0.001)
+}
+
+test "uneven frames don't bend a steady note" {
+  var deck = Deck(two_notes(), 48_000.0), heard = List<F32>()
+  for frame in 0..60 {
+    deck.follow(Cue { place: frame * 1600 + frame % 3 * 700, speed: 1.0 })
+    heard.append(deck.listen(16))
+  }
+
+  expect strength(heard[4800..], 440.0, 48_000) > 0.49
+}
+
+test "a deck that has fallen behind the tape catches up" {
+  var deck = Deck(two_notes(), 48_000.0)
+  _ = deck.settle_on(Cue { place: 0, speed: 1.0 })
+  deck.follow(Cue { place: 55_000, speed: 1.0 })
+  _ = deck.listen(2000)
+  expect deck.seconds.is_near(2.55, 0.04)
+}
+
+test "a crease changes the sound at its own place, and nowhere else" {
+  samples = two_notes()
+  creases = [Crease { from: 100_000, to: 140_000, tension: 131 }]
+  var change = 0.0
+  for i in 0..64_000 {
+    seconds = F64(i) / 32_000.0
+    difference = sound_at(samples, creases, seconds) - sound_at(samples, [], seconds)
+    if 32_000 <= i < 44_800 { change += difference.abs() } else { expect difference == 0.0 }
+  }
+
+  // Even the lightest crease is plain to hear.
+  expect change / 12_800.0 > 0.15
+}
+
+test "there's silence beyond both ends of the recording" {
+  expect sound_at(two_notes(), [], -0.1) == 0.0 and sound_at(two_notes(), [], 9.0) == 0.0
+}
