@@ -25,3 +25,5 @@ main {
 }
 
 .room { position: absolute; inset: 0; touch-action: none; cursor: pointer; }
+
+main > button { position: relative; }

@@ -1,14 +1,7 @@
 import test_tabs { BrowserTab, css, open_tab, wait }
+import ./helpers { FakeSpeaker, heard, position }
 
-with test_tabs
-
-// Where the cassette is drawn. Its transform begins "translate(X Y)".
-fn position(tab: BrowserTab) -> (F64, F64) {
-  transform = tab.attribute(css("#hero"), "transform") else panic("the cassette has no transform")
-  [x, y, ..] = transform.replace("translate(", "").replace(")", "").words().list()[..]
-    else panic("the transform has another form")
-  (x.to_float() else panic("x is a number"), y.to_float() else panic("y is a number"))
-}
+with test_tabs, speaker.Speaker = FakeSpeaker {}
 
 fn has_loop(tab: BrowserTab) -> Bool { tab.attribute(css(".loop .song"), "points") != "" }
 
@@ -61,4 +54,25 @@ test "leaving the tab pauses the game" {
   tab.hide()
   tab.show()
   expect tab.is_visible("Paused")
+}
+
+test "the song plays as the tape pays out, and stops for a pause" {
+  tab = open_tab("/?song=42")
+  expect speaker.Speaker.load.calls.map(call => call.args.seed) == [42] and heard().speed == 0.0
+  tab.key_down("space")
+  wait(500ms)
+  expect heard().speed.is_near(1.0, 0.03) and 47_000 < heard().place < 51_000
+  tab.press("escape")
+  expect heard().speed == 0.0
+}
+
+test "muting silences the song, but the tape still moves" {
+  tab = open_tab("/")
+  tab.click("Mute")
+  tab.key_down("up")
+  wait(500ms)
+  tab.key_up("up")
+  expect heard().speed == 0.0 and heard().place > 47_000
+  tab.click("Mute")
+  expect heard().speed > 0.9
 }

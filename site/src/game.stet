@@ -1,13 +1,27 @@
 // The state of the game, and the loop that moves it on.
+import router
 import ./camera
+import ./deck { Cue }
 import ./hands { Control, Press }
 import ./run { Run, step_seconds }
+import ./song { Seed }
 
 pub type Phase = playing | paused
 
 pub var phase = Phase.playing
+pub var seed = seed_in_address() else random_seed()
 pub var trip = Run()
 pub var view_center = camera.framing(Run().body.at)
+
+// What should be heard.
+pub live cue = Cue {
+  place: @trip.tape.head(),
+  speed: if @phase == :playing { @trip.reel.speed } else { 0.0 },
+  creases: @trip.tape.creases,
+}
+
+fn seed_in_address() -> Seed? { Seed.of(try router.query("song")?.to_int()) }
+fn random_seed() -> Seed { Random.below(1_000_000) }
 
 // A press of the throw control also ends a pause, so that the loop is never dropped by pausing.
 pub fn press(take press: Press, control: Control) {

@@ -1,0 +1,36 @@
+// Keeps the speaker in step with the game.
+import icons { Icon }
+import ./deck { Cue }
+import ./game
+import ./speaker { Speaker }
+
+var is_muted = false
+
+live cue = if @is_muted { Cue { place: game.cue.place } } else { game.cue }
+
+task load_song {
+  restart on game.seed
+
+  Speaker.load(game.seed)
+}
+
+task send_cues {
+  restart on @cue
+
+  Speaker.follow(@cue)
+}
+
+pub view SoundButton() {
+  if speaker.is_unavailable {
+    <small role="alert">"This browser can't play the song."</small>
+  } else {
+    <button
+      class="icon ghost"
+      aria-label="Mute"
+      aria-pressed={@is_muted}
+      on.click={@is_muted = not @is_muted}
+    >
+      <Icon name={if @is_muted { icons.volume_x } else { icons.volume_2 }}/>
+    </button>
+  }
+}

@@ -1,0 +1,56 @@
+// The page's sound. It's behind a port, so that a test can hear what the page asks for.
+import browser
+import sound
+import worker
+import ./deck { Cue, Deck }
+import ./song { Seed, Song }
+import ./synth
+
+pub port Speaker {
+  load(seed: Seed)
+  follow(cue: Cue)
+}
+
+pub var is_unavailable = false
+var audio: AudioContext? = none
+var latest_cue = Cue {}
+
+// A browser allows sound only after a click or a key press, so each of those calls this.
+pub action wake() {
+  overlap if running
+
+  if @audio is some(context) and context.state != :running {
+    await context.resume() catch _ {}
+  }
+}
+
+pub data BrowserSpeaker {}
+
+pub BrowserSpeaker is Speaker {
+  fn load(self, seed: Seed) { keep_playing(seed) }
+  fn follow(self, cue: Cue) { speaker.latest_cue = cue }
+}
+
+// The deck lasts until this is called for another song. It only ends if the browser can't play.
+action keep_playing(seed: Seed) {
+  restart if running
+
+  @is_unavailable = false
+  await run_deck(seed)
+  @is_unavailable = true
+}
+
+// The song is recorded in a worker and played on the audio thread, so neither holds up a frame.
+fn run_deck(seed: Seed) {
+  if @audio is none and window.supports("AudioContext") { @audio = AudioContext() }
+  context = @audio else return
+  rate = context.sample_rate
+  samples = await worker.run(() => synth.record(Song(seed))) else return
+  var (node, kept) = await sound.keep(context, () => Deck(samples, rate), Deck.fill) else return
+  node.connect(context.destination)
+  loop {
+    cue = @latest_cue
+    await kept.run((edit it) => it.follow(cue))
+    await until @latest_cue != cue
+  }
+}
