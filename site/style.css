@@ -5,6 +5,7 @@
 :root {
   --night: #191433;
   --cream: #fdf0d5;
+  --dim: #b9aedb;
   --amber: #ffb23f;
   --tuned: #5fe3c0;
   --flat: #8fb4ff;
@@ -26,4 +27,9 @@ main {
 
 .room { position: absolute; inset: 0; touch-action: none; cursor: pointer; }
 
-main > button { position: relative; }
+.panel { background: #120e26d9; border: 1px solid #ffffff1a; border-radius: 16px; }
+
+.pitch-in_tune { --pitch: var(--tuned); }
+.pitch-flat { --pitch: var(--flat); }
+.pitch-sharp { --pitch: var(--amber); }
+.pitch-stopped, .pitch-rewinding { --pitch: var(--dim); }

@@ -1,7 +1,7 @@
 // The page, and the keys and fingers that work it.
 import ./game
 import ./hands
-import ./listening
+import ./hud { Hud, Pad }
 import ./speaker { BrowserSpeaker }
 import ./stage { Stage }
 
@@ -25,22 +25,7 @@ view Page() {
     on.keyup={hands.lift(:key(event.code))}
   >
     <Pad control={:throw} class="room"><Stage/></Pad>
-    <listening.SoundButton/>
+    <Hud/>
     if game.phase == :paused { <h2>"Paused"</h2> }
   </main>
-}
-
-// Works a control for as long as it's pressed. Hearing the pointer's moves makes it follow a press
-// that slides off it.
-view Pad(control: hands.Control, children: view(), ...div) {
-  <div
-    ...
-    on.pointerdown={if event.button == 0 { game.press(:pointer(event.id), control) }}
-    on.pointermove={}
-    on.pointerup={hands.lift(:pointer(event.id))}
-    on.pointercancel={hands.lift(:pointer(event.id))}
-    on.contextmenu.prevent={}
-  >
-    children()
-  </div>
 }

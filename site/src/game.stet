@@ -4,7 +4,7 @@ import ./camera
 import ./deck { Cue }
 import ./hands { Control, Press }
 import ./run { Run, step_seconds }
-import ./song { Seed }
+import ./song { Seed, Song }
 
 pub type Phase = playing | paused
 
@@ -12,6 +12,8 @@ pub var phase = Phase.playing
 pub var seed = seed_in_address() else random_seed()
 pub var trip = Run()
 pub var view_center = camera.framing(Run().body.at)
+
+pub live music = Song(@seed)
 
 // What should be heard.
 pub live cue = Cue {

@@ -1,4 +1,4 @@
-import test_tabs { BrowserTab, css }
+import test_tabs { BrowserTab, css, open_tab, wait }
 import ./deck { Cue }
 import ./song { Seed }
 import ./speaker { Speaker }
@@ -19,4 +19,19 @@ pub fn position(tab: BrowserTab) -> (F64, F64) {
   [x, y, ..] = transform.replace("translate(", "").replace(")", "").words().list()[..]
     else panic("the transform has another form")
   (x.to_float() else panic("x is a number"), y.to_float() else panic("y is a number"))
+}
+
+pub fn start_game() -> BrowserTab { open_tab("/?song=1") }
+
+// Falls from the first lamp, catches it again with the brake on, and then lets go of both keys.
+pub fn catch_hard(tab: BrowserTab) {
+  tab.key_down("space")
+  wait(1s)
+  tab.key_up("space")
+  wait(700ms)
+  tab.key_down("down")
+  tab.key_down("space")
+  wait(900ms)
+  tab.key_up("space")
+  tab.key_up("down")
 }

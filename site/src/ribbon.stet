@@ -27,10 +27,10 @@ pub fn Ribbon.of(run: Run) -> Ribbon {
 pub fn Ribbon.line(self, from: Int, to: Int, is_crumpled: Bool = false) -> List<Point> {
   (first, last) = (max(from, @head - @air), min(to, @head))
   if first >= last { return [] }
-  spacing = if is_crumpled { 6000 } else { 10_000 }
+  spacing = if is_crumpled { 9000 } else { 10_000 }
   count = (last - first).ceil_div(spacing)
   List.filled_by(count + 1, i => {
-    kink = if is_crumpled { F64(i % 2) * 12.0 - 6.0 } else { 0.0 }
+    kink = if is_crumpled { F64(i % 2) * 16.0 - 8.0 } else { 0.0 }
     @point_at(first + (last - first) * i / count, kink)
   })
 }

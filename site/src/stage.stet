@@ -1,6 +1,7 @@
 // The picture of the room, with the cassette and its loop.
 import ./cassette { Cassette }
 import ./game
+import ./gauges { TensionBar }
 import ./point { Point }
 import ./ribbon { Ribbon }
 import ./room
@@ -26,12 +27,20 @@ pub view Stage() {
       >
         <Cassette reels={game.trip.tape}/>
       </g>
+      if game.trip.stance == :swinging { <NearGauge run={game.trip}/> }
     </g>
   </svg>
 }
 
 view Target(hook: room.Hook) {
   <g class="target" transform={translation(hook.at)}><circle r="40"/></g>
+}
+
+// The player's eyes are on the cassette, so a small copy of the gauge travels below it.
+view NearGauge(run: Run) {
+  <g transform="{translation(run.body.at)} translate(-93 92) scale(1.1 2.4)">
+    <TensionBar tension={run.tension} band={run.reel.band()}/>
+  </g>
 }
 
 view Loop(run: Run) {

@@ -1,0 +1,23 @@
+.gauges { display: grid; gap: 4px; padding: 10px 16px; }
+p { margin: 0; white-space: nowrap; font-variant-numeric: tabular-nums; }
+svg { width: 100%; height: 26px; }
+
+.readings { display: grid; grid-template-columns: 1fr auto 1fr; gap: 6px; align-items: baseline; }
+#pitch { font-size: 1.2em; font-weight: 700; color: var(--pitch); }
+#limit { text-align: right; }
+#limit b, .over b { color: var(--hurt); }
+
+#lengths { text-align: center; font-size: 0.85em; color: var(--dim); }
+#lengths b { display: inline-block; min-width: 3ch; color: var(--cream); }
+
+.track { fill: #3a3158; }
+.band { fill: var(--tuned); }
+.too-hard { fill: var(--hurt); }
+.needle { stroke: #fff; stroke-width: 4px; vector-effect: non-scaling-stroke; }
+
+@media (max-height: 520px) {
+  .gauges { gap: 0; padding: 2px 12px; }
+  svg { height: 14px; }
+}
+
+@media (max-width: 700px) { #pitch { font-size: 1em; } }

@@ -1,0 +1,63 @@
+// The instruments: the tension and the brake, the pitch, and where the tape is.
+import ./reel { Band, Pitch }
+import ./run { Run }
+import ./tape { Tape, tension_limit }
+
+// The gauge's own units are grams, and it ends here.
+const full_scale = 170
+
+pub table word_for(pitch: Pitch) -> Str {
+  :rewinding => "Rewinding"
+  :stopped   => "Stopped"
+  :flat      => "Flat"
+  :in_tune   => "In tune"
+  :sharp     => "Sharp"
+}
+
+pub view Gauges(run: Run) {
+  <section class="gauges panel" aria-label="Gauges">
+    <p class="readings">
+      <span id="tension" class.over={run.tension > tension_limit}>
+        "Tension " <b>"{run.tension} g"</b>
+      </span>
+      <span id="pitch" class="pitch-{run.reel.pitch().name}">
+        "{word_for(run.reel.pitch())} " <b>"{run.reel.speed.abs().to_fixed(2)}×"</b>
+      </span>
+      <span id="limit">"Creases over " <b>"{tension_limit} g"</b></span>
+    </p>
+    <svg
+      id="gauge"
+      viewBox="-2 -1 {full_scale + 4} 12"
+      preserveAspectRatio="none"
+      aria-hidden="true"
+    >
+      <TensionBar tension={run.tension} band={run.reel.band()}/>
+    </svg>
+    <Lengths reels={run.tape}/>
+  </section>
+}
+
+// The song is in tune while the needle is in the green band.
+pub view TensionBar(tension: Int, band: Band) {
+  <rect class="track" width={full_scale} y="1.5" height="7"/>
+  <rect
+    class="band"
+    x={band.low.to_fixed(1)}
+    width={(band.high - band.low).to_fixed(1)}
+    y="1.5"
+    height="7"
+  />
+  <rect class="too-hard" x={tension_limit} width={full_scale - tension_limit} y="1.5" height="7"/>
+  <path class="needle" d="M {min(tension, full_scale)} -1 v 12"/>
+}
+
+view Lengths(reels: Tape) {
+  live lengths = reels.in_centimeters()
+
+  <p id="lengths">
+    "Left reel " <b>{@lengths.supply}</b>
+    " + air " <b>{@lengths.air}</b>
+    " + right reel " <b>{@lengths.take_up}</b>
+    " = " <b>{@lengths.supply + @lengths.air + @lengths.take_up}</b> " cm"
+  </p>
+}

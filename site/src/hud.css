@@ -1,0 +1,65 @@
+/* Presses go through to the room, except on a button or a pad. */
+.hud {
+  position: absolute;
+  inset: 0;
+  display: flex;
+  flex-direction: column;
+  align-items: center;
+  gap: 10px;
+  padding: 12px;
+  pointer-events: none;
+}
+
+nav, .pad { pointer-events: auto; }
+header, footer { width: min(100%, 900px); }
+
+header { display: grid; grid-template-columns: 1fr auto auto; align-items: center; gap: 0 16px; padding: 4px 12px 12px; }
+h1 { margin: 0; font: italic 700 1.2rem var(--font-heading); white-space: nowrap; overflow: hidden; text-overflow: ellipsis; }
+nav { display: flex; align-items: center; }
+.song { grid-column: 1 / -1; }
+
+#progress { display: flex; gap: 16px; margin: 0; font-weight: 600; font-variant-numeric: tabular-nums; }
+.in-tune { color: var(--tuned); }
+.creases { color: var(--hurt); }
+
+footer { display: grid; grid-template-columns: 140px 1fr 140px; gap: 10px; margin-top: auto; }
+
+.pad {
+  display: grid;
+  place-content: center;
+  gap: 2px;
+  text-align: center;
+  border: 2px solid var(--color);
+  border-radius: 16px;
+  background: #120e26d9;
+  color: var(--color);
+  cursor: pointer;
+  touch-action: none;
+}
+
+#brake { --color: var(--tuned); }
+#throw { --color: var(--amber); }
+.pad b { font-size: 1.3rem; }
+.pad small, .pad kbd { color: inherit; }
+.pad.held { background: var(--color); color: var(--night); }
+
+@media (hover: none) { .pad small { display: none; } }
+
+@media (max-width: 700px) {
+  header { grid-template-columns: 1fr auto; }
+  #progress { grid-area: 3 / 1 / auto / -1; justify-content: space-between; margin-top: 6px; }
+  footer { grid-template-columns: 1fr 1fr; font-size: 0.8rem; }
+  .middle { grid-area: 1 / 1 / auto / -1; }
+  .pad { min-height: 84px; }
+}
+
+@media (max-height: 520px) {
+  .hud { gap: 4px; padding: 4px 8px; font-size: 0.78rem; --strip-height: 14px; }
+  header { grid-template-columns: auto 1fr auto auto; padding: 0 10px; }
+  h1 { font-size: 0.9rem; }
+  .song { grid-area: 1 / 2; }
+  #progress { grid-area: 1 / 3; margin: 0; }
+  footer { grid-template-columns: 110px minmax(0, 420px) 110px; justify-content: space-between; }
+  .middle { grid-area: 1 / 2; }
+  .pad { min-height: 0; }
+}
