@@ -3,6 +3,7 @@ import router
 import ./camera
 import ./deck { Cue }
 import ./hands { Control, Press }
+import ./notes { FloatingNote }
 import ./run { Run, step_seconds }
 import ./song { Seed, Song }
 
@@ -12,6 +13,7 @@ pub var phase = Phase.playing
 pub var seed = seed_in_address() else random_seed()
 pub var trip = Run()
 pub var view_center = camera.framing(Run().body.at)
+pub var floating: List<FloatingNote> = []
 
 pub live music = Song(@seed)
 
@@ -54,12 +56,14 @@ task play {
     // After a long gap the game carries on from where it was, and doesn't leap ahead.
     seconds = min(now - last_frame, 100.0) / 1000.0
     last_frame = now
+    head = @trip.tape.head()
     owed += seconds
     while owed >= step_seconds {
       @trip.step(hands.controls)
       owed -= step_seconds
     }
 
+    notes.float_on(edit @floating, @music, head, @trip, seconds)
     @view_center = camera.follow(@view_center, @trip.body.at, seconds)
   }
 }

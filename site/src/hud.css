@@ -22,7 +22,10 @@ nav { display: flex; align-items: center; }
 .in-tune { color: var(--tuned); }
 .creases { color: var(--hurt); }
 
-footer { display: grid; grid-template-columns: 140px 1fr 140px; gap: 10px; margin-top: auto; }
+#advice { margin: auto 0 0; text-align: center; font-size: 1.15em; font-weight: 600; }
+#advice span { display: block; padding: 0.45em 1.1em; }
+
+footer { display: grid; grid-template-columns: 140px 1fr 140px; gap: 10px; }
 
 .pad {
   display: grid;

@@ -1,5 +1,6 @@
 // What lies over the room while the game is being played.
 import icons { Icon }
+import ./coach
 import ./game
 import ./gauges { Gauges }
 import ./hands { Control }
@@ -30,6 +31,9 @@ pub view Hud() {
         />
       </div>
     </header>
+    <p id="advice" role="status">
+      if coach.advice(game.trip) is some(line) { <span class="panel">{line}</span> }
+    </p>
     <footer>
       <Pad control={:brake} id="brake" class="pad" class.held={hands.controls.is_braking}>
         <b>"Brake"</b> <small>"hold " <kbd>"S"</kbd> " or " <kbd>"↓"</kbd></small>

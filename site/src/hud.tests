@@ -1,4 +1,4 @@
-import test_tabs { BrowserTab, css, open_tab, wait }
+import test_tabs { BrowserTab, becomes_true, css, wait }
 import ./helpers { FakeSpeaker, catch_hard, heard, start_game }
 import ./speaker
 
@@ -76,4 +76,34 @@ test "a hard catch shows on the loop and on the strip, at the place that the spe
   wait(9s)
   expect heard().place == 0 and heard().creases == [crease]
   expect number(tab, ".strip .scar", "x") == F64(crease.from / 1000)
+}
+
+test "the first swing is coached, and following the words reaches the second hook" {
+  tab = start_game()
+  expect tab.is_visible("Hold Throw to loop the ringed hook.")
+  tab.key_down("space")
+  expect becomes_true(2s, () => tab.is_visible("Hold Brake through the dip to stay in tune."))
+  tab.key_down("s")
+  expect becomes_true(2s, () => tab.is_visible("Let go as you rise!"))
+  expect tab.count(css(".quaver.pitch-in_tune")) > 0
+  wait(300ms)
+  tab.key_up("s")
+  tab.key_up("space")
+  wait(300ms)
+  expect tab.is_visible("Hold Throw again to catch the next one.")
+  expect tab.attribute(css(".target"), "transform") == "translate(1400.0 380.0)"
+  tab.key_down("space")
+  wait(1s)
+  expect tab.attribute(css(".target"), "transform") == "translate(2000.0 470.0)"
+}
+
+test "a hard catch and a drop are each explained" {
+  tab = start_game()
+  catch_hard(tab)
+  [crease] = heard().creases[..] else panic("there should be one crease")
+  expect crease.from / 10_000 == 14
+  expect tab.is_visible("Hard catch! {crease.tension} g creased the song at 0:01.4.")
+  expect becomes_true(9s, () => tab.is_visible("Dropped! Back to the last pencil."))
+  wait(500ms)
+  expect heard().speed < 0.0 and tab.has_text(css("#pitch"), "Rewinding")
 }

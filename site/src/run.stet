@@ -55,6 +55,10 @@ pub type Run {
 
   pub readonly drops: Int = 0,
   pub readonly seconds: F64 = 0.0,
+
+  // When the tension was last over the limit, by `seconds`.
+  pub readonly strained_at: F64? = none,
+
   head_at_pencil: Int = 0,
   seconds_grounded: F64 = 0.0,
 
@@ -85,6 +89,7 @@ pub fn Run.step(edit self, controls: Controls) {
   @work_loop(controls.is_holding)
   @tension = @loop_tension()
   @tape.strain(@tension)
+  if @tension > tape.tension_limit { @strained_at = @seconds }
   match @stance {
     :perched | :home => @rest()
     :winding(winding) => @wind(winding)

@@ -5,6 +5,8 @@
 .song { stroke: #e08d4b; }
 .crease { stroke: var(--hurt); stroke-width: 5; }
 
+.quaver { fill: var(--pitch); }
+
 .target circle {
   fill: #fff2;
   stroke: #fff;

@@ -2,6 +2,7 @@
 import ./cassette { Cassette }
 import ./game
 import ./gauges { TensionBar }
+import ./notes { FloatingNote }
 import ./point { Point }
 import ./ribbon { Ribbon }
 import ./room
@@ -20,6 +21,7 @@ pub view Stage() {
     <g transform={translation(game.view_center * -1.0)}>
       <Scenery/>
       if game.trip.target() is some(target) { <Target hook={room.hooks[target]}/> }
+      for i, note in game.floating key i { <Quaver note={note}/> }
       <Loop run={game.trip}/>
       <g
         id="hero"
@@ -41,6 +43,16 @@ view NearGauge(run: Run) {
   <g transform="{translation(run.body.at)} translate(-93 92) scale(1.1 2.4)">
     <TensionBar tension={run.tension} band={run.reel.band()}/>
   </g>
+}
+
+// A note that's out of tune is crooked, as well as another color.
+view Quaver(note: FloatingNote) {
+  <path
+    class="quaver pitch-{note.pitch.name}"
+    d="M 0 0 a 13 10 -20 1 1 -5 -7 V -50 q 30 10 22 34 q -2 -14 -17 -17 Z"
+    opacity={note.opacity().to_fixed(2)}
+    transform="{translation(note.at)} rotate({if note.pitch == :in_tune { 0 } else { 50 }})"
+  />
 }
 
 view Loop(run: Run) {

@@ -1,0 +1,35 @@
+// A line that says what has just happened, and teaches the controls as far as the first pencil.
+import ./room
+import ./run { Run }
+import ./strip { time_at }
+
+const seconds_to_read = 2.5
+
+pub fn advice(run: Run) -> Text? {
+  if run.stance is :winding(winding) {
+    if winding.is_rescue { return "Dropped! Back to the last pencil." }
+    return "The pencil winds the song back for another stretch."
+  }
+
+  if run.stance == :home { return none }
+  if run.stance == :perched { return "Hold Throw to loop the ringed hook." }
+  if run.strained_at is some(time) and run.seconds < time + seconds_to_read {
+    if run.tape.creases.last() is some(crease) {
+      return "Hard catch! {crease.tension} g creased the song at {time_at(crease.from)}."
+    }
+  }
+
+  if run.hook == room.hooks.size - 1 { return "Let go, and land in the tape player!" }
+  if run.tape.supply == 0 {
+    return "The song has run out, so the reel is locked. Go gently."
+  }
+
+  if run.pencil == 0 { lesson(run) } else { none }
+}
+
+fn lesson(run: Run) -> Text {
+  if run.stance == :flying { return "Hold Throw again to catch the next one." }
+  past = run.body.at.x - room.hooks[run.hook].at.x
+  if past > run.loop_reach() * 0.3 and run.body.velocity.x > 0.0 { return "Let go as you rise!" }
+  if run.tension > 45 { "Hold Brake through the dip to stay in tune." } else { "Keep holding…" }
+}
