@@ -10,7 +10,8 @@
   --tuned: #5fe3c0;
   --flat: #8fb4ff;
   --hurt: #ff5c7a;
-  --radius: 12px;
+  --radius: 10px;
+  --font-heading: Georgia, "Times New Roman", serif;
 }
 
 body { margin: 0; background: var(--night); }
@@ -33,3 +34,42 @@ main {
 .pitch-flat { --pitch: var(--flat); }
 .pitch-sharp { --pitch: var(--amber); }
 .pitch-stopped, .pitch-rewinding { --pitch: var(--dim); }
+
+/* A cassette's paper insert. */
+.insert {
+  position: absolute;
+  display: grid;
+  gap: 16px;
+  max-height: calc(100% - 24px);
+  overflow-y: auto;
+  padding: 52px 28px 26px;
+  border-radius: 10px;
+  color: #2a2140;
+  background:
+    linear-gradient(var(--amber) 10px, #ff6b57 0 20px, #2fb5a8 0 30px, transparent 0) local,
+    var(--cream);
+  box-shadow: 0 20px 60px #0009;
+}
+
+.insert :is(h1, h2, h3, p) { margin: 0; }
+.insert h2 { font: italic 800 1.9em / 1.1 var(--font-heading); }
+.insert kbd { color: inherit; border-color: #2a214066; font-weight: 700; }
+.insert button { color: inherit; background: #2a21401a; font-weight: 700; }
+.insert button:hover { background: #2a214030; }
+.insert button.primary { padding-inline: 1.6em; color: var(--cream); background: #2a2140; }
+
+/* An insert that's `beside` the room takes one side of the window, and the room moves over. */
+.beside { top: 50%; left: max(12px, 50% - 580px); translate: 0 -50%; width: min(470px, 56%); }
+.stage { transition: translate 0.8s; }
+main:has(.beside) .stage { translate: 280px 0; }
+
+@media (max-width: 700px) and (orientation: portrait) {
+  .beside { inset: auto 10px 10px; translate: none; width: auto; max-height: 72%; }
+  main:has(.beside) .stage { translate: 0 -26%; }
+}
+
+@media (max-width: 700px), (max-height: 520px) {
+  .insert { gap: 10px; padding: 42px 16px 14px; font-size: 0.875rem; }
+}
+
+@media (prefers-reduced-motion: reduce) { .stage { transition: none; } }

@@ -1,12 +1,12 @@
 import test_tabs { BrowserTab, css, open_tab, wait }
-import ./helpers { FakeSpeaker, heard, position }
+import ./helpers { FakeSpeaker, catch_hard, heard, position, start_game }
 
 with test_tabs, speaker.Speaker = FakeSpeaker {}
 
 fn has_loop(tab: BrowserTab) -> Bool { tab.attribute(css(".loop .song"), "points") != "" }
 
 test "holding Space swings from the ringed lamp, and letting go gathers the loop in" {
-  tab = open_tab("/")
+  tab = start_game()
   expect position(tab) == (400.0, 560.0) and not has_loop(tab)
   expect tab.attribute(css(".target"), "transform") == "translate(800.0 290.0)"
   tab.key_down("space")
@@ -21,7 +21,7 @@ test "holding Space swings from the ringed lamp, and letting go gathers the loop
 }
 
 test "the loop stays on its hook until the last key or finger is lifted" {
-  tab = open_tab("/")
+  tab = start_game()
   tab.key_down("space")
   tab.finger_down(css(".room"), 600.0, 400.0)
   wait(500ms)
@@ -34,7 +34,7 @@ test "the loop stays on its hook until the last key or finger is lifted" {
 }
 
 test "a pause keeps the swing, which goes on at the next press" {
-  tab = open_tab("/")
+  tab = start_game()
   tab.key_down("space")
   wait(1s)
   tab.press("escape")
@@ -48,7 +48,7 @@ test "a pause keeps the swing, which goes on at the next press" {
 }
 
 test "leaving the tab pauses the game" {
-  tab = open_tab("/")
+  tab = start_game()
   tab.key_down("space")
   wait(500ms)
   tab.hide()
@@ -58,6 +58,7 @@ test "leaving the tab pauses the game" {
 
 test "the song plays as the tape pays out, and stops for a pause" {
   tab = open_tab("/?song=42")
+  tab.click("Play")
   expect speaker.Speaker.load.calls.map(call => call.args.seed) == [42] and heard().speed == 0.0
   tab.key_down("space")
   wait(500ms)
@@ -67,7 +68,7 @@ test "the song plays as the tape pays out, and stops for a pause" {
 }
 
 test "muting silences the song, but the tape still moves" {
-  tab = open_tab("/")
+  tab = start_game()
   tab.click("Mute")
   tab.key_down("up")
   wait(500ms)
@@ -75,4 +76,38 @@ test "muting silences the song, but the tape still moves" {
   expect heard().speed == 0.0 and heard().place > 47_000
   tab.click("Mute")
   expect heard().speed > 0.9
+}
+
+test "the autopilot swings in silence behind the title, and Play starts afresh" {
+  tab = open_tab("/?song=1")
+  expect tab.texts(css("cite")) == ["Borrowed Bus Home"]
+  wait(3s)
+  expect position(tab).0 > 1000.0 and heard().speed == 0.0
+  tab.press("space")
+  wait(1s)
+  expect position(tab) == (400.0, 560.0) and tab.is_visible("0% in tune")
+}
+
+test "an address with a bad song number still gives a song" {
+  tab = open_tab("/?song={each("", "-1", "x", "1000000")}")
+  expect tab.is_visible("Play") and speaker.Speaker.load.calls.size == 1
+}
+
+test "Space throws the loop, and doesn't press the button that was last clicked" {
+  tab = start_game()
+  tab.click("Mute")
+  tab.press("space")
+  expect tab.attribute("Mute", "aria-pressed") == "true"
+}
+
+test "starting over gives a fresh copy of the song, and New song gives another" {
+  tab = start_game()
+  catch_hard(tab)
+  tab.click("Pause")
+  tab.click("Start over")
+  expect tab.is_visible("0 creases") and tab.is_visible("Borrowed Bus Home")
+  expect heard().place == 0 and heard().creases.is_empty() and speaker.Speaker.load.calls.size == 1
+  tab.click("Pause")
+  tab.click("New song")
+  expect not tab.is_visible("Paused") and speaker.Speaker.load.calls[1].args.seed != 1
 }

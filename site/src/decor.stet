@@ -4,7 +4,7 @@ import ./room
 
 pub view Decor() {
   <Door x={70.0}/>
-  <Shelf x={1180.0} y={880.0}/>
+  <Shelf x={1020.0} y={1080.0}/>
   <Poster x={2130.0} y={700.0} tilt={-3.0}><Sunset/></Poster>
   <Guitar x={3330.0}/>
   <NightWindow x={3950.0}/>
@@ -12,7 +12,7 @@ pub view Decor() {
   <FairyLights x={6620.0}/>
   <Poster x={6850.0} y={690.0} tilt={2.0}><Record/></Poster>
   <Poster x={7400.0} y={720.0} tilt={-2.0}><Sunset/></Poster>
-  <Shelf x={7800.0} y={900.0}/>
+  <Shelf x={7800.0} y={1060.0}/>
   <Skateboard x={9000.0}/>
   <NightWindow x={9850.0}/>
   <Beanbag x={10_900.0}/>
@@ -29,7 +29,7 @@ view Door(x: F64) {
 }
 
 view Shelf(x: F64, y: F64) {
-  <g transform="translate({x} {y})" opacity="0.6">
+  <g transform="translate({x} {y})" opacity="0.4">
     for book in 0..11 {
       height = 100 + book * 37 % 50
       <rect

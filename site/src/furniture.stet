@@ -34,6 +34,16 @@ pub view Desk(solid: Solid) {
   </g>
 }
 
+// One of these stands at each end of the route.
+pub view Wardrobe(left: F64) {
+  <g transform="translate({left} 0)">
+    <rect width="900" height={room.floor} fill="#3d2634"/>
+    <path d="M 40 80 h 400 v 1160 h -400 Z M 460 80 h 400 v 1160 h -400 Z" fill="#4f303a"/>
+    <path d="M 40 1270 h 820 v 280 h -820 Z" fill="#4f303a"/>
+    <path d="M 404 680 v 110 M 496 680 v 110 M 390 1410 h 120" stroke="#8a6a4a" stroke-width="16"/>
+  </g>
+}
+
 view Drawers(x: F64, width: F64, height: F64) {
   live step = (height - 56.0) / 3.0
 

@@ -1,5 +1,6 @@
 // The state of the game, and the loop that moves it on.
 import router
+import ./autopilot
 import ./camera
 import ./deck { Cue }
 import ./hands { Control, Press }
@@ -7,13 +8,15 @@ import ./notes { FloatingNote }
 import ./run { Run, step_seconds }
 import ./song { Seed, Song }
 
-pub type Phase = playing | paused
+pub type Phase = title | playing | paused
 
-pub var phase = Phase.playing
+pub var phase = Phase.title
 pub var seed = seed_in_address() else random_seed()
 pub var trip = Run()
 pub var view_center = camera.framing(Run().body.at)
 pub var floating: List<FloatingNote> = []
+
+var prefers_stillness = Window.matches_media("(prefers-reduced-motion: reduce)")
 
 pub live music = Song(@seed)
 
@@ -27,8 +30,29 @@ pub live cue = Cue {
 fn seed_in_address() -> Seed? { Seed.of(try router.query("song")?.to_int()) }
 fn random_seed() -> Seed { Random.below(1_000_000) }
 
+pub live is_under_way = @phase is :playing | :paused
+
+// Starts from the first pencil, with a fresh copy of the song.
+pub fn start() {
+  reset()
+  @phase = :playing
+}
+
+pub fn start_new_song() {
+  @seed = random_seed()
+  start()
+}
+
+fn reset() {
+  @trip = Run()
+  @floating = []
+  @view_center = camera.framing(@trip.body.at)
+  hands.lift_all()
+}
+
 // A press of the throw control also ends a pause, so that the loop is never dropped by pausing.
 pub fn press(take press: Press, control: Control) {
+  if not @is_under_way { return }
   hands.press(press, control)
   if control == :throw and @phase == :paused { @phase = :playing }
 }
@@ -46,8 +70,8 @@ task pause_when_away {
   }
 }
 
-task play {
-  run while @phase == :playing
+task animate {
+  run while @phase != :paused
 
   var last_frame = await Window.next_frame(), owed = 0.0
   loop {
@@ -59,11 +83,22 @@ task play {
     head = @trip.tape.head()
     owed += seconds
     while owed >= step_seconds {
-      @trip.step(hands.controls)
+      step()
       owed -= step_seconds
     }
 
     notes.float_on(edit @floating, @music, head, @trip, seconds)
     @view_center = camera.follow(@view_center, @trip.body.at, seconds)
+  }
+}
+
+// The autopilot plays behind the title, unless the person has asked for less motion.
+fn step() {
+  if @phase != :title {
+    @trip.step(hands.controls)
+  } else if @trip.stance == :home {
+    reset()
+  } else if not @prefers_stillness {
+    @trip.step(autopilot.controls(@trip))
   }
 }

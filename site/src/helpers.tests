@@ -21,7 +21,11 @@ pub fn position(tab: BrowserTab) -> (F64, F64) {
   (x.to_float() else panic("x is a number"), y.to_float() else panic("y is a number"))
 }
 
-pub fn start_game() -> BrowserTab { open_tab("/?song=1") }
+pub fn start_game() -> BrowserTab {
+  tab = open_tab("/?song=1")
+  tab.click("Play")
+  tab
+}
 
 // Falls from the first lamp, catches it again with the brake on, and then lets go of both keys.
 pub fn catch_hard(tab: BrowserTab) {

@@ -1,7 +1,7 @@
 // Everything in the room that stays still.
 import ./decor { Decor }
 import ./fixtures { Fixture }
-import ./furniture { Bed, Desk, Dresser, TapePlayer }
+import ./furniture { Bed, Desk, Dresser, TapePlayer, Wardrobe }
 import ./room
 
 // The walls run on past the room's ends, to fill a window of any shape.
@@ -12,6 +12,8 @@ pub view Scenery() {
   <Paints/>
   <Walls/>
   <Decor/>
+  <Wardrobe left={-900.0}/>
+  <Wardrobe left={room.width}/>
   <Desk solid={room.desk}/>
   <Dresser solid={room.dresser}/>
   <Bed solid={room.bed}/>
@@ -72,6 +74,4 @@ view Walls() {
     <rect y={-margin} width={span} height={margin} fill="#151029"/>
     <path d="M 0 8 h {span}" stroke="#352a60" stroke-width="36"/>
   </g>
-  <rect x={-margin} width={margin} height={room.floor} fill="#1a1436"/>
-  <rect x={room.width} width={margin} height={room.floor} fill="#1a1436"/>
 }

@@ -41,6 +41,7 @@ view Target(hook: room.Hook) {
 // The player's eyes are on the cassette, so a small copy of the gauge travels below it.
 view NearGauge(run: Run) {
   <g transform="{translation(run.body.at)} translate(-93 92) scale(1.1 2.4)">
+    <rect x="-6" y="-2" width="182" height="14" rx="9" ry="4" fill="#120e26"/>
     <TensionBar tension={run.tension} band={run.reel.band()}/>
   </g>
 }
