@@ -28,7 +28,7 @@ main {
 
 .room { position: absolute; inset: 0; touch-action: none; cursor: pointer; }
 
-.panel { background: #120e26d9; border: 1px solid #ffffff1a; border-radius: 16px; }
+.panel { background: #120e26f0; border: 1px solid #ffffff1a; border-radius: 16px; }
 
 .pitch-in_tune { --pitch: var(--tuned); }
 .pitch-flat { --pitch: var(--flat); }

@@ -1,6 +1,7 @@
 // The page, and the keys that work it.
 import site
 import ./cards { PauseCard, TitleCard }
+import ./finish { FinishCard }
 import ./game
 import ./hands
 import ./hud { Hud, Pad }
@@ -29,7 +30,7 @@ fn key_up(event: KeyEvent) {
 
 view Page() {
   <main
-    class="dark phase-{game.phase.name}"
+    class="dark"
     on.keydown={key_down(event)}
     on.keyup={key_up(event)}
     on.pointerdown={speaker.wake()}
@@ -41,6 +42,7 @@ view Page() {
       :title => <TitleCard/>
       :playing => {}
       :paused => <PauseCard/>
+      :finished => <FinishCard/>
     }
   </main>
 }

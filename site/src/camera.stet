@@ -1,11 +1,22 @@
 import ./point { Point, point }
 import ./room
+import ./run { Run }
 
-// Where the middle of the picture should be, to show the cassette and what's ahead of it.
-pub fn framing(cassette: Point) -> Point {
-  point((cassette.x + 230.0).clamp(640.0, room.width - 500.0), 690.0 + cassette.y * 0.14)
+pub data Camera { center: Point, zoom: F64 = 1.0 }
+
+// Shows the cassette and what's ahead of it, and at the end moves in on the tape player.
+pub fn Camera.framing(run: Run) -> Camera {
+  if run.stance == :home {
+    return Camera { center: room.player_door - point(0.0, 90.0), zoom: 1.5 }
+  }
+
+  at = run.body.at
+  Camera { center: point((at.x + 230.0).clamp(640.0, room.width - 500.0), 690.0 + at.y * 0.14) }
 }
 
-pub fn follow(camera: Point, cassette: Point, seconds: F64) -> Point {
-  camera.mix(framing(cassette), 1.0 - (-4.0 * seconds).exp())
+pub fn Camera.follow(edit self, run: Run, seconds: F64) {
+  goal = Camera.framing(run)
+  share = 1.0 - (-4.0 * seconds).exp()
+  @center = @center.mix(goal.center, share)
+  @zoom += (goal.zoom - @zoom) * share
 }

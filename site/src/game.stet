@@ -1,26 +1,26 @@
 // The state of the game, and the loop that moves it on.
 import router
 import ./autopilot
-import ./camera
+import ./camera { Camera }
 import ./deck { Cue }
 import ./hands { Control, Press }
 import ./notes { FloatingNote }
 import ./run { Run, step_seconds }
 import ./song { Seed, Song }
 
-pub type Phase = title | playing | paused
+pub type Phase = title | playing | paused | finished
 
 pub var phase = Phase.title
 pub var seed = seed_in_address() else random_seed()
 pub var trip = Run()
-pub var view_center = camera.framing(Run().body.at)
+pub var lens = Camera.framing(Run())
 pub var floating: List<FloatingNote> = []
 
 var prefers_stillness = Window.matches_media("(prefers-reduced-motion: reduce)")
 
 pub live music = Song(@seed)
 
-// What should be heard.
+// What should be heard until the finish, where the tape player takes over.
 pub live cue = Cue {
   place: @trip.tape.head(),
   speed: if @phase == :playing { @trip.reel.speed } else { 0.0 },
@@ -46,7 +46,7 @@ pub fn start_new_song() {
 fn reset() {
   @trip = Run()
   @floating = []
-  @view_center = camera.framing(@trip.body.at)
+  @lens = Camera.framing(@trip)
   hands.lift_all()
 }
 
@@ -88,7 +88,7 @@ task animate {
     }
 
     notes.float_on(edit @floating, @music, head, @trip, seconds)
-    @view_center = camera.follow(@view_center, @trip.body.at, seconds)
+    @lens.follow(@trip, seconds)
   }
 }
 
@@ -96,6 +96,7 @@ task animate {
 fn step() {
   if @phase != :title {
     @trip.step(hands.controls)
+    if @trip.stance == :home { @phase = :finished }
   } else if @trip.stance == :home {
     reset()
   } else if not @prefers_stillness {

@@ -1,5 +1,7 @@
 import test_tabs { BrowserTab, css, open_tab, wait }
+import ./autopilot
 import ./deck { Cue }
+import ./run { Controls, Run }
 import ./song { Seed }
 import ./speaker { Speaker }
 
@@ -38,4 +40,35 @@ pub fn catch_hard(tab: BrowserTab) {
   wait(900ms)
   tab.key_up("space")
   tab.key_up("down")
+}
+
+// Plays to the end by the keys, as the autopilot would. Each frame is ten steps of the game, and
+// the run that's returned has been given the same keys, so it says what the page should show. A
+// rough player keeps the brake on and catches late.
+pub fn play_through(tab: BrowserTab, is_rough: Bool = false) -> Run {
+  tab.set_frame_rate(25)
+  wait(40ms)
+  var run = Run(), held = Controls {}
+  while run.stance != :home and run.seconds < 120.0 {
+    var wanted = autopilot.controls(run)
+    if is_rough and run.stance == :flying and run.body.velocity.y < 230.0 {
+      wanted.is_holding = false
+    }
+
+    if is_rough { wanted.is_braking = true }
+    set_key(tab, "space", held.is_holding, wanted.is_holding)
+    set_key(tab, "s", held.is_braking, wanted.is_braking)
+    held = wanted
+    wait(40ms)
+    for _ in 0..10 { run.step(held) }
+  }
+
+  set_key(tab, "space", held.is_holding, false)
+  set_key(tab, "s", held.is_braking, false)
+  run
+}
+
+fn set_key(tab: BrowserTab, key: Str, was_down: Bool, is_down: Bool) {
+  if is_down and not was_down { tab.key_down(key) }
+  if was_down and not is_down { tab.key_up(key) }
 }

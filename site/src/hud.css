@@ -34,7 +34,7 @@ footer { display: grid; grid-template-columns: 140px 1fr 140px; gap: 10px; }
   text-align: center;
   border: 2px solid var(--color);
   border-radius: 16px;
-  background: #120e26d9;
+  background: #120e26f0;
   color: var(--color);
   cursor: pointer;
   touch-action: none;

@@ -2,11 +2,13 @@
 import icons { Icon }
 import ./deck { Cue }
 import ./game
+import ./player
 import ./speaker { Speaker }
 
 var is_muted = false
 
-live cue = if @is_muted { Cue { place: game.cue.place } } else { game.cue }
+live source = if game.phase == :finished { player.cue } else { game.cue }
+live cue = if @is_muted { Cue { place: @source.place } } else { @source }
 
 task load_song {
   restart on game.seed

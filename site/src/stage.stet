@@ -3,6 +3,7 @@ import ./cassette { Cassette }
 import ./game
 import ./gauges { TensionBar }
 import ./notes { FloatingNote }
+import ./player
 import ./point { Point }
 import ./ribbon { Ribbon }
 import ./room
@@ -18,7 +19,7 @@ fn points(line: [Point]) -> Text {
 // The view box is the least that shows. A window of another shape sees more of the room.
 pub view Stage() {
   <svg class="stage" viewBox="-500 -780 1000 1560" role="img" aria-label="The bedroom">
-    <g transform={translation(game.view_center * -1.0)}>
+    <g transform="scale({game.lens.zoom.to_fixed(3)}) {translation(game.lens.center * -1.0)}">
       <Scenery/>
       if game.trip.target() is some(target) { <Target hook={room.hooks[target]}/> }
       for i, note in game.floating key i { <Quaver note={note}/> }
@@ -27,7 +28,9 @@ pub view Stage() {
         id="hero"
         transform="{translation(game.trip.body.at)} rotate({game.trip.body.tilt.to_degrees().to_fixed(1)})"
       >
-        <Cassette reels={game.trip.tape}/>
+        <Cassette
+          reels={if game.phase == :finished { player.machine.tape } else { game.trip.tape }}
+        />
       </g>
       if game.trip.stance == :swinging { <NearGauge run={game.trip}/> }
     </g>

@@ -1,0 +1,54 @@
+import test_tabs { css, wait }
+import ./deck
+import ./helpers { FakeSpeaker, heard, play_through, start_game }
+import ./speaker
+
+with test_tabs, speaker.Speaker = FakeSpeaker {}
+
+test "a clean trip ends with the player rewinding, and playing the whole song" {
+  set_time_limit(120s)
+  tab = start_game()
+  run = play_through(tab)
+  expect run.tuning.percent() > 90
+  expect tab.texts(css("dl div"))
+    == ["Heard in tune {run.tuning.percent()}%", "Creases 0", "Drops 0"]
+  expect tab.is_visible("Mint condition") and tab.count(css(".scars")) == 0
+
+  // A late press of Space mustn't start another game.
+  tab.press("space")
+  wait(200ms)
+  expect heard().speed == -14.0
+  wait(2s)
+  expect heard().speed == 1.0 and heard().place < 100_000
+  wait(24s)
+  expect heard().speed == 0.0 and tab.is_visible("0:24.0 of 0:24.0")
+  tab.click("Play the tape")
+  wait(1s)
+  tab.click("Pause the tape")
+  expect heard().speed == 0.0 and tab.is_visible("0:01.0 of 0:24.0")
+  tab.type("Place in the song", "125")
+  expect heard().speed == 1.0 and heard().place == 1_250_000
+}
+
+test "a rough trip is played with every scar in its place, and each can be picked" {
+  set_time_limit(120s)
+  tab = start_game()
+  run = play_through(tab, is_rough: true)
+  creases = run.tape.creases.sorted_by(crease => crease.from)
+  wait(3s)
+  expect creases.size >= 3 and heard().creases == run.tape.creases
+  expect tab.texts(css("dd")) == ["{run.tuning.percent()}%", "{creases.size}", "{run.drops}"]
+  labels = creases.map(crease => "{time_at(crease.from)} · {crease.tension} g")
+  expect tab.texts(css(".scars button")) == labels
+
+  // The switch leaves the scars out for comparison, and picking one brings them back.
+  tab.click("Scars")
+  expect heard().creases.is_empty() and tab.count(css(".strip .scar")) == 0
+  tab.click(labels[2])
+  expect heard().place == creases[2].from - 100_000 and heard().creases == run.tape.creases
+  wait(1100ms)
+  expect tab.texts(css(".sounding")).has(labels[2])
+
+  tab.click("Swing again")
+  expect heard() == deck.Cue {} and tab.is_visible("0 creases")
+}
