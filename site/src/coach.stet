@@ -12,14 +12,13 @@ pub fn advice(run: Run) -> Text? {
   }
 
   if run.stance == :home { return none }
+  if run.stance == :perched and run.must_let_go { return "Let go, and then hold Throw again." }
   if run.stance == :perched { return "Hold Throw to loop the ringed hook." }
-  if run.strained_at is some(time) and run.seconds < time + seconds_to_read {
-    if run.tape.creases.last() is some(crease) {
-      return "Hard catch! {crease.tension} g creased the song at {time_at(crease.from)}."
-    }
+  if run.was_strained_within(seconds_to_read) and run.tape.creases.last() is some(crease) {
+    return "Hard catch! {crease.tension} g creased the song at {time_at(crease.from)}."
   }
 
-  if run.hook == room.hooks.size - 1 { return "Let go, and land in the tape player!" }
+  if run.hook == room.hooks.size - 1 { return "One last swing, and let go into the tape player!" }
   if run.tape.supply == 0 {
     return "The song has run out, so the reel is locked. Go gently."
   }

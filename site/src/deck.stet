@@ -3,7 +3,12 @@ import ./synth { noise, sine }
 import ./tape { Crease }
 
 // Where the tape is, and how fast it's going, where 1 is the song's own speed.
-pub data Cue { place: Int = 0, speed: F64 = 0.0, creases: List<Crease> = [] }
+pub data Cue {
+  place: Int = 0,
+  speed: F64 = 0.0,
+  creases: List<Crease> = [],
+  is_creasing: Bool = false,
+}
 
 // How badly the tape is damaged at a place, from 0 to 1, or none if it's smooth there. Nothing but
 // the place decides this, so a scar sounds at the same moment every time.
@@ -55,7 +60,7 @@ pub fn Deck.new(take samples: List<F32>, rate: F64) -> Deck { Deck { samples, ra
 
 pub fn Deck.follow(edit self, take cue: Cue) {
   // A fresh crease is already past the head, so the deck makes the noise of it happening.
-  if cue.creases.size > @cue.creases.size { @crunch = 1.0 }
+  if cue.is_creasing and not @cue.is_creasing { @crunch = 1.0 }
   @lag = tape.seconds_at(cue.place) - @seconds
   if @lag.abs() > 0.25 or @speed.abs() < 0.01 {
     @seconds += @lag

@@ -69,3 +69,12 @@ test "a crease changes the sound at its own place, and nowhere else" {
 test "there's silence beyond both ends of the recording" {
   expect sound_at(two_notes(), [], -0.1) == 0.0 and sound_at(two_notes(), [], 9.0) == 0.0
 }
+
+test "the deck crunches as a crease is made, but not when it's told of old ones" {
+  var deck = Deck(two_notes(), 48_000.0)
+  creases = [Crease { from: 0, to: 35_000, tension: 150 }]
+  deck.follow(Cue { place: 35_000, creases })
+  expect deck.listen(100).all(sample => sample == 0.0)
+  deck.follow(Cue { place: 35_000, creases, is_creasing: true })
+  expect deck.listen(100).any(sample => sample > 0.1)
+}

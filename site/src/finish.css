@@ -1,6 +1,5 @@
-/* It comes a moment after the landing, so that a thumb that's still playing doesn't hit a button. */
-section { outline: none; animation: arrive 0.5s 0.8s backwards; }
-@keyframes arrive { from { opacity: 0; pointer-events: none; } }
+section { outline: none; animation: arrive 0.6s ease-out; }
+@keyframes arrive { from { opacity: 0; } }
 
 #condition { font-weight: 800; letter-spacing: 0.1em; text-transform: uppercase; color: #c2331f; }
 

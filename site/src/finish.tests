@@ -9,7 +9,8 @@ test "a clean trip ends with the player rewinding, and playing the whole song" {
   set_time_limit(120s)
   tab = start_game()
   run = play_through(tab)
-  expect run.tuning.percent() > 90
+  expect run.tuning.percent() > 90 and not tab.is_visible("Swing again")
+  wait(1s)
   expect tab.texts(css("dl div"))
     == ["Heard in tune {run.tuning.percent()}%", "Creases 0", "Drops 0"]
   expect tab.is_visible("Mint condition") and tab.count(css(".scars")) == 0
@@ -35,7 +36,7 @@ test "a rough trip is played with every scar in its place, and each can be picke
   tab = start_game()
   run = play_through(tab, is_rough: true)
   creases = run.tape.creases.sorted_by(crease => crease.from)
-  wait(3s)
+  wait(4s)
   expect creases.size >= 3 and heard().creases == run.tape.creases
   expect tab.texts(css("dd")) == ["{run.tuning.percent()}%", "{creases.size}", "{run.drops}"]
   labels = creases.map(crease => "{time_at(crease.from)} · {crease.tension} g")

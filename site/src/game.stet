@@ -8,6 +8,9 @@ import ./notes { FloatingNote }
 import ./run { Run, step_seconds }
 import ./song { Seed, Song }
 
+// After a longer gap than this, in seconds, the game carries on from where it was.
+const longest_frame = 0.1
+
 pub type Phase = title | playing | paused | finished
 
 pub var phase = Phase.title
@@ -25,6 +28,7 @@ pub live cue = Cue {
   place: @trip.tape.head(),
   speed: if @phase == :playing { @trip.reel.speed } else { 0.0 },
   creases: @trip.tape.creases,
+  is_creasing: @phase == :playing and @trip.was_strained_within(longest_frame),
 }
 
 fn seed_in_address() -> Seed? { Seed.of(try router.query("song")?.to_int()) }
@@ -70,6 +74,14 @@ task pause_when_away {
   }
 }
 
+// The card waits a moment, so that a thumb that's still playing doesn't hit one of its buttons.
+task finish {
+  run while @phase == :playing and @trip.stance == :home
+
+  await sleep(900ms)
+  @phase = :finished
+}
+
 task animate {
   run while @phase != :paused
 
@@ -77,8 +89,7 @@ task animate {
   loop {
     now = await Window.next_frame()
 
-    // After a long gap the game carries on from where it was, and doesn't leap ahead.
-    seconds = min(now - last_frame, 100.0) / 1000.0
+    seconds = min((now - last_frame) / 1000.0, longest_frame)
     last_frame = now
     head = @trip.tape.head()
     owed += seconds
@@ -96,7 +107,6 @@ task animate {
 fn step() {
   if @phase != :title {
     @trip.step(hands.controls)
-    if @trip.stance == :home { @phase = :finished }
   } else if @trip.stance == :home {
     reset()
   } else if not @prefers_stillness {

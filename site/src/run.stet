@@ -57,7 +57,7 @@ pub type Run {
   pub readonly seconds: F64 = 0.0,
 
   // When the tension was last over the limit, by `seconds`.
-  pub readonly strained_at: F64? = none,
+  strained_at: F64? = none,
 
   head_at_pencil: Int = 0,
   seconds_grounded: F64 = 0.0,
@@ -72,6 +72,10 @@ pub fn Run.new() -> Run { Run {} }
 pub fn Run.target(self) -> Int? {
   if @stance is :winding(_) | :home { return none }
   room.aim(@body.at, @hook, @stance == :flying and @body.velocity.y > 200.0)
+}
+
+pub fn Run.was_strained_within(self, seconds: F64) -> Bool {
+  @strained_at is some(time) and @seconds < time + seconds
 }
 
 pub fn Run.step(edit self, controls: Controls) {
@@ -216,7 +220,7 @@ fn Run.wind(edit self, winding: Winding) {
   drift = winding.start.velocity * (progress * winding_seconds * (1.0 - progress).powi(4))
   @body = Body {
     at: winding.start.at.mix(pencil, eased(progress * 1.6)) + drift,
-    tilt: winding.start.tilt * (1.0 - share) - 4.0 * tau * share,
+    tilt: (winding.start.tilt.floor_mod(tau) + 3.0 * tau) * (1.0 - share),
   }
 
   @tip = if winding.is_rescue { @body.at } else { pencil }

@@ -46,6 +46,16 @@ test "a pencil winds back five seconds, and holds the cassette until the next pr
   expect run.stance == :swinging and run.hook == 6
 }
 
+test "the cassette spins on every pencil, and not just the first" {
+  var run = Run()
+  pencil = each(5, 10, 15)
+  run.fly_until(it => it.pencil == pencil)
+  run.keep(hold, 4)
+  tilt = run.body.tilt
+  run.keep(hold, 1500)
+  expect (tilt - run.body.tilt).abs() > 2.9 * tau
+}
+
 test "catching a long fall creases the moment that was playing" {
   var run = Run()
   run.keep(hold, 1000)
