@@ -2,6 +2,7 @@
 import icons { Icon }
 import ./cards { Restarts }
 import ./game
+import ./keepsakes { BestTrip, Keepsakes }
 import ./listening { SoundButton }
 import ./playback
 import ./player
@@ -28,7 +29,9 @@ pub view FinishCard() {
     } else {
       <Scars creases={@creases}/>
     }
+    <Keepsakes/>
     <Restarts again="Swing again"/>
+    <BestTrip/>
   </section>
 }
 

@@ -1,19 +1,24 @@
 import test_tabs { css, wait }
 import ./deck
 import ./helpers { FakeSpeaker, heard, play_through, start_game }
+import ./recording
+import ./song
 import ./speaker
+import ./synth
 
 with test_tabs, speaker.Speaker = FakeSpeaker {}
 
 test "a clean trip ends with the player rewinding, and playing the whole song" {
   set_time_limit(120s)
   tab = start_game()
+  tab.store(:local, "side-a", `{"best":{"percent":90,"creases":0}}`)
   run = play_through(tab)
   expect run.tuning.percent() > 90 and not tab.is_visible("Swing again")
   wait(1s)
   expect tab.texts(css("dl div"))
     == ["Heard in tune {run.tuning.percent()}%", "Creases 0", "Drops 0"]
   expect tab.is_visible("Mint condition") and tab.count(css(".scars")) == 0
+  expect tab.is_visible("Your best: {run.tuning.percent()}% in tune, with 0 creases.")
 
   // A late press of Space mustn't start another game.
   tab.press("space")
@@ -34,6 +39,7 @@ test "a clean trip ends with the player rewinding, and playing the whole song" {
 test "a rough trip is played with every scar in its place, and each can be picked" {
   set_time_limit(120s)
   tab = start_game()
+  tab.store(:local, "side-a", `{"best":{"percent":90,"creases":1}}`)
   run = play_through(tab, is_rough: true)
   creases = run.tape.creases.sorted_by(crease => crease.from)
   wait(4s)
@@ -49,6 +55,15 @@ test "a rough trip is played with every scar in its place, and each can be picke
   expect heard().place == creases[2].from - 100_000 and heard().creases == run.tape.creases
   wait(1100ms)
   expect tab.texts(css(".sounding")).has(labels[2])
+
+  expect tab.is_visible("Your best: 90% in tune, with 1 crease.")
+  tab.click("Copy a link")
+  expect tab.copied()?.ends_with("/?song=1") == true
+  tab.click("Save your tape")
+  wait(1s)
+  [file] = tab.downloads()[..] else panic("there should be one download")
+  expect file.name == "Borrowed Bus Home.wav" and file.body.size == 44 + 24 * 32_000 * 2
+  expect file.body == recording.wav(synth.record(song.Song(1)), run.tape.creases)
 
   tab.click("Swing again")
   expect heard() == deck.Cue {} and tab.is_visible("0 creases")

@@ -1,0 +1,1 @@
+.notice { -webkit-user-select: text; user-select: text; overflow-wrap: anywhere; }
