@@ -26,6 +26,7 @@ test "a clean trip ends with the player rewinding, and playing the whole song" {
   expect heard().speed == -14.0
   wait(2s)
   expect heard().speed == 1.0 and heard().place < 100_000
+  expect tab.count(css(".quaver")) > 0
   wait(24s)
   expect heard().speed == 0.0 and tab.is_visible("0:24.0 of 0:24.0")
   tab.click("Play the tape")

@@ -133,7 +133,7 @@ view Cat() {
 }
 
 // The cassette ends up behind this one's door, which is `room.player_door`.
-pub view TapePlayer(solid: Solid) {
+pub view TapePlayer(solid: Solid, thump: F64) {
   live middle = width(solid) / 2.0
 
   <g transform={corner(solid)}>
@@ -156,10 +156,10 @@ pub view TapePlayer(solid: Solid) {
     />
     <path d="M 400 36 v 50" stroke="#ff6b57" stroke-width="7"/>
     for x in [122.0, width(solid) - 122.0] key x.to_fixed(0) {
-      <g class="speaker" transform="translate({x} 226)">
+      <g transform="translate({x} 226)">
         <circle r="86" fill="#2a2140" stroke="#ff6b57" stroke-width="9"/>
-        <circle r="54" fill="#3a3158"/>
-        <circle r="24" fill="#8c82b5"/>
+        <circle r={54.0 + 14.0 * thump} fill="#3a3158"/>
+        <circle r={24.0 + 10.0 * thump} fill="#8c82b5"/>
       </g>
     }
     <rect

@@ -5,6 +5,8 @@ import ./camera { Camera }
 import ./deck { Cue }
 import ./hands { Control, Press }
 import ./notes { FloatingNote }
+import ./point { Point, point }
+import ./reel { Pitch }
 import ./run { Run, step_seconds }
 import ./song { Seed, Song }
 
@@ -66,6 +68,8 @@ pub fn pause() {
   hands.lift_all()
 }
 
+pub fn float_note(at: Point, pitch: Pitch) { @floating.push(FloatingNote { at, pitch }) }
+
 // A key that's let go in another window is never reported.
 task pause_when_away {
   loop {
@@ -98,7 +102,11 @@ task animate {
       owed -= step_seconds
     }
 
-    notes.float_on(edit @floating, @music, head, @trip, seconds)
+    notes.float_on(edit @floating, seconds)
+    if notes.struck(@music, head, @trip.tape.head()) is some(height) {
+      float_note(@trip.body.at - point(70.0, height * 6.0), @trip.reel.pitch())
+    }
+
     @lens.follow(@trip, seconds)
   }
 }

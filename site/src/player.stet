@@ -1,7 +1,10 @@
 // The state of the tape player, from the cassette's arrival until the next game.
 import ./deck { Cue }
 import ./game
+import ./notes
 import ./playback { Playback }
+import ./point { point }
+import ./room
 import ./tape { Tape }
 
 pub var machine = Playback(Tape())
@@ -11,6 +14,13 @@ pub live cue = Cue {
   place: @machine.tape.head(),
   speed: @machine.speed(),
   creases: if @has_scars { @machine.tape.creases } else { [] },
+}
+
+// This jumps to 1 on each beat of the song, and falls back to 0.
+pub live thump = if game.phase == :finished and @machine.transport == :playing {
+  (1.0 - (tape.seconds_at(@machine.tape.head()) * 2.0).floor_mod(1.0)).powi(4)
+} else {
+  0.0
 }
 
 pub fn toggle() { @machine.toggle() }
@@ -26,7 +36,18 @@ task play {
   loop {
     // The deck plays on while the tab is hidden, so a long gap counts in full.
     now = await Window.next_frame()
+    head = @machine.tape.head()
     @machine.advance((now - last_frame) / 1000.0)
     last_frame = now
+    show_note(head, @machine.tape.head())
   }
+}
+
+// Notes rise from the player, from left to right by pitch. One that's on a crease comes out
+// crooked.
+fn show_note(from: Int, to: Int) {
+  height = notes.struck(game.music, from, to) else return
+  is_scarred = @cue.creases.any(crease => crease.covers(to))
+  at = point(room.player_door.x + height * 26.0, room.player.top - 90.0)
+  game.float_note(at, if is_scarred { :sharp } else { :in_tune })
 }

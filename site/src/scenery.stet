@@ -1,7 +1,7 @@
 // Everything in the room that stays still.
 import ./decor { Decor }
 import ./fixtures { Fixture }
-import ./furniture { Bed, Desk, Dresser, TapePlayer, Wardrobe }
+import ./furniture { Bed, Desk, Dresser, Wardrobe }
 import ./room
 
 // The walls run on past the room's ends, to fill a window of any shape.
@@ -17,7 +17,6 @@ pub view Scenery() {
   <Desk solid={room.desk}/>
   <Dresser solid={room.dresser}/>
   <Bed solid={room.bed}/>
-  <TapePlayer solid={room.player}/>
   for i, hook in room.hooks key i { <Fixture hook={hook}/> }
 }
 

@@ -1,5 +1,6 @@
 // The picture of the room, with the cassette and its loop.
 import ./cassette { Cassette }
+import ./furniture { TapePlayer }
 import ./game
 import ./gauges { TensionBar }
 import ./notes { FloatingNote }
@@ -21,6 +22,7 @@ pub view Stage() {
   <svg class="stage" viewBox="-500 -780 1000 1560" role="img" aria-label="The bedroom">
     <g transform="scale({game.lens.zoom.to_fixed(3)}) {translation(game.lens.center * -1.0)}">
       <Scenery/>
+      <TapePlayer solid={room.player} thump={player.thump}/>
       if game.trip.target() is some(target) { <Target hook={room.hooks[target]}/> }
       for i, note in game.floating key i { <Quaver note={note}/> }
       <Loop run={game.trip}/>
