@@ -61,10 +61,10 @@ main {
 /* An insert that's `beside` the room takes one side of the window, and the room moves over. */
 .beside { top: 50%; left: max(12px, 50% - 580px); translate: 0 -50%; width: min(470px, 56%); }
 .stage { transition: translate 0.8s; }
-main:has(.beside) .stage { translate: 280px 0; }
+main:has(.beside) .stage { translate: min(280px, 29vw) 0; }
 
-@media (max-width: 700px) and (orientation: portrait) {
-  .beside { inset: auto 10px 10px; translate: none; width: auto; max-height: 72%; }
+@media (orientation: portrait) {
+  .beside { inset: auto 10px 10px; translate: none; width: auto; max-width: 520px; max-height: 72%; margin-inline: auto; }
   main:has(.beside) .stage { translate: 0 -26%; }
 }
 

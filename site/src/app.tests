@@ -111,3 +111,32 @@ test "starting over gives a fresh copy of the song, and New song gives another" 
   tab.click("New song")
   expect not tab.is_visible("Paused") and speaker.Speaker.load.calls[1].args.seed != 1
 }
+
+test "on a phone, the controls fit, and two thumbs work them at once" {
+  set_time_limit(120s)
+  (width, height) = each((360, 740), (740, 360))
+  tab = start_game()
+  tab.set_frame_rate(10)
+  tab.resize(width, height)
+  boxes = tab.bounding_boxes(css(".hud header, .gauges, #brake, #throw"))
+  for i, box in boxes {
+    expect box.x >= 0.0 and box.x + box.width <= F64(width) and box.y + box.height <= F64(height)
+    expect not boxes[..i].any(other => other.overlaps(box))
+  }
+
+  expect not tab.overflows_horizontally(css(".gauges, .hud header"))
+  tab.finger_down(css("#throw"), 30.0, 30.0, finger: 1)
+  tab.finger_down(css("#brake"), 30.0, 30.0, finger: 2)
+  wait(600ms)
+  expect has_loop(tab) and tab.attribute(css("#gauge .band"), "x") == "50.0"
+  tab.finger_up(finger: 2)
+  wait(600ms)
+  expect has_loop(tab) and tab.attribute(css("#gauge .band"), "x") == "10.0"
+}
+
+test "nothing that's clicked or pressed at random breaks the page" {
+  set_time_limit(120s)
+  tab = open_tab("/")
+  tab.set_frame_rate(4)
+  tab.run_random_steps(30)
+}

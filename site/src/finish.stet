@@ -29,8 +29,8 @@ pub view FinishCard() {
     } else {
       <Scars creases={@creases}/>
     }
-    <Keepsakes/>
     <Restarts again="Swing again"/>
+    <Keepsakes/>
     <BestTrip/>
   </section>
 }

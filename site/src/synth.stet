@@ -50,7 +50,7 @@ fn add_note(edit mix: [F64], note: Note) {
 fn wave(voice: Voice, cycles: F64, time: F64, sample: Int) -> F64 {
   match voice {
     :lead => {
-      phase = cycles + 0.25 * min(time * 2.0, 1.0) * sine(time * 5.5)
+      phase = cycles + 0.12 * min(time * 2.0, 1.0) * sine(time * 5.5)
       sine(phase + (0.12 + 0.14 * decay(time, 0.15)) * sine(phase * 2.0)) * decay(time, 1.4)
     }
     :keys => sine(cycles + 0.26 * decay(time, 0.3) * sine(cycles)) * decay(time, 0.9)
