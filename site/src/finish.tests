@@ -45,7 +45,7 @@ test "a rough trip is played with every scar in its place, and each can be picke
   creases = run.tape.creases.sorted_by(crease => crease.from)
   wait(4s)
   expect creases.size >= 3 and heard().creases == run.tape.creases
-  expect tab.texts(css("dd")) == ["{run.tuning.percent()}%", "{creases.size}", "{run.drops}"]
+  expect tab.texts(css("dd")) == ["{run.tuning.percent()}%", "{creases.size}", "1"]
   labels = creases.map(crease => "{time_at(crease.from)} · {crease.tension} g")
   expect tab.texts(css(".scars button")) == labels
 

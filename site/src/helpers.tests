@@ -44,7 +44,7 @@ pub fn catch_hard(tab: BrowserTab) {
 
 // Plays to the end by the keys, as the autopilot would. Each frame is ten steps of the game, and
 // the run that's returned has been given the same keys, so it says what the page should show. A
-// rough player keeps the brake on and catches late.
+// rough player drops the cassette once, keeps the brake on and catches late.
 pub fn play_through(tab: BrowserTab, is_rough: Bool = false) -> Run {
   tab.set_frame_rate(25)
   wait(40ms)
@@ -55,6 +55,7 @@ pub fn play_through(tab: BrowserTab, is_rough: Bool = false) -> Run {
       wanted.is_holding = false
     }
 
+    if is_rough and run.stance == :flying and run.drops == 0 { wanted.is_holding = false }
     if is_rough { wanted.is_braking = true }
     set_key(tab, "space", held.is_holding, wanted.is_holding)
     set_key(tab, "s", held.is_braking, wanted.is_braking)

@@ -21,8 +21,8 @@ test "before the first throw, the song is on the left reel and the leader on the
   expect number(tab, "#gauge .too-hard", "x") == 130.0
 
   // The packs' areas, less the hubs', are as 240 is to 170.
-  expect number(tab, ".cassette g:nth-of-type(1) > .pack", "r") == 17.2
-  expect number(tab, ".cassette g:nth-of-type(2) > .pack", "r") == 14.9
+  expect number(tab, ".cassette [transform^='translate(-22'] > .pack", "r") == 17.2
+  expect number(tab, ".cassette [transform^='translate(22'] > .pack", "r") == 14.9
 }
 
 test "a second of smooth swinging plays a second of the song, which is four parts in 96" {

@@ -26,3 +26,7 @@ test "stopping holds the place, even during the rewind" {
   playback.advance(1.0)
   expect playback.tape.head() == 800_000
 }
+
+expect [0, 1, 2, 3, 5, 6].map(count => Text(condition(count))) == [
+  "Mint condition", "Lightly worn", "Lightly worn", "Well loved", "Well loved", "Thoroughly chewed",
+]

@@ -1,3 +1,5 @@
+import ./run { Controls }
+
 // This hangs straight down, with 80 cm in the air, of which 30 are the song.
 const hanging = Ribbon {
   start: point(-11.0, 400.0),
@@ -24,4 +26,16 @@ test "tape that's on a reel isn't drawn" {
   expect hanging.line(300_000, 350_000).is_empty()
   expect hanging.line(-600_000, -500_000).is_empty()
   expect Ribbon { ..hanging, air: 0 }.song().is_empty()
+}
+
+test "in a swing, the middle of the loop lies over the hook, and its ends are at the cassette" {
+  var run = Run()
+  for _ in 0..400 { run.step(Controls { is_holding: true }) }
+  ribbon = Ribbon.of(run)
+  middle = run.tape.head() - run.tape.air / 2
+  over_hook = ribbon.line(middle, middle + 1)[0] - point(800.0, 290.0)
+  expect over_hook.length().is_near(11.0, 0.1) and over_hook.y < -10.0
+  for end in [ribbon.song().last(), ribbon.leader().first()] {
+    expect end is some(at) and (at - run.body.at).length() < 45.0
+  }
 }
