@@ -82,6 +82,12 @@ pub fn Run.step(edit self, controls: Controls) {
   // The tape only creases in a step whose tension, as the gauge is given it, is over the limit.
   claim if @tension <= tape.tension_limit { @tape.creases == old @tape.creases }
 
+  // In such a step, the song that's in the air beside the brake does crease, and nothing else does.
+  claim every place in 0..tape.song_length {
+    is_pulled = @tension > tape.tension_limit and (old @tape).is_beside_brake(place)
+    @tape.is_creased_at(place) == ((old @tape).is_creased_at(place) or is_pulled)
+  }
+
   // Nothing that happens in the room moves a crease, or takes one away.
   claim @tape.creases.size >= old @tape.creases.size
   claim every i, before in old @tape.creases {

@@ -52,6 +52,10 @@ pub fn Tape.head(self) -> Int {
 
 pub fn Tape.is_creased_at(self, place: Int) -> Bool { @creases.any(crease => crease.covers(place)) }
 
+pub spec fn Tape.is_beside_brake(self, place: Int) -> Bool {
+  @head() - min(@air, crease_length) <= place < @head()
+}
+
 // Lets tape off the supply reel into the air, which plays it.
 pub fn Tape.pay_out(edit self, length: Size) {
   claim @head() == min(old @head() + length, song_length)
@@ -88,16 +92,14 @@ pub fn Tape.wind_back(edit self, length: Size) {
 
 // Puts the loop under tension. This is the only function that changes the creases.
 pub fn Tape.strain(edit self, tension: Int) {
-  spec head = old @head()
   claim @supply == old @supply and @air == old @air
   claim if tension <= tension_limit { identical(self, old self) }
 
   // A place is creased afterward just if it was already, or if it's in the air beside the brake and
   // the tension has passed the limit.
   claim every place in 0..song_length {
-    is_pulled = head - min(@air, crease_length) <= place < head
-    @is_creased_at(place)
-      == ((old self).is_creased_at(place) or (is_pulled and tension > tension_limit))
+    is_pulled = tension > tension_limit and @is_beside_brake(place)
+    @is_creased_at(place) == ((old self).is_creased_at(place) or is_pulled)
   }
 
   // No crease moves, shrinks or heals.
