@@ -42,21 +42,25 @@ pub fn catch_hard(tab: BrowserTab) {
   tab.key_up("down")
 }
 
-// Plays to the end by the keys, as the autopilot would. Each frame is ten steps of the game, and
-// the run that's returned has been given the same keys, so it says what the page should show. A
-// rough player drops the cassette once, keeps the brake on and catches late.
+// Plays to the end as the autopilot would. A rough player drops the cassette once, keeps the brake
+// on and catches late.
 pub fn play_through(tab: BrowserTab, is_rough: Bool = false) -> Run {
+  play_as(tab, run => if is_rough { rough_controls(run) } else { autopilot.controls(run) })
+}
+
+fn rough_controls(run: Run) -> Controls {
+  is_waiting = run.stance == :flying and (run.body.velocity.y < 230.0 or run.drops == 0)
+  Controls { is_holding: autopilot.controls(run).is_holding and not is_waiting, is_braking: true }
+}
+
+// Plays from the first pencil to the end by the keys. Each frame is ten steps of the game, and the
+// run that's returned has been given the same keys, so it says what the page should show.
+pub fn play_as(tab: BrowserTab, player: fn(Run) -> Controls) -> Run {
   tab.set_frame_rate(25)
   wait(40ms)
   var run = Run(), held = Controls {}
   while run.stance != :home and run.seconds < 120.0 {
-    var wanted = autopilot.controls(run)
-    if is_rough and run.stance == :flying and run.body.velocity.y < 230.0 {
-      wanted.is_holding = false
-    }
-
-    if is_rough and run.stance == :flying and run.drops == 0 { wanted.is_holding = false }
-    if is_rough { wanted.is_braking = true }
+    wanted = player(run)
     set_key(tab, "space", held.is_holding, wanted.is_holding)
     set_key(tab, "s", held.is_braking, wanted.is_braking)
     held = wanted
