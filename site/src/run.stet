@@ -94,6 +94,17 @@ pub fn Run.step(edit self, controls: Controls) {
     @tape.creases[i].from == before.from and @tape.creases[i].to >= before.to
   }
 
+  // A hard catch is one unbroken spell over the limit. Once it's over, its crease never changes.
+  spec was_in_catch = old @tension > tape.tension_limit
+  claim every i, before in old @tape.creases {
+    @tape.creases[i] == before or (was_in_catch and i == old @tape.creases.size - 1)
+  }
+
+  // A new catch starts a crease of its own, whatever creases are there already.
+  claim if not was_in_catch and (old @tape).is_creased_by(@tension) {
+    @tape.creases == old @tape.creases + [(old @tape).fresh_crease(@tension)]
+  }
+
   @seconds += step_seconds
   @reel.work_brake(controls.is_braking, step_seconds)
   @work_loop(controls.is_holding)

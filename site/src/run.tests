@@ -97,3 +97,36 @@ test "any play keeps the rules" (moves: List<(Controls, u8)>) {
   run.fly_until(it => it.stance == :home)
   expect run.stance == :home
 }
+
+// Each try is how many steps to hold for, how many to fall for, and whether to catch with the
+// brake.
+type Tries = List<(u8, u8, Bool)> where it.size <= 6
+
+// Steps the game, and keeps its own record of the catches from the gauge and the tape counter.
+fn Run.watch(edit self, controls: Controls, steps: Int, edit catches: List<tape.Crease>) {
+  for _ in 0..steps {
+    (was_hard, head) = (@tension > 130, @tape.head())
+    @step(controls)
+    if @tension > 130 {
+      if not was_hard {
+        catches.push(tape.Crease { from: head - 35_000, to: head, tension: 0 })
+      }
+
+      edit latest = catches[catches.size - 1]
+      latest.to = head
+      latest.tension = max(latest.tension, @tension)
+    }
+
+    expect @tape.creases == catches
+  }
+}
+
+test "however a stretch is retried, each spell over the limit is one crease" (tries: Tries) {
+  var run = Run(), catches = List<tape.Crease>()
+  for (held, fallen, is_braking) in tries {
+    run.watch(hold, 200 + Int(held), edit catches)
+    run.watch(hands_off, 70 + Int(fallen) / 2, edit catches)
+    run.watch(Controls { is_holding: true, is_braking }, 225, edit catches)
+    while run.stance != :perched { run.watch(hands_off, 100, edit catches) }
+  }
+}

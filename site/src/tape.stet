@@ -56,6 +56,16 @@ pub spec fn Tape.is_beside_brake(self, place: Int) -> Bool {
   @head() - min(@air, crease_length) <= place < @head()
 }
 
+// It takes a tension over the limit, and some song in the air.
+pub spec fn Tape.is_creased_by(self, tension: Int) -> Bool {
+  tension > tension_limit and @air > 0 and @head() > 0
+}
+
+// What a single step at this tension would leave on smooth tape.
+pub spec fn Tape.fresh_crease(self, tension: Int) -> Crease {
+  Crease { from: @head() - min(min(@air, @head()), crease_length), to: @head(), tension }
+}
+
 // Lets tape off the supply reel into the air, which plays it.
 pub fn Tape.pay_out(edit self, length: Size) {
   claim @head() == min(old @head() + length, song_length)

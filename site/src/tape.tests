@@ -47,6 +47,33 @@ test "a crease stays at its place when the tape is wound back and creased earlie
     == [(465_000, 500_000), (165_000, 200_000)]
 }
 
+// Catches begin in the song's first 7 cm, so that they often overlap. Each step of one pays out
+// some tape, and then pulls this many grams more than 131.
+data Catch { start: u16, steps: List<(u8, u8)> } where not steps.is_empty()
+
+fn Tape.make(edit self, hard_catch: Catch) {
+  @wind_back(song_length)
+  @pay_out(Int(hard_catch.start) + 1)
+  for (length, excess) in hard_catch.steps {
+    @pay_out(Int(length) * 20)
+    @strain(131 + Int(excess))
+  }
+
+  @strain(130)
+}
+
+test "each catch leaves just the crease that it would on a fresh tape" (catches: List<Catch>) {
+  var tape = swinging_at(0), expected = List<Crease>()
+  for hard_catch in catches {
+    var fresh = swinging_at(0)
+    fresh.make(hard_catch)
+    expect fresh.creases.size == 1
+    expected.extend(fresh.creases)
+    tape.make(hard_catch)
+    expect tape.creases == expected
+  }
+}
+
 test "the leader has no song on it to crease" {
   var tape = swinging_at(0)
   tape.strain(400)
