@@ -4,7 +4,7 @@ import ./body { Body, grams, gravity }
 import ./point { Point, eased, point }
 import ./reel { Reel }
 import ./room
-import ./tape { Tape }
+import ./tape { Crease, Tape }
 import ./tuning { Tuning }
 
 // Steps all have this length, so that the game is the same on every screen.
@@ -65,6 +65,7 @@ pub type Run {
   // The press that caught a pencil mustn't also leap off it.
   pub readonly must_let_go: Bool = false,
 }
+  claim if @tape.is_creasing { @tension > tape.tension_limit }
 
 pub fn Run.new() -> Run { Run {} }
 
@@ -103,6 +104,18 @@ pub fn Run.step(edit self, controls: Controls) {
   // A new catch starts a crease of its own, whatever creases are there already.
   claim if not was_in_catch and (old @tape).is_creased_by(@tension) {
     @tape.creases == old @tape.creases + [(old @tape).fresh_crease(@tension)]
+  }
+
+  // While the catch goes on, and the tape hasn't jumped, that crease follows the head and keeps the
+  // worst tension.
+  claim @tape.is_creasing == (old @tape).is_creased_by(@tension)
+  claim if old @tape.is_creasing and @tape.is_creasing {
+    last = old @tape.creases.size - 1
+    (before, fresh) = (old @tape.creases[last], (old @tape).fresh_crease(@tension))
+    if before.from <= fresh.from <= before.to <= fresh.to {
+      grown = Crease { from: before.from, to: fresh.to, tension: max(before.tension, @tension) }
+      @tape.creases == old @tape.creases[..last] + [grown]
+    }
   }
 
   @seconds += step_seconds

@@ -103,13 +103,13 @@ test "any play keeps the rules" (moves: List<(Controls, u8)>) {
 type Tries = List<(u8, u8, Bool)> where it.size <= 6
 
 // Steps the game, and keeps its own record of the catches from the gauge and the tape counter.
-fn Run.watch(edit self, controls: Controls, steps: Int, edit catches: List<tape.Crease>) {
+fn Run.watch(edit self, controls: Controls, steps: Int, edit catches: List<Crease>) {
   for _ in 0..steps {
     (was_hard, head) = (@tension > 130, @tape.head())
     @step(controls)
     if @tension > 130 {
       if not was_hard {
-        catches.push(tape.Crease { from: head - 35_000, to: head, tension: 0 })
+        catches.push(Crease { from: head - 35_000, to: head, tension: 0 })
       }
 
       edit latest = catches[catches.size - 1]
@@ -122,7 +122,7 @@ fn Run.watch(edit self, controls: Controls, steps: Int, edit catches: List<tape.
 }
 
 test "however a stretch is retried, each spell over the limit is one crease" (tries: Tries) {
-  var run = Run(), catches = List<tape.Crease>()
+  var run = Run(), catches = List<Crease>()
   for (held, fallen, is_braking) in tries {
     run.watch(hold, 200 + Int(held), edit catches)
     run.watch(hands_off, 70 + Int(fallen) / 2, edit catches)

@@ -19,7 +19,8 @@ pub const tension_limit = 130
 // A hard catch creases this much of the tape that has just come through the brake.
 const crease_length = 35_000
 
-// The places `from..to` are damaged, and `tension` is the worst that they have borne.
+// What one hard catch did. It damaged the places `from..to`, and `tension` was its worst. Creases
+// may overlap.
 pub data Crease { from: Int, to: Int, tension: Int }
 
 pub fn Crease.covers(self, place: Int) -> Bool { @from <= place < @to }
@@ -30,12 +31,18 @@ pub type Tape {
   pub readonly supply: Int,
   pub readonly air: Int,
   pub readonly take_up: Int,
+
+  // These are in the order of their catches.
   pub readonly creases: List<Crease>,
+
+  // The catch that made the last crease is still going on.
+  pub readonly is_creasing: Bool = false,
 }
   claim @supply + @air + @take_up == total_length
   claim 0 <= @supply <= song_length and @air >= 0 and @take_up >= 0
   claim every crease in @creases { 0 <= crease.from < crease.to <= song_length }
   claim every crease in @creases { crease.tension > tension_limit }
+  claim if @is_creasing { not @creases.is_empty() }
 
 pub fn Tape.new() -> Tape {
   claim result.head() == 0 and result.air == 0 and result.creases.is_empty()
@@ -100,10 +107,12 @@ pub fn Tape.wind_back(edit self, length: Size) {
   @air -= wound - from_reel
 }
 
-// Puts the loop under tension. This is the only function that changes the creases.
+// Puts the loop under tension for one step. A hard catch is an unbroken run of steps over the
+// limit. This is the only function that changes the creases.
 pub fn Tape.strain(edit self, tension: Int) {
   claim @supply == old @supply and @air == old @air
-  claim if tension <= tension_limit { identical(self, old self) }
+  claim if tension <= tension_limit { identical(self, Tape { ..old self, is_creasing: false }) }
+  claim @is_creasing == @is_creased_by(tension)
 
   // A place is creased afterward just if it was already, or if it's in the air beside the brake and
   // the tension has passed the limit.
@@ -120,12 +129,20 @@ pub fn Tape.strain(edit self, tension: Int) {
       and @creases[i].tension >= before.tension
   }
 
+  // Only the crease of a catch that's still going on can change at all.
+  claim every i, before in old @creases {
+    @creases[i] == before or (old @is_creasing and i == old @creases.size - 1)
+  }
+
   to = @head()
   from = max(to - min(@air, crease_length), 0)
-  if tension <= tension_limit or from == to { return }
+  is_same_catch = @is_creasing
+  @is_creasing = tension > tension_limit and from < to
+  if not @is_creasing { return }
 
-  // One catch lasts for many steps, and should leave one crease.
-  if @creases.last() is some(last) and last.from <= from <= last.to {
+  // One catch lasts for many steps, and should leave one crease. No step of the game moves the tape
+  // far enough to leave a gap, but a crease must never be stretched across one.
+  if is_same_catch and @creases.last() is some(last) and last.from <= from <= last.to {
     grown = Crease { from: last.from, to: max(last.to, to), tension: max(last.tension, tension) }
     @creases[@creases.size - 1] = grown
   } else {

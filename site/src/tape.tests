@@ -38,6 +38,19 @@ test "one long catch leaves one crease, which remembers its worst tension" {
   expect tape.creases == [Crease { from: 465_000, to: 520_000, tension: 260 }]
 }
 
+test "one step at the limit ends a catch, so the next pull starts another crease" {
+  var tape = swinging_at(500_000)
+  for tension in [260, 130, 131] {
+    tape.strain(tension)
+    tape.pay_out(10_000)
+  }
+
+  expect tape.creases == [
+    Crease { from: 465_000, to: 500_000, tension: 260 },
+    Crease { from: 485_000, to: 520_000, tension: 131 },
+  ]
+}
+
 test "a crease stays at its place when the tape is wound back and creased earlier on" {
   var tape = swinging_at(500_000)
   tape.strain(200)
