@@ -10,17 +10,34 @@ pub data Cue {
   is_creasing: Bool = false,
 }
 
+// How badly one crease damages a place that it covers. The damage fades in and out at its ends.
+fn damage_from(crease: Crease, place: Int) -> F64 {
+  edge = F64(min(place - crease.from, crease.to - place)) / 4000.0
+  depth = 0.65 + F64(crease.tension - tape.tension_limit) / 150.0
+  min(edge, 1.0) * min(depth, 1.0)
+}
+
+spec fn is_worst_damage(damage: F64, creases: [Crease], place: Int) -> Bool {
+  creases.any(crease => crease.covers(place) and damage_from(crease, place) == damage)
+    and not creases.any(crease => crease.covers(place) and damage_from(crease, place) > damage)
+}
+
 // How badly the tape is damaged at a place, from 0 to 1, or none if it's smooth there. Nothing but
 // the place decides this, so a scar sounds at the same moment every time.
 fn damage_at(creases: [Crease], place: Int) -> F64? {
   claim (result is not none) == creases.any(crease => crease.from <= place < crease.to)
+  claim if result is some(damage) { is_worst_damage(damage, creases, place) }
 
   var worst: F64? = none
-  for crease in creases {
+  for i, crease in creases {
+    invariant match worst {
+      some(so_far) => is_worst_damage(so_far, creases[..i], place)
+      none => not creases[..i].any(earlier => earlier.covers(place))
+    }
+
     if not crease.covers(place) { continue }
-    edge = F64(min(place - crease.from, crease.to - place)) / 4000.0
-    depth = 0.65 + F64(crease.tension - tape.tension_limit) / 150.0
-    worst = max(worst else 0.0, min(edge, 1.0) * min(depth, 1.0))
+    damage = damage_from(crease, place)
+    worst = max(worst else damage, damage)
   }
 
   worst

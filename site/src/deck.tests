@@ -66,6 +66,39 @@ test "a crease changes the sound at its own place, and nowhere else" {
   expect change / 12_800.0 > 0.15
 }
 
+// These lie in the song's first 1.3 seconds, so that they often overlap.
+data Scar { from: u16, length: u16, excess: u8 }
+
+fn Scar.crease(self) -> Crease {
+  Crease { from: @from, to: Int(@from) + @length + 1, tension: 131 + Int(@excess) }
+}
+
+test "a crease is heard only where it's the worst, whenever it was made" (
+  older: List<Scar>,
+  scar: Scar,
+) {
+  samples = List.filled_by(43_000, i => F32(noise(i)))
+  (before, crease) = (older.map(Scar.crease), scar.crease())
+  for place in 0..132_000 by 997 {
+    seconds = (F64(place) + 0.5) / 100_000.0
+    is_worst = crease.covers(place)
+      and before.all(
+        other => not other.covers(place) or damage_from(other, place) < damage_from(crease, place)
+      )
+    expected = sound_at(samples, if is_worst { [crease] } else { before }, seconds)
+    expect sound_at(samples, before + [crease], seconds) == expected
+    expect sound_at(samples, [crease] + before, seconds) == expected
+  }
+}
+
+test "where a harder and a lighter crease overlap, the harder is heard" {
+  samples = two_notes()
+  light = Crease { from: 100_000, to: 200_000, tension: 135 }
+  hard = Crease { ..light, tension: 160 }
+  expect sound_at(samples, [light], 1.501) != sound_at(samples, [hard], 1.501)
+  expect sound_at(samples, [hard, light], 1.501) == sound_at(samples, [hard], 1.501)
+}
+
 test "there's silence beyond both ends of the recording" {
   expect sound_at(two_notes(), [], -0.1) == 0.0 and sound_at(two_notes(), [], 9.0) == 0.0
 }
