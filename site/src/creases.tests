@@ -98,6 +98,18 @@ test "the tape player lists, counts and saves overlapping creases one by one" {
   expect file.body == recording.wav(synth.record(Song(1)), [Try.a.crease, Try.b.crease])
 }
 
+// A saved trip has only its count, and may be from when overlapping catches counted as one.
+test "a saved best trip is kept when the same playing now counts more creases" {
+  set_time_limit(120s)
+  tab = make_tries([:a, :a])
+  tab.store(:local, "side-a", `{"best":{"percent":98,"creases":1}}`)
+  wait_for_pencil(tab)
+  _ = play_through(tab)
+  wait(1s)
+  expect tab.texts(css("dd")) == ["98%", "2", "2"]
+  expect tab.is_visible("Your best: 98% in tune, with 1 crease.")
+}
+
 // This player never brakes, so the song runs out, and from then on they catch late.
 fn late_once_silent(run: Run) -> Controls {
   is_waiting = run.tape.supply == 0 and run.stance == :flying and run.body.velocity.y < 300.0
