@@ -1,7 +1,7 @@
 // The tape player at the finish. It moves the same tape that crossed the room, by the same rules.
 import ./tape { Tape }
 
-const rewind_speed = -14.0
+const rewind_speed = 14.0
 
 pub type Transport = rewinding | playing | stopped
 
@@ -10,13 +10,14 @@ pub type Playback { pub readonly tape: Tape, pub readonly transport: Transport }
 // The player rewinds the cassette that it's given, and then plays it.
 pub fn Playback.new(take cassette: Tape) -> Playback {
   claim result.tape.creases == cassette.creases
+  claim result.transport == :rewinding and result.tape.head() == cassette.head()
 
   Playback { tape: cassette, transport: :rewinding }
 }
 
 pub fn Playback.speed(self) -> F64 {
   match @transport {
-    :rewinding => rewind_speed
+    :rewinding => -rewind_speed
     :playing => 1.0
     :stopped => 0.0
   }
@@ -25,14 +26,38 @@ pub fn Playback.speed(self) -> F64 {
 pub fn Playback.advance(edit self, seconds: F64) {
   claim @tape.creases == old @tape.creases
 
-  length = (@speed() * seconds * F64(tape.per_second)).round()
-  @seek(@tape.head() + length.to_int_clamped(-tape.song_length, tape.song_length))
-  if @transport == :rewinding and @tape.head() == 0 { @transport = :playing }
-  if @transport == :playing and @tape.supply == 0 { @transport = :stopped }
+  // Left alone, it rewinds to the very start before it plays, and plays to the very end.
+  claim match old @transport {
+    :rewinding => @transport == if @tape.head() == 0 { :playing } else { :rewinding }
+    :playing => @transport == if @tape.head() == tape.song_length { :stopped } else { :playing }
+    :stopped => @transport == :stopped and @tape.head() == old @tape.head()
+  }
+
+  // It plays at the song's own speed, so nothing is skipped.
+  claim if old @transport == :playing {
+    @tape.head() == min(old @tape.head() + tape.length_of(seconds), tape.song_length)
+  }
+
+  claim if old @transport == :rewinding {
+    @tape.head() == max(old @tape.head() - tape.length_of(rewind_speed * seconds), 0)
+  }
+
+  match @transport {
+    :rewinding => {
+      @seek(@tape.head() - tape.length_of(rewind_speed * seconds))
+      if @tape.head() == 0 { @transport = :playing }
+    }
+    :playing => {
+      @seek(@tape.head() + tape.length_of(seconds))
+      if @tape.supply == 0 { @transport = :stopped }
+    }
+    :stopped => {}
+  }
 }
 
 pub fn Playback.play_from(edit self, place: Int) {
   claim @tape.head() == place.clamp(0, tape.song_length) and @tape.creases == old @tape.creases
+  claim @transport == :playing
 
   @seek(place)
   @transport = :playing
@@ -41,6 +66,10 @@ pub fn Playback.play_from(edit self, place: Int) {
 // Pressing play at the end of the song starts it again.
 pub fn Playback.toggle(edit self) {
   claim @tape.creases == old @tape.creases
+  claim @transport == if old @transport == :stopped { :playing } else { :stopped }
+
+  spec starts_again = old @transport == :stopped and old @tape.head() == tape.song_length
+  claim @tape.head() == if starts_again { 0 } else { old @tape.head() }
 
   if @transport != :stopped {
     @transport = :stopped
@@ -53,6 +82,35 @@ fn Playback.seek(edit self, place: Int) {
   ahead = place.clamp(0, tape.song_length) - @tape.head()
   if ahead >= 0 { @tape.pay_out(ahead) } else { @tape.wind_back(-ahead) }
   @tape.fit_loop(0)
+}
+
+// Nothing calls this. It proves that a player that's left alone plays over every place in the song,
+// wherever the cassette had got to, and at any rate up to 1,000 frames a second.
+pub fn plays_over(take cassette: Tape, place: Int, frame_seconds: F64) -> Bool {
+  require 0 <= place < tape.song_length and frame_seconds >= 0.001
+
+  claim result
+  claim terminates
+
+  var playback = Playback(cassette)
+  while playback.transport == :rewinding {
+    invariant playback.transport == :rewinding
+      or (playback.transport == :playing and playback.tape.head() == 0)
+    decreases playback.tape.head() + if playback.transport == :rewinding { 1 } else { 0 }
+
+    playback.advance(frame_seconds)
+  }
+
+  while playback.transport == :playing {
+    invariant playback.transport == :playing and playback.tape.head() <= place
+    decreases playback.tape.supply
+
+    from = playback.tape.head()
+    playback.advance(frame_seconds)
+    if from <= place < playback.tape.head() { return true }
+  }
+
+  false
 }
 
 // What a record shop would write on the case.

@@ -27,6 +27,19 @@ test "stopping holds the place, even during the rewind" {
   expect playback.tape.head() == 800_000
 }
 
+test "a stopped player holds its place however long it waits" {
+  var playback = arrived()
+  playback.toggle()
+  playback.advance(each(1e300, F64.infinity()))
+  expect playback.tape.head() == 1_400_000
+}
+
+test "a tab that was hidden through the rewind still plays the song from its start" {
+  var playback = arrived()
+  playback.advance(3600.0)
+  expect playback.tape.head() == 0 and playback.transport == :playing
+}
+
 expect [0, 1, 2, 3, 5, 6].map(count => Text(condition(count))) == [
   "Mint condition", "Lightly worn", "Lightly worn", "Well loved", "Well loved", "Thoroughly chewed",
 ]

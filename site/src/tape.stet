@@ -165,3 +165,13 @@ pub fn Tape.in_centimeters(self) -> Centimeters {
 }
 
 pub fn seconds_at(place: Int) -> F64 { F64(place) / F64(per_second) }
+
+// How much tape holds this many seconds, to the nearest micrometer, and at most the whole song.
+pub fn length_of(seconds: F64) -> Size {
+  claim result <= song_length
+  claim if 0.0 <= seconds <= 24.0 { (F64(result) - seconds * F64(per_second)).abs() <= 0.501 }
+  claim if seconds >= 24.0 { result == song_length }
+  claim if seconds >= 0.001 { result >= 100 }
+
+  (seconds * F64(per_second)).round().to_int_clamped(0, song_length)
+}

@@ -94,3 +94,10 @@ test "the leader has no song on it to crease" {
 }
 
 expect swinging_at(5_000).in_centimeters() == Centimeters { supply: 239, air: 81, take_up: 90 }
+
+test length_of {
+  0.016     => 1600
+  0.000_016 => 2
+  -1.0      => 0
+  3600.0    => 2_400_000
+}
