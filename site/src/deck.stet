@@ -12,8 +12,16 @@ pub data Cue {
 
 // How badly one crease damages a place that it covers. The damage fades in and out at its ends.
 fn damage_from(crease: Crease, place: Int) -> F64 {
+  // Every crease that a Tape can hold does plain damage, once the head is 4 mm into it.
+  claim if 0 <= crease.from
+      and crease.to <= tape.song_length
+      and crease.tension > tape.tension_limit {
+    if crease.from + 4000 <= place <= crease.to - 4000 { 0.65 <= result <= 1.0 }
+  }
+
   edge = F64(min(place - crease.from, crease.to - place)) / 4000.0
   depth = 0.65 + F64(crease.tension - tape.tension_limit) / 150.0
+  prove if crease.tension > tape.tension_limit { depth >= 0.655 }
   min(edge, 1.0) * min(depth, 1.0)
 }
 
@@ -43,17 +51,33 @@ fn damage_at(creases: [Crease], place: Int) -> F64? {
   worst
 }
 
-// What's on the tape, `seconds` into the song. A crease makes it warble, drop out and crackle.
+// What's on the tape, `seconds` into the song. This is what's played and what's saved.
 pub fn sound_at(samples: [F32], creases: [Crease], seconds: F64) -> F64 {
-  place = (seconds * F64(tape.per_second)).floor().to_int_clamped(-1, tape.song_length)
-  damage = damage_at(creases, place) else return recorded_at(samples, seconds)
+  // Smooth tape has just what was recorded. Creased tape has the worst damage that's at this place.
+  claim if is_smooth_at(creases, seconds) { identical(result, recorded_at(samples, seconds)) }
+  claim is_smooth_at(creases, seconds) or any worst: F64 {
+    is_worst_damage(worst, creases, tape.place_at(seconds))
+      and identical(result, damaged_at(samples, worst, seconds))
+  }
+
+  damage = damage_at(creases, tape.place_at(seconds)) else return recorded_at(samples, seconds)
+  damaged_at(samples, damage, seconds)
+}
+
+pub spec fn is_smooth_at(creases: [Crease], seconds: F64) -> Bool {
+  not creases.any(crease => crease.from <= tape.place_at(seconds) < crease.to)
+}
+
+// Damage makes the recording warble, drop out and crackle.
+fn damaged_at(samples: [F32], damage: F64, seconds: F64) -> F64 {
+  place = tape.place_at(seconds)
   warbled = recorded_at(samples, seconds + 0.003 * damage * sine(seconds * 11.0))
   contact = 1.0 - damage * (0.45 + 0.4 * sine(seconds * 17.0))
   crackle = if noise(place / 150) > 0.7 { 0.3 * noise(place / 12) } else { 0.0 }
   warbled * contact + crackle * damage
 }
 
-fn recorded_at(samples: [F32], seconds: F64) -> F64 {
+pub fn recorded_at(samples: [F32], seconds: F64) -> F64 {
   position = seconds * F64(synth.sample_rate)
   i = position.floor().to_int(0, max(samples.size - 2, 0)) else return 0.0
   share = position - F64(i)
@@ -76,6 +100,8 @@ pub type Deck {
 pub fn Deck.new(take samples: List<F32>, rate: F64) -> Deck { Deck { samples, rate } }
 
 pub fn Deck.follow(edit self, take cue: Cue) {
+  claim identical(@cue, cue) and identical(@samples, old @samples)
+
   // A fresh crease is already past the head, so the deck makes the noise of it happening.
   if cue.is_creasing and not @cue.is_creasing { @crunch = 1.0 }
   @lag = tape.seconds_at(cue.place) - @seconds
@@ -92,6 +118,10 @@ pub fn Deck.fill(edit self, edit block: [F32]) {
 }
 
 fn Deck.next_sample(edit self) -> F64 {
+  // What's played is the sound at the place being read, through the creases of the latest cue.
+  claim identical(result, @amplified(sound_at(@samples, @cue.creases, @seconds)))
+  claim identical(@cue, old @cue) and identical(@samples, old @samples)
+
   // Frames come a little early or late. Chasing that would put a wobble in a steady song.
   catch_up = 2.0 * (@lag - @lag.clamp(-0.03, 0.03))
   @speed += (@cue.speed - @speed) * 120.0 / @rate
@@ -99,9 +129,13 @@ fn Deck.next_sample(edit self) -> F64 {
   @lag -= catch_up / @rate
   @crunch *= 1.0 - 14.0 / @rate
   @ticks += 1
+  @amplified(sound_at(@samples, @cue.creases, @seconds))
+}
 
+// What comes out of the speaker when the head reads this level.
+fn Deck.amplified(self, level: F64) -> F64 {
   // A head reads nothing from tape that's standing still, and fast tape would be shrill.
   volume = min(@speed.abs() * 4.0, 1.0) / max(@speed.abs(), 1.0).sqrt()
   crunching = 0.5 * @crunch * noise(@ticks / 5) * noise(@ticks / 300)
-  (sound_at(@samples, @cue.creases, @seconds) * volume + crunching).clamp(-1.0, 1.0)
+  (level * volume + crunching).clamp(-1.0, 1.0)
 }

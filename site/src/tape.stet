@@ -166,6 +166,15 @@ pub fn Tape.in_centimeters(self) -> Centimeters {
 
 pub fn seconds_at(place: Int) -> F64 { F64(place) / F64(per_second) }
 
+// The place that holds this moment. A moment outside the song is at a place that no crease covers.
+pub fn place_at(seconds: F64) -> Int {
+  claim if 0.0 <= seconds <= 24.0 { F64(result) <= seconds * F64(per_second) < F64(result) + 1.0 }
+  claim if seconds <= -1e-9 { result == -1 }
+  claim if seconds >= 24.0 { result == song_length }
+
+  (seconds * F64(per_second)).floor().to_int_clamped(-1, song_length)
+}
+
 // How much tape holds this many seconds, to the nearest micrometer, and at most the whole song.
 pub fn length_of(seconds: F64) -> Size {
   claim result <= song_length
