@@ -77,11 +77,15 @@ fn damaged_at(samples: [F32], damage: F64, seconds: F64) -> F64 {
   warbled * contact + crackle * damage
 }
 
+// Between two samples, the level goes in a straight line. After the last, it goes to silence.
 pub fn recorded_at(samples: [F32], seconds: F64) -> F64 {
+  claim never panics
+
   position = seconds * F64(synth.sample_rate)
-  i = position.floor().to_int(0, max(samples.size - 2, 0)) else return 0.0
+  i = position.floor().to_int(0, samples.size) else return 0.0
+  if i == samples.size { return 0.0 }
   share = position - F64(i)
-  F64(samples[i]) * (1.0 - share) + F64(samples[i + 1]) * share
+  F64(samples[i]) * (1.0 - share) + F64(samples.get(i + 1) else 0.0) * share
 }
 
 // Cues come once a frame, and the deck fills in the time between them. `seconds` is where it's

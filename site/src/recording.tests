@@ -14,3 +14,15 @@ test "a scar is in the file at its own time, and nowhere else" {
   expect scarred[..from] == clean[..from] and scarred[to..] == clean[to..]
   expect scarred[from..to] != clean[from..to]
 }
+
+test "a smooth tape is saved just as it was recorded" (levels: List<i16>) {
+  wanted = levels.map(level => max(level, -32_767))
+  file = wav(wanted.map(level => F32(F64(level) / 32_767.0)), [])
+  expect file.size == 44 + 2 * wanted.size
+  for i, level in wanted { expect file.le16(44 + 2 * i) == u16.wrap(level) }
+}
+
+test "the last sample is saved too, even if it's the only one" {
+  expect codec.hex(wav([0.0, 0.5], [])[44..]) == "00000040"
+  expect codec.hex(wav([0.5], [])[44..]) == "0040"
+}
