@@ -108,6 +108,10 @@ pub fn Deck.follow(edit self, take cue: Cue) {
 
   // A fresh crease is already past the head, so the deck makes the noise of it happening.
   if cue.is_creasing and not @cue.is_creasing { @crunch = 1.0 }
+
+  // A rewind stops dead when play starts. Easing out of it would leave the deck so far behind that
+  // it jumped over the song's opening.
+  if @speed < 0.0 < cue.speed { @speed = 0.0 }
   @lag = tape.seconds_at(cue.place) - @seconds
   if @lag.abs() > 0.25 or @speed.abs() < 0.01 {
     @seconds += @lag

@@ -1,3 +1,4 @@
+import ./playback { Playback }
 import ./synth { strength }
 
 // Four seconds of the A above middle C, and then four of the E above that.
@@ -110,4 +111,43 @@ test "the deck crunches as a crease is made, but not when it's told of old ones"
   expect deck.listen(100).all(sample => sample == 0.0)
   deck.follow(Cue { place: 35_000, creases, is_creasing: true })
   expect deck.listen(100).any(sample => sample > 0.1)
+}
+
+// The deck loses just over 8 ms in getting up to speed.
+test "the deck plays a crease at its own moment, and the song as recorded on both sides" {
+  var clean = Deck(two_notes(), 48_000.0), scarred = Deck(two_notes(), 48_000.0)
+  cue = Cue { speed: 1.0 }
+  clean.follow(cue)
+  scarred.follow(Cue { ..cue, creases: [Crease { from: 100_000, to: 140_000, tension: 131 }] })
+  expect scarred.listen(1008) == clean.listen(1008)
+  for _ in 0..401 { expect scarred.listen(1) != clean.listen(1) }
+  expect scarred.listen(500) == clean.listen(500)
+}
+
+test "a deck that follows the tape player reads the whole song, with no jump" {
+  (head, frame_ms) = (each(0, 10_000, 30_000, 1_234_567, 2_397_000, 2_400_000), each(8, 16, 40))
+  var cassette = tape.Tape()
+  cassette.pay_out(head)
+
+  // At this rate, a sample is a millisecond. It has read the song without a gap up to `reached`.
+  var player = Playback(cassette), deck = Deck([], 1000.0), reached = 0.0
+  while player.transport != :stopped {
+    deck.follow(Cue { place: player.tape.head(), speed: player.speed() })
+    for _ in 0..frame_ms {
+      _ = deck.next_sample()
+      if reached < deck.seconds < reached + 0.002 { reached = deck.seconds }
+    }
+
+    player.advance(F64(frame_ms) / 1000.0)
+  }
+
+  // The deck lets itself lag by 30 ms.
+  expect reached > 23.969
+}
+
+test "a harder catch never does less damage" (scar: Scar, more: u8, offset: u16) {
+  light = scar.crease()
+  place = light.from + Int(offset) % (light.to - light.from)
+  hard = Crease { ..light, tension: light.tension + more }
+  expect damage_from(hard, place) >= damage_from(light, place)
 }
