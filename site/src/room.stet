@@ -66,6 +66,10 @@ pub fn is_at_player(at: Point) -> Bool { at.x > player.left - 60.0 and at.y > pl
 // after `latest`, which is the last that was held. Failing that, a fall can be saved by going back
 // to a hook that's overhead.
 pub fn aim(at: Point, latest: Int, is_falling: Bool) -> Int? {
+  claim if result is some(found) {
+    latest <= found < hooks.size and (found > latest or hooks[latest].fixture != :pencil)
+  }
+
   for i in (latest + 1)..hooks.size {
     lead = hooks[i].at.x - at.x
     if is_in_reach(hooks[i], at) and (lead > -120.0 or hooks[i].fixture == :pencil) { return i }

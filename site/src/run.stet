@@ -59,13 +59,34 @@ pub type Run {
   // When the tension was last over the limit, by `seconds`.
   strained_at: F64? = none,
 
+  // Where the latest pencil winds the song back to.
   head_at_pencil: Int = 0,
+
   seconds_grounded: F64 = 0.0,
 
   // The press that caught a pencil mustn't also leap off it.
   pub readonly must_let_go: Bool = false,
 }
   claim if @tape.is_creasing { @tension > tape.tension_limit }
+
+  // The song is never wound back past the pencil's place, and it's exactly there whenever the
+  // cassette sits on the pencil, whether it has just caught it or been dropped since.
+  claim 0 <= @head_at_pencil <= @tape.head()
+  claim if @stance == :perched { @tape.head() == @head_at_pencil }
+  claim if @stance is :winding(winding) {
+    winding.to == @head_at_pencil and 0.0 <= winding.progress < 1.0
+  }
+
+  // A pencil is never swung from as if it were a lamp, and none is caught twice.
+  claim 0 <= @pencil <= @hook < room.hooks.size and is_pencil(@pencil)
+  claim if @stance == :swinging { not is_pencil(@hook) }
+  claim if @stance == :throwing { @hook > @pencil }
+
+spec fn is_pencil(hook: Int) -> Bool {
+  0 <= hook < room.hooks.size and room.hooks[hook].fixture == :pencil
+}
+
+spec fn Run.is_in_the_air(self) -> Bool { @stance is :flying | :throwing | :swinging }
 
 pub fn Run.new() -> Run { Run {} }
 
@@ -118,6 +139,30 @@ pub fn Run.step(edit self, controls: Controls) {
     }
   }
 
+  // Catching a pencil sets its place five seconds back, or at the start of the song. Nothing else
+  // moves that place, so a drop returns to it.
+  claim if @pencil == old @pencil {
+    @head_at_pencil == old @head_at_pencil
+  } else {
+    @pencil > old @pencil and @head_at_pencil == max(@tape.head() - 5 * tape.per_second, 0)
+  }
+
+  // A loop that reaches its hook catches it.
+  claim if @stance == :throwing { @tip != room.hooks[@hook].at }
+
+  // Winding starts just when a pencil is caught or a drop is counted.
+  claim if old @stance is :winding(_) | :home {
+    @pencil == old @pencil and @drops == old @drops
+  } else {
+    @stance == :home or (@stance is :winding(_)) == (@pencil != old @pencil or @drops != old @drops)
+  }
+
+  // Each step takes it further, whatever the controls, so it always ends on the pencil.
+  claim if old @stance is :winding(before) {
+    @stance == :perched
+      or (@stance is :winding(after) and after.progress >= before.progress + 0.0026)
+  }
+
   @seconds += step_seconds
   @reel.work_brake(controls.is_braking, step_seconds)
   @work_loop(controls.is_holding)
@@ -164,6 +209,8 @@ fn Run.loop_tension(self) -> Int {
 }
 
 fn Run.fly(edit self) {
+  proved require @is_in_the_air()
+
   @body.fall(@pull(), step_seconds)
   @play()
   if @stance == :swinging { @hang() } else { @move_tip() }
@@ -172,7 +219,7 @@ fn Run.fly(edit self) {
     @stance = :home
   } else if @seconds_grounded > seconds_to_give_up {
     @drops += 1
-    @start_winding(@head_at_pencil, is_rescue: true)
+    @start_winding(@pencil, @head_at_pencil, is_rescue: true)
   }
 }
 
@@ -186,6 +233,8 @@ fn Run.pull(self) -> Point {
 
 // Turns the reel, and pays out the tape that it gives.
 fn Run.play(edit self) {
+  proved require @is_in_the_air()
+
   @reel.turn(F64(@tension), step_seconds)
   from = @tape.head()
   length = (@reel.speed * step_seconds * F64(tape.per_second)).round()
@@ -203,12 +252,14 @@ fn Run.hang(edit self) {
 
 // The far end of the loop flies to its hook, or else is gathered in.
 fn Run.move_tip(edit self) {
+  proved require @stance is :flying | :throwing
+
   hook = room.hooks[@hook]
   if @stance == :flying {
     @tip = toward(@tip, @body.at, gather_speed + @body.velocity.length())
   } else {
     @tip = toward(@tip, hook.at, throw_speed)
-    if @tip == hook.at { @catch_hook(hook) }
+    if @tip == hook.at { @catch_hook() }
   }
 
   @fit_loop()
@@ -223,25 +274,30 @@ fn Run.fit_loop(edit self) {
   @tape.fit_loop((@span().length() * tape_per_millimeter).to_int_clamped(0, tape.total_length))
 }
 
-fn Run.catch_hook(edit self, hook: room.Hook) {
-  if hook.fixture != :pencil {
-    @stance = :swinging
-    return
-  }
+fn Run.catch_hook(edit self) {
+  proved require @stance == :throwing
 
-  @pencil = @hook
-  @head_at_pencil = max(@tape.head() - pencil_length, 0)
-  @start_winding(@head_at_pencil, is_rescue: false)
+  if room.hooks[@hook].fixture == :pencil {
+    @start_winding(@hook, max(@tape.head() - pencil_length, 0), is_rescue: false)
+  } else {
+    @stance = :swinging
+  }
 }
 
-fn Run.start_winding(edit self, to: Int, is_rescue: Bool = false) {
+fn Run.start_winding(edit self, pencil: Int, to: Int, is_rescue: Bool = false) {
+  proved require is_pencil(pencil) and 0 <= to <= @tape.head()
+
   @stance = :winding(Winding { start: @body, from: @tape.head(), to, is_rescue })
-  @hook = @pencil
+  @pencil = pencil
+  @hook = pencil
+  @head_at_pencil = to
   @seconds_grounded = 0.0
   @must_let_go = true
 }
 
 fn Run.wind(edit self, winding: Winding) {
+  proved require identical(@stance, :winding(winding))
+
   progress = min(winding.progress + step_seconds / winding_seconds, 1.0)
   share = eased(progress)
   pencil = room.hooks[@pencil].at

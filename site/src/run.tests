@@ -130,3 +130,32 @@ test "however a stretch is retried, each spell over the limit is one crease" (tr
     while run.stance != :perched { run.watch(hands_off, 100, edit catches) }
   }
 }
+
+// Random presses seldom get as far as a pencil. So in each of these the autopilot plays for up to
+// ten seconds, and then the person holds these controls for up to four.
+data Fumble { after: u8, controls: Controls, length: u8 }
+type Fumbles = List<Fumble> where it.size <= 8
+
+// Plays a game with these fumbles, and shows `see` the run before and after each step.
+fn play_with(fumbles: [Fumble], see: fn(Run, Run)) {
+  var run = Run()
+  for fumble in fumbles {
+    for step in -10 * Int(fumble.after)..4 * Int(fumble.length) {
+      before = run
+      run.step(if step < 0 { autopilot.controls(run) } else { fumble.controls })
+      see(before, run)
+    }
+  }
+}
+
+test "the cassette sits five seconds before where it caught its pencil" (fumbles: Fumbles) {
+  var place = 0
+  play_with(fumbles, (before, run) => {
+    if before.stance is not :winding(_) and run.stance is :winding(winding) {
+      expect winding.is_rescue == (run.drops == before.drops + 1)
+      if not winding.is_rescue { place = max(run.tape.head() - 500_000, 0) }
+    }
+
+    if run.stance == :perched { expect run.tape.head() == place }
+  })
+}
