@@ -1,11 +1,14 @@
 // The supply reel and its brake. The brake is a slipping clutch: while the tension is inside its
-// band, the tape runs at the song's own speed. Squeezing moves the band up.
+// band, the tape settles at the song's own speed. Squeezing moves the band up.
 
 // The brake takes this long to close or to open.
 const squeeze_seconds = 0.25
 
 // The song counts as in tune within half a semitone.
 const tolerance = 0.03
+
+// The reel can't turn faster than this, so the tape never jumps. Hard play reaches about 10.
+pub const top_speed = 50.0
 
 // `speed` is 1 for the song's own speed. `brake` goes from 0, which is open, to 1.
 pub data Reel { speed: F64 = 0.0, brake: F64 = 0.0 }
@@ -20,6 +23,8 @@ pub fn Reel.band(self) -> Band {
 }
 
 pub fn Reel.pitch(self) -> Pitch {
+  claim if @speed.is_finite() { (result == :in_tune) == (0.97 <= @speed <= 1.03) }
+
   if @speed < 0.0 { return :rewinding }
   if @speed < 0.05 { return :stopped }
   if @speed < 1.0 - tolerance { return :flat }
@@ -27,15 +32,24 @@ pub fn Reel.pitch(self) -> Pitch {
 }
 
 pub fn Reel.work_brake(edit self, is_squeezed: Bool, seconds: F64) {
+  claim if 0.0 <= old @brake <= 1.0 and 0.0 <= seconds <= 0.1 { 0.0 <= @brake <= 1.0 }
+
   travel = seconds / squeeze_seconds
   @brake = (@brake + if is_squeezed { travel } else { -travel }).clamp(0.0, 1.0)
 }
 
 pub fn Reel.turn(edit self, tension: F64, seconds: F64) {
+  proved require 0.0 <= @speed <= top_speed,
+    0.0 <= @brake <= 1.0,
+    0.0 <= tension <= 9999.0,
+    0.0 <= seconds <= 0.1
+
+  claim 0.0 <= @speed <= top_speed
+
   driven = @driven_speed(tension)
   if driven > @speed {
     // The reel takes a moment to spin up, which is why a sudden catch pulls so hard.
-    @speed += (driven - @speed) * 6.0 * seconds
+    @speed = min(@speed + (driven - @speed) * 6.0 * seconds, top_speed)
   } else if @speed > 1.0 {
     @speed = max(@speed - (@speed - 0.95) * 10.0 * seconds, max(driven, 1.0))
   } else {
@@ -47,6 +61,10 @@ pub fn Reel.turn(edit self, tension: F64, seconds: F64) {
 
 // The speed at which the reel would settle under this tension.
 fn Reel.driven_speed(self, tension: F64) -> F64 {
+  proved require 0.0 <= @brake <= 1.0, 0.0 <= tension <= 9999.0
+
+  claim 0.0 <= result <= 1e6
+
   Band { low, high } = @band()
   if tension < low { return max(5.0 * tension / low - 4.0, 0.0) }
   if tension <= high { return 1.0 }

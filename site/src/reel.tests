@@ -40,3 +40,9 @@ test "a slack reel coasts in tune for a moment, then droops and stops" {
   reel.run_for(1800, 0.0, false)
   expect reel.speed == 0.0
 }
+
+test "no pull turns the reel faster than its top speed" {
+  var reel = Reel {}
+  reel.run_for(100, 9999.0, false)
+  expect reel.speed == 50.0
+}

@@ -82,11 +82,27 @@ pub type Run {
   claim if @stance == :swinging { not is_pencil(@hook) }
   claim if @stance == :throwing { @hook > @pencil }
 
+  // These rule out NaN too.
+  claim 0 <= @tension <= 9999 and 0.0 <= @reel.brake <= 1.0
+  claim if @stance is :flying | :throwing | :swinging { 0.0 <= @reel.speed <= reel.top_speed }
+
 spec fn is_pencil(hook: Int) -> Bool {
   0 <= hook < room.hooks.size and room.hooks[hook].fixture == :pencil
 }
 
 spec fn Run.is_in_the_air(self) -> Bool { @stance is :flying | :throwing | :swinging }
+
+// In one step, the head has come from `from` at the reel's speed, to the nearest micrometer, or the
+// song has run out. A step at the song's own speed is 400 micrometers.
+spec fn Run.has_followed_reel(self, from: Int) -> Bool {
+  is_step_at(@reel.speed, @tape.head() - from) or (@tape.supply == 0 and @reel.speed == 0.0)
+}
+
+spec fn is_step_at(speed: F64, length: Int) -> Bool {
+  opaque
+
+  length.abs() <= tape.song_length and (F64(length) - speed * 400.0).abs() <= 0.51
+}
 
 pub fn Run.new() -> Run { Run {} }
 
@@ -138,6 +154,18 @@ pub fn Run.step(edit self, controls: Controls) {
       @tape.creases == old @tape.creases[..last] + [grown]
     }
   }
+
+  // The head moves at the speed that the gauge and the speaker are given.
+  claim @has_followed_reel(old @tape.head())
+
+  // Only winding takes it back, and it never goes forward by more than 2 cm.
+  claim if old @stance is :winding(_) {
+    @tape.head() <= old @tape.head()
+  } else {
+    0 <= @tape.head() - old @tape.head() <= 20_000
+  }
+
+  claim if old @stance == :home { @stance == :home and @tape.head() == old @tape.head() }
 
   // Catching a pencil sets its place five seconds back, or at the start of the song. Nothing else
   // moves that place, so a drop returns to it.
@@ -235,10 +263,12 @@ fn Run.pull(self) -> Point {
 fn Run.play(edit self) {
   proved require @is_in_the_air()
 
+  claim @has_followed_reel(old @tape.head())
+  claim 0 <= @tape.head() - old @tape.head() <= 20_000
+
   @reel.turn(F64(@tension), step_seconds)
   from = @tape.head()
-  length = (@reel.speed * step_seconds * F64(tape.per_second)).round()
-  @tape.pay_out(length.to_int_clamped(0, tape.song_length))
+  @tape.pay_out(tape.length_of(@reel.speed * step_seconds))
   if @reel.pitch() == :in_tune { @tuning.mark(from, @tape.head()) }
   if @tape.supply == 0 { @reel.speed = 0.0 }
 }
@@ -297,6 +327,8 @@ fn Run.start_winding(edit self, pencil: Int, to: Int, is_rescue: Bool = false) {
 
 fn Run.wind(edit self, winding: Winding) {
   proved require identical(@stance, :winding(winding))
+
+  claim @has_followed_reel(old @tape.head())
 
   progress = min(winding.progress + step_seconds / winding_seconds, 1.0)
   share = eased(progress)
