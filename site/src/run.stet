@@ -101,10 +101,26 @@ spec fn Run.has_followed_reel(self, from: Int) -> Bool {
 spec fn is_step_at(speed: F64, length: Int) -> Bool {
   opaque
 
+  claim if result and 0.97 <= speed <= 1.03 { 388 <= length <= 412 }
+
   length.abs() <= tape.song_length and (F64(length) - speed * 400.0).abs() <= 0.51
 }
 
-pub fn Run.new() -> Run { Run {} }
+// Since `before`, a part has come to count just if the head passed its middle in tune.
+spec fn Run.has_scored_fairly(self, before: Run) -> Bool {
+  every part in 0..tuning.part_count {
+    is_passed = before.tape.head() <= tuning.middle_of(part) < @tape.head()
+    is_earned = is_passed and 0.97 <= @reel.speed <= 1.03
+    @tuning.is_in_tune[part] == (before.tuning.is_in_tune[part] or is_earned)
+  }
+}
+
+pub fn Run.new() -> Run {
+  claim result.tape.head() == 0 and result.tape.creases.is_empty()
+  claim every is_marked in result.tuning.is_in_tune { not is_marked }
+
+  Run {}
+}
 
 // The hook that the next throw would catch, if there's one in reach.
 pub fn Run.target(self) -> Int? {
@@ -166,6 +182,14 @@ pub fn Run.step(edit self, controls: Controls) {
   }
 
   claim if old @stance == :home { @stance == :home and @tape.head() == old @tape.head() }
+
+  // A part of the song counts as in tune just when it has been played in tune. So whatever the
+  // gauge says, none is won unless the tape really moves within 3% of 400 micrometers.
+  claim @has_scored_fairly(old self)
+  claim every part in 0..tuning.part_count {
+    @tuning.is_in_tune[part] == (old @tuning).is_in_tune[part]
+      or 388 <= @tape.head() - old @tape.head() <= 412
+  }
 
   // Catching a pencil sets its place five seconds back, or at the start of the song. Nothing else
   // moves that place, so a drop returns to it.
@@ -265,6 +289,7 @@ fn Run.play(edit self) {
 
   claim @has_followed_reel(old @tape.head())
   claim 0 <= @tape.head() - old @tape.head() <= 20_000
+  claim @has_scored_fairly(old self)
 
   @reel.turn(F64(@tension), step_seconds)
   from = @tape.head()

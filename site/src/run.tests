@@ -159,3 +159,19 @@ test "the cassette sits five seconds before where it caught its pencil" (fumbles
     if run.stance == :perched { expect run.tape.head() == place }
   })
 }
+
+// The tape counter alone can't judge a step of just 388 or 412 micrometers, which may be rounded.
+test "the score agrees with how fast the tape counter passed each part" (fumbles: Fumbles) {
+  var surely = Set<Int>(), perhaps = Set<Int>()
+  play_with(fumbles, (before, run) => {
+    (from, to) = (before.tape.head(), run.tape.head())
+    part = from / 25_000
+    if from <= part * 25_000 + 12_500 < to {
+      if 388 < to - from < 412 { _ = surely.add(part) }
+      if 388 <= to - from <= 412 { _ = perhaps.add(part) }
+      expect surely.size * 100 / 96 <= run.tuning.percent() <= perhaps.size * 100 / 96
+    } else {
+      expect run.tuning == before.tuning
+    }
+  })
+}

@@ -8,7 +8,11 @@ pub const part_length = tape.song_length / part_count
 pub type Tuning { pub readonly is_in_tune: List<Bool> }
   claim @is_in_tune.size == part_count
 
-pub fn Tuning.new() -> Tuning { Tuning { is_in_tune: List.filled(part_count, false) } }
+pub fn Tuning.new() -> Tuning {
+  claim every is_marked in result.is_in_tune { not is_marked }
+
+  Tuning { is_in_tune: List.filled(part_count, false) }
+}
 
 // Records that the places `from..to` have been played in tune.
 pub fn Tuning.mark(edit self, from: Int, to: Int) {
@@ -21,7 +25,18 @@ pub fn Tuning.mark(edit self, from: Int, to: Int) {
   }
 }
 
-fn middle_of(part: Int) -> Int { part * part_length + part_length / 2 }
+pub fn middle_of(part: Int) -> Int {
+  claim 2 * part_count * result == (2 * part + 1) * tape.song_length
+
+  part * part_length + part_length / 2
+}
 
 // This rounds down, so that 100 means all of it.
-pub fn Tuning.percent(self) -> Int { @is_in_tune.count(is_marked => is_marked) * 100 / part_count }
+pub fn Tuning.percent(self) -> Int {
+  claim result * part_count
+    <= 100 * @is_in_tune.count(is_marked => is_marked)
+    < (result + 1) * part_count
+  claim (result == 100) == @is_in_tune.all(is_marked => is_marked)
+
+  @is_in_tune.count(is_marked => is_marked) * 100 / part_count
+}
