@@ -69,6 +69,9 @@ pub type Run {
 }
   claim if @tape.is_creasing { @tension > tape.tension_limit }
 
+  // The tape never jumps away from its crease in the middle of a catch.
+  claim if @tape.is_creasing and @stance == :swinging { @tape.adjoins_last_crease() }
+
   // The song is never wound back past the pencil's place, and it's exactly there whenever the
   // cassette sits on the pencil, whether it has just caught it or been dropped since.
   claim 0 <= @head_at_pencil <= @tape.head()
@@ -91,6 +94,12 @@ spec fn is_pencil(hook: Int) -> Bool {
 }
 
 spec fn Run.is_in_the_air(self) -> Bool { @stance is :flying | :throwing | :swinging }
+
+// If the tape is creasing, the cassette is swinging, and the head is still at the end of that
+// crease.
+spec fn Run.is_freshly_strained(self) -> Bool {
+  not @tape.is_creasing or (@stance == :swinging and @tape.creases.last()?.to == @tape.head())
+}
 
 // In one step, the head has come from `from` at the reel's speed, to the nearest micrometer, or the
 // song has run out. A step at the song's own speed is 400 micrometers.
@@ -159,17 +168,18 @@ pub fn Run.step(edit self, controls: Controls) {
     @tape.creases == old @tape.creases + [(old @tape).fresh_crease(@tension)]
   }
 
-  // While the catch goes on, and the tape hasn't jumped, that crease follows the head and keeps the
-  // worst tension.
+  // While the catch goes on, it makes no second crease. Its one crease follows the head, and keeps
+  // the worst tension.
   claim @tape.is_creasing == (old @tape).is_creased_by(@tension)
-  claim if old @tape.is_creasing and @tape.is_creasing {
+  claim if old @tape.is_creasing and @tension > tape.tension_limit {
     last = old @tape.creases.size - 1
-    (before, fresh) = (old @tape.creases[last], (old @tape).fresh_crease(@tension))
-    if before.from <= fresh.from <= before.to <= fresh.to {
-      grown = Crease { from: before.from, to: fresh.to, tension: max(before.tension, @tension) }
-      @tape.creases == old @tape.creases[..last] + [grown]
-    }
+    before = old @tape.creases[last]
+    grown = Crease { ..before, to: old @tape.head(), tension: max(before.tension, @tension) }
+    @tape.is_creasing and @tape.creases == old @tape.creases[..last] + [grown]
   }
+
+  claim @tape.creases.size
+    == old @tape.creases.size + if @tape.is_creasing and not old @tape.is_creasing { 1 } else { 0 }
 
   // The head moves at the speed that the gauge and the speaker are given.
   claim @has_followed_reel(old @tape.head())
@@ -261,7 +271,7 @@ fn Run.loop_tension(self) -> Int {
 }
 
 fn Run.fly(edit self) {
-  proved require @is_in_the_air()
+  proved require @is_in_the_air() and @is_freshly_strained()
 
   @body.fall(@pull(), step_seconds)
   @play()
@@ -285,7 +295,7 @@ fn Run.pull(self) -> Point {
 
 // Turns the reel, and pays out the tape that it gives.
 fn Run.play(edit self) {
-  proved require @is_in_the_air()
+  proved require @is_in_the_air() and @is_freshly_strained()
 
   claim @has_followed_reel(old @tape.head())
   claim 0 <= @tape.head() - old @tape.head() <= 20_000
@@ -302,12 +312,12 @@ fn Run.hang(edit self) {
   @body.lean_to(@span().x.atan2(-@span().y), step_seconds)
 
   // The take-up reel gathers any slack.
-  if @span().length() < @loop_reach() { @fit_loop() }
+  if @span().length() < @loop_reach() { @tape.gather(@taut_length()) }
 }
 
 // The far end of the loop flies to its hook, or else is gathered in.
 fn Run.move_tip(edit self) {
-  proved require @stance is :flying | :throwing
+  proved require @stance is :flying | :throwing and not @tape.is_creasing
 
   hook = room.hooks[@hook]
   if @stance == :flying {
@@ -326,11 +336,18 @@ fn toward(from: Point, to: Point, speed: F64) -> Point {
 }
 
 fn Run.fit_loop(edit self) {
-  @tape.fit_loop((@span().length() * tape_per_millimeter).to_int_clamped(0, tape.total_length))
+  proved require not (@tape.is_creasing and @stance == :swinging)
+
+  @tape.fit_loop(@taut_length())
+}
+
+// How much tape the loop would need to be just taut.
+fn Run.taut_length(self) -> Size {
+  (@span().length() * tape_per_millimeter).to_int_clamped(0, tape.total_length)
 }
 
 fn Run.catch_hook(edit self) {
-  proved require @stance == :throwing
+  proved require @stance == :throwing and not @tape.is_creasing
 
   if room.hooks[@hook].fixture == :pencil {
     @start_winding(@hook, max(@tape.head() - pencil_length, 0), is_rescue: false)
@@ -378,6 +395,8 @@ fn Run.wind(edit self, winding: Winding) {
 }
 
 fn Run.rest(edit self) {
+  proved require @stance is :perched | :home
+
   seat = if @stance == :home { room.player_door } else { room.hooks[@pencil].at }
   @body.at = @body.at.mix(seat, 6.0 * step_seconds)
   @body.lean_to(0.0, step_seconds)

@@ -175,3 +175,8 @@ test "the score agrees with how fast the tape counter passed each part" (fumbles
     }
   })
 }
+
+// The top speed is only there as a limit, and shouldn't change how the game feels.
+test "no play comes near the reel's top speed" (fumbles: Fumbles) {
+  play_with(fumbles, (_, run) => { expect run.reel.speed < reel.top_speed / 2.0 })
+}

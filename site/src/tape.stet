@@ -73,6 +73,12 @@ pub spec fn Tape.fresh_crease(self, tension: Int) -> Crease {
   Crease { from: @head() - min(min(@air, @head()), crease_length), to: @head(), tension }
 }
 
+// The song beside the brake joins on to the last crease, so another hard step would only grow that.
+pub spec fn Tape.adjoins_last_crease(self) -> Bool {
+  from = @head() - min(min(@air, @head()), crease_length)
+  @creases.last() is some(last) and last.from <= from < last.to <= @head()
+}
+
 // Lets tape off the supply reel into the air, which plays it.
 pub fn Tape.pay_out(edit self, length: Size) {
   claim @head() == min(old @head() + length, song_length)
@@ -92,6 +98,17 @@ pub fn Tape.fit_loop(edit self, length: Size) {
   played = @air + @take_up
   @air = min(length, played)
   @take_up = played - @air
+}
+
+// Shortens the loop to this length. A stretch that's being creased stays in the air until its catch
+// is over, so that the crease has no gap.
+pub fn Tape.gather(edit self, length: Size) {
+  spec kept = if old @is_creasing { crease_length } else { 0 }
+  claim @air == min(max(length, kept), old @air)
+  claim @supply == old @supply and @creases == old @creases
+
+  shortest = if @is_creasing { max(length, crease_length) } else { length }
+  if shortest < @air { @fit_loop(shortest) }
 }
 
 // Winds tape back onto the supply reel, as far as the start of the song. The loop only shortens

@@ -38,6 +38,18 @@ test "one long catch leaves one crease, which remembers its worst tension" {
   expect tape.creases == [Crease { from: 465_000, to: 520_000, tension: 260 }]
 }
 
+test "gathering in the loop in the middle of a catch doesn't split its crease" {
+  var tape = swinging_at(500_000)
+  tape.strain(190)
+  tape.pay_out(4000)
+  tape.gather(1000)
+  tape.strain(200)
+  expect tape.creases == [Crease { from: 465_000, to: 504_000, tension: 200 }]
+  tape.strain(130)
+  tape.gather(1000)
+  expect tape.air == 1000
+}
+
 test "one step at the limit ends a catch, so the next pull starts another crease" {
   var tape = swinging_at(500_000)
   for tension in [260, 130, 131] {
