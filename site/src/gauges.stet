@@ -37,7 +37,7 @@ pub view Gauges(run: Run) {
   </section>
 }
 
-// The song is in tune while the needle is in the green band.
+// The song comes into tune, and stays there, while the needle is in the green band.
 pub view TensionBar(tension: Int, band: Band) {
   <rect class="track" width={full_scale} y="1.5" height="7"/>
   <rect

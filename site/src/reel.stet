@@ -7,7 +7,7 @@ const squeeze_seconds = 0.25
 // The song counts as in tune within half a semitone.
 const tolerance = 0.03
 
-// The reel can't turn faster than this, so the tape never jumps. Hard play reaches about 10.
+// The reel can't turn faster than this, so the tape never jumps. Hard play reaches 8 to 10.
 pub const top_speed = 50.0
 
 // `speed` is 1 for the song's own speed. `brake` goes from 0, which is open, to 1.
@@ -15,6 +15,17 @@ pub data Reel { speed: F64 = 0.0, brake: F64 = 0.0 }
 
 // A range of tensions, in grams.
 pub data Band { low: F64, high: F64 }
+
+pub spec fn Band.has(self, tension: F64) -> Bool { @low <= tension <= @high }
+
+// One step in the band. A song that's in tune stays so, and one that isn't gets 2% nearer.
+pub spec fn is_settling(before: F64, after: F64) -> Bool {
+  opaque
+
+  if before < 0.97 { return before + (1.0 - before) * 0.02 <= after <= 1.0 }
+  if before > 1.03 { return 1.0 <= after <= before - (before - 1.0) * 0.02 }
+  0.97 <= after <= 1.03
+}
 
 pub type Pitch = rewinding | stopped | flat | in_tune | sharp
 
@@ -45,6 +56,7 @@ pub fn Reel.turn(edit self, tension: F64, seconds: F64) {
     0.0 <= seconds <= 0.1
 
   claim 0.0 <= @speed <= top_speed
+  claim if @band().has(tension) and seconds == 0.004 { is_settling(old @speed, @speed) }
 
   driven = @driven_speed(tension)
   if driven > @speed {
@@ -64,6 +76,7 @@ fn Reel.driven_speed(self, tension: F64) -> F64 {
   proved require 0.0 <= @brake <= 1.0, 0.0 <= tension <= 9999.0
 
   claim 0.0 <= result <= 1e6
+  claim if @band().has(tension) { result == 1.0 }
 
   Band { low, high } = @band()
   if tension < low { return max(5.0 * tension / low - 4.0, 0.0) }

@@ -46,3 +46,12 @@ test "no pull turns the reel faster than its top speed" {
   reel.run_for(100, 9999.0, false)
   expect reel.speed == 50.0
 }
+
+test "the reel takes a moment to follow the needle into the green, but under 0.7 s" {
+  (speed, is_squeezed) = (each(0.0, 0.9, 1.2, 8.0, top_speed), each(false, true))
+  var reel = Reel { speed, brake: if is_squeezed { 1.0 } else { 0.0 } }
+  reel.run_for(100, 51.0, is_squeezed)
+  expect reel.pitch() != :in_tune
+  reel.run_for(596, 51.0, is_squeezed)
+  expect reel.pitch() == :in_tune
+}

@@ -193,6 +193,11 @@ pub fn Run.step(edit self, controls: Controls) {
 
   claim if old @stance == :home { @stance == :home and @tape.head() == old @tape.head() }
 
+  // While the needle is in the green and there's song left, the song stays in tune or gets nearer.
+  claim if @reel.band().has(F64(@tension)) and @tape.supply > 0 {
+    reel.is_settling(old @reel.speed, @reel.speed)
+  }
+
   // A part of the song counts as in tune just when it has been played in tune. So whatever the
   // gauge says, none is won unless the tape really moves within 3% of 400 micrometers.
   claim @has_scored_fairly(old self)
@@ -300,6 +305,9 @@ fn Run.play(edit self) {
   claim @has_followed_reel(old @tape.head())
   claim 0 <= @tape.head() - old @tape.head() <= 20_000
   claim @has_scored_fairly(old self)
+  claim if @reel.band().has(F64(@tension)) and @tape.supply > 0 {
+    reel.is_settling(old @reel.speed, @reel.speed)
+  }
 
   @reel.turn(F64(@tension), step_seconds)
   from = @tape.head()
