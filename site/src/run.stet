@@ -311,9 +311,18 @@ fn Run.play(edit self) {
 
   @reel.turn(F64(@tension), step_seconds)
   from = @tape.head()
-  @tape.pay_out(tape.length_of(@reel.speed * step_seconds))
+  @tape.pay_out(step_length(@reel.speed))
   if @reel.pitch() == :in_tune { @tuning.mark(from, @tape.head()) }
   if @tape.supply == 0 { @reel.speed = 0.0 }
+}
+
+// How much tape the reel gives in one step.
+fn step_length(speed: F64) -> Size {
+  proved require 0.0 <= speed <= reel.top_speed
+
+  claim result <= 20_000 and is_step_at(speed, result)
+
+  tape.length_of(speed * step_seconds)
 }
 
 fn Run.hang(edit self) {
