@@ -151,3 +151,20 @@ test "a harder catch never does less damage" (scar: Scar, more: u8, offset: u16)
   hard = Crease { ..light, tension: light.tension + more }
   expect damage_from(hard, place) >= damage_from(light, place)
 }
+
+test "between two samples, the level goes in a straight line" {
+  expect sound_at([0.0, 1.0, -1.0], [], 0.25 / 32_000.0).is_near(0.25, 1e-9)
+  expect sound_at([0.0, 1.0, -1.0], [], 1.75 / 32_000.0).is_near(-0.5, 1e-9)
+}
+
+test "a crease crackles even in a rest, and makes a held note drop out" {
+  creases = [Crease { from: 0, to: 100_000, tension: 200 }]
+  (rest, held) = (List.filled(32_000, F32(0.0)), List.filled(32_000, F32(1.0)))
+  moments = List.filled_by(800, i => 0.1 + F64(i) / 1000.0)
+  expect moments.any(seconds => sound_at(rest, creases, seconds).abs() > 0.25)
+
+  // The crackle is the same in both, so this leaves just the note.
+  levels =
+    moments.map(seconds => sound_at(held, creases, seconds) - sound_at(rest, creases, seconds))
+  expect levels.any(level => level < 0.2) and levels.any(level => level > 0.9)
+}

@@ -180,3 +180,12 @@ test "the score agrees with how fast the tape counter passed each part" (fumbles
 test "no play comes near the reel's top speed" (fumbles: Fumbles) {
   play_with(fumbles, (_, run) => { expect run.reel.speed < reel.top_speed / 2.0 })
 }
+
+test "a drop takes 0.7 seconds on the ground, so a bounce isn't one" (fumbles: Fumbles) {
+  var steps_down = 0
+  play_with(fumbles, (before, run) => {
+    is_down = before.stance is :flying | :throwing | :swinging and run.body.is_grounded()
+    steps_down = if is_down { steps_down + 1 } else { 0 }
+    expect run.drops == before.drops + if steps_down == 175 { 1 } else { 0 }
+  })
+}
