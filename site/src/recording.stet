@@ -53,6 +53,8 @@ pub fn wav(samples: [F32], creases: [Crease]) -> List<u8> {
   file.put_le32(size)
   for i in 0..samples.size {
     invariant file.size == header_size + 2 * i
+
+    // Writing a sample leaves the earlier ones as they were.
     invariant every done in 0..i {
       has_level(file, done, deck.sound_at(samples, creases, F64(done) / F64(sample_rate)))
     }
