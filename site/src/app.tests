@@ -20,6 +20,21 @@ test "holding Space swings from the ringed lamp, and letting go gathers the loop
   expect not has_loop(tab)
 }
 
+test "a tap that's too short to reach the lamp leaves it ringed, for the next press to catch" {
+  tab = start_game()
+  tab.key_down("space")
+  wait(50ms)
+  tab.key_up("space")
+  wait(100ms)
+  expect tab.count(css(".target")) == 1
+  expect tab.attribute(css(".target"), "transform") == "translate(800.0 290.0)"
+  tab.key_down("space")
+  wait(50ms)
+  expect tab.is_visible("Keep holding…")
+  wait(200ms)
+  expect has_loop(tab)
+}
+
 test "the loop stays on its hook until the last key or finger is lifted" {
   tab = start_game()
   tab.key_down("space")

@@ -46,6 +46,16 @@ test "a pencil winds back five seconds, and holds the cassette until the next pr
   expect run.stance == :swinging and run.hook == 6
 }
 
+test "a throw that's let go before it reaches a pencil can be made again" {
+  var run = Run()
+  run.fly_until(it => it.stance == :flying and it.target() == 5)
+  run.keep(hold, 60)
+  run.keep(hands_off, 40)
+  expect run.pencil == 0 and run.target() == 5
+  run.keep(hold, 200)
+  expect run.pencil == 5
+}
+
 test "the cassette spins on every pencil, and not just the first" {
   var run = Run()
   pencil = each(5, 10, 15)
