@@ -85,6 +85,9 @@ pub type Run {
   claim if @stance == :swinging { not is_pencil(@hook) }
   claim if @stance == :throwing { @hook > @pencil }
 
+  // No pencil is used up without winding the song back.
+  claim if is_pencil(@hook) { @hook == @pencil }
+
   // These rule out NaN too.
   claim 0 <= @tension <= 9999 and 0.0 <= @reel.brake <= 1.0
   claim if @stance is :flying | :throwing | :swinging { 0.0 <= @reel.speed <= reel.top_speed }
@@ -216,6 +219,11 @@ pub fn Run.step(edit self, controls: Controls) {
 
   // A loop that reaches its hook catches it.
   claim if @stance == :throwing { @tip != room.hooks[@hook].at }
+
+  // A hook is used up only by a loop that has reached it. A drop gives back those since the pencil.
+  claim @hook == old @hook
+    or @tip == room.hooks[@hook].at
+    or (@drops > old @drops and @hook == @pencil)
 
   // Winding starts just when a pencil is caught or a drop is counted.
   claim if old @stance is :winding(_) | :home {

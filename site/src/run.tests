@@ -199,3 +199,18 @@ test "a drop takes 0.7 seconds on the ground, so a bounce isn't one" (fumbles: F
     expect run.drops == before.drops + if steps_down == 175 { 1 } else { 0 }
   })
 }
+
+// Each time that a hook is let go, this compares a tap of Throw with keeping both hands off.
+test "a throw that never lands changes nothing about the next" (fumbles: Fumbles, length: u8) {
+  play_with(fumbles, (before, run) => {
+    if before.stance != :swinging or run.stance != :flying { return }
+    var tapped = run, untouched = run
+    for step in 0..200 {
+      tapped.step(Controls { is_holding: 100 <= step < 100 + Int(length) / 8 })
+      untouched.step(hands_off)
+      if tapped.stance is :swinging | :winding(_) | :home { return }
+    }
+
+    expect tapped.body == untouched.body and tapped.target() == untouched.target()
+  })
+}
