@@ -13,7 +13,7 @@ pub fn controls(run: Run) -> Controls {
 fn wants_loop(run: Run) -> Bool {
   match run.stance {
     :perched => not run.must_let_go
-    :throwing => true
+    :throwing(_) => true
     :flying => run.body.velocity.y > 0.0 and not is_bound_for_player(run)
     :swinging => {
       past = (run.body.at.x - run.tip.x) / run.loop_reach()

@@ -34,7 +34,8 @@ pub data Controls { is_holding: Bool = false, is_braking: Bool = false }
 // A pencil is drawing the cassette in from `start`, and winding the head back from `from` to `to`.
 pub data Winding { start: Body, from: Int, to: Int, is_rescue: Bool, progress: F64 = 0.0 }
 
-pub type Stance = perched | flying | throwing | swinging | winding(Winding) | home
+// A throw is on its way to a position in `room.hooks`.
+pub type Stance = perched | flying | throwing(Int) | swinging | winding(Winding) | home
 
 pub type Run {
   pub readonly tape: Tape = Tape(),
@@ -49,7 +50,7 @@ pub type Run {
   // In grams. The gauge shows this number, and the tape is strained by it.
   pub readonly tension: Int = 0,
 
-  // These are positions in `room.hooks`, of the latest hook and the latest pencil.
+  // These are positions in `room.hooks`, of the latest hook and the latest pencil that were caught.
   pub readonly hook: Int = 0,
   pub readonly pencil: Int = 0,
 
@@ -83,20 +84,20 @@ pub type Run {
   // A pencil is never swung from as if it were a lamp, and none is caught twice.
   claim 0 <= @pencil <= @hook < room.hooks.size and is_pencil(@pencil)
   claim if @stance == :swinging { not is_pencil(@hook) }
-  claim if @stance == :throwing { @hook > @pencil }
+  claim if @stance is :throwing(target) { @pencil < target < room.hooks.size and @hook <= target }
 
   // No pencil is used up without winding the song back.
   claim if is_pencil(@hook) { @hook == @pencil }
 
   // These rule out NaN too.
   claim 0 <= @tension <= 9999 and 0.0 <= @reel.brake <= 1.0
-  claim if @stance is :flying | :throwing | :swinging { 0.0 <= @reel.speed <= reel.top_speed }
+  claim if @stance is :flying | :throwing(_) | :swinging { 0.0 <= @reel.speed <= reel.top_speed }
 
 spec fn is_pencil(hook: Int) -> Bool {
   0 <= hook < room.hooks.size and room.hooks[hook].fixture == :pencil
 }
 
-spec fn Run.is_in_the_air(self) -> Bool { @stance is :flying | :throwing | :swinging }
+spec fn Run.is_in_the_air(self) -> Bool { @stance is :flying | :throwing(_) | :swinging }
 
 // If the tape is creasing, the cassette is swinging, and the head is still at the end of that
 // crease.
@@ -218,7 +219,7 @@ pub fn Run.step(edit self, controls: Controls) {
   }
 
   // A loop that reaches its hook catches it.
-  claim if @stance == :throwing { @tip != room.hooks[@hook].at }
+  claim if @stance is :throwing(target) { @tip != room.hooks[target].at }
 
   // A hook is used up only by a loop that has reached it. A drop gives back those since the pencil.
   claim @hook == old @hook
@@ -247,19 +248,18 @@ pub fn Run.step(edit self, controls: Controls) {
   match @stance {
     :perched | :home => @rest()
     :winding(winding) => @wind(winding)
-    :flying | :throwing | :swinging => @fly()
+    :flying | :throwing(_) | :swinging => @fly()
   }
 }
 
 fn Run.work_loop(edit self, is_holding: Bool) {
   if not is_holding {
     @must_let_go = false
-    if @stance is :throwing | :swinging { @stance = :flying }
+    if @stance is :throwing(_) | :swinging { @stance = :flying }
   } else if @stance is :perched | :flying and not @must_let_go {
     target = @target() else return
     if @stance == :perched { @leap_off() }
-    @hook = target
-    @stance = :throwing
+    @stance = :throwing(target)
   }
 }
 
@@ -342,14 +342,14 @@ fn Run.hang(edit self) {
 
 // The far end of the loop flies to its hook, or else is gathered in.
 fn Run.move_tip(edit self) {
-  proved require @stance is :flying | :throwing and not @tape.is_creasing
+  proved require @stance is :flying | :throwing(_) and not @tape.is_creasing
 
-  hook = room.hooks[@hook]
-  if @stance == :flying {
-    @tip = toward(@tip, @body.at, gather_speed + @body.velocity.length())
-  } else {
+  if @stance is :throwing(target) {
+    hook = room.hooks[target]
     @tip = toward(@tip, hook.at, throw_speed)
-    if @tip == hook.at { @catch_hook() }
+    if @tip == hook.at { @catch_hook(target) }
+  } else {
+    @tip = toward(@tip, @body.at, gather_speed + @body.velocity.length())
   }
 
   @fit_loop()
@@ -371,12 +371,13 @@ fn Run.taut_length(self) -> Size {
   (@span().length() * tape_per_millimeter).to_int_clamped(0, tape.total_length)
 }
 
-fn Run.catch_hook(edit self) {
-  proved require @stance == :throwing and not @tape.is_creasing
+fn Run.catch_hook(edit self, hook: Int) {
+  proved require @stance == :throwing(hook) and not @tape.is_creasing
 
-  if room.hooks[@hook].fixture == :pencil {
-    @start_winding(@hook, max(@tape.head() - pencil_length, 0), is_rescue: false)
+  if room.hooks[hook].fixture == :pencil {
+    @start_winding(hook, max(@tape.head() - pencil_length, 0), is_rescue: false)
   } else {
+    @hook = hook
     @stance = :swinging
   }
 }

@@ -194,7 +194,7 @@ test "no play comes near the reel's top speed" (fumbles: Fumbles) {
 test "a drop takes 0.7 seconds on the ground, so a bounce isn't one" (fumbles: Fumbles) {
   var steps_down = 0
   play_with(fumbles, (before, run) => {
-    is_down = before.stance is :flying | :throwing | :swinging and run.body.is_grounded()
+    is_down = before.stance is :flying | :throwing(_) | :swinging and run.body.is_grounded()
     steps_down = if is_down { steps_down + 1 } else { 0 }
     expect run.drops == before.drops + if steps_down == 175 { 1 } else { 0 }
   })
