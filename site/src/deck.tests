@@ -132,7 +132,7 @@ test "a deck that follows the tape player reads the whole song, with no jump" {
   // At this rate, a sample is a millisecond. It has read the song without a gap up to `reached`.
   var player = Playback(cassette), deck = Deck([], 1000.0), reached = 0.0
   while player.transport != :stopped {
-    deck.follow(Cue { place: player.tape.head(), speed: player.speed() })
+    deck.follow(player.cue())
     for _ in 0..frame_ms {
       _ = deck.next_sample()
       if reached < deck.seconds < reached + 0.002 { reached = deck.seconds }

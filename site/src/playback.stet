@@ -1,4 +1,5 @@
 // The tape player at the finish. It moves the same tape that crossed the room, by the same rules.
+import ./deck { Cue }
 import ./tape { Tape }
 
 const rewind_speed = 14.0
@@ -21,6 +22,14 @@ pub fn Playback.speed(self) -> F64 {
     :playing => 1.0
     :stopped => 0.0
   }
+}
+
+// What the deck should play. The scars can be left out, to compare the song without them.
+pub fn Playback.cue(self, has_scars: Bool = true) -> Cue {
+  claim result.place == @tape.head()
+  claim if has_scars { result.creases == @tape.creases } else { result.creases.is_empty() }
+
+  Cue { place: @tape.head(), speed: @speed(), creases: if has_scars { @tape.creases } else { [] } }
 }
 
 pub fn Playback.advance(edit self, seconds: F64) {

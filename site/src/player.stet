@@ -1,5 +1,4 @@
 // The state of the tape player, from the cassette's arrival until the next game.
-import ./deck { Cue }
 import ./game
 import ./notes
 import ./playback { Playback }
@@ -10,11 +9,7 @@ import ./tape { Tape }
 pub var machine = Playback(Tape())
 pub var has_scars = true
 
-pub live cue = Cue {
-  place: @machine.tape.head(),
-  speed: @machine.speed(),
-  creases: if @has_scars { @machine.tape.creases } else { [] },
-}
+pub live cue = @machine.cue(has_scars: @has_scars)
 
 // This jumps to 1 on each beat of the song, and falls back to 0.
 pub live thump = if game.phase == :finished and @machine.transport == :playing {
