@@ -145,6 +145,17 @@ test "a deck that follows the tape player reads the whole song, with no jump" {
   expect reached > 23.969
 }
 
+// An arrow key on the slider moves by a tenth of a second, and a double click on a scar by about
+// two.
+test "a short skip in the tape player doesn't bend the note that's playing" {
+  var player = Playback(tape.Tape()), deck = Deck(two_notes(), 48_000.0)
+  player.play_from(100_000)
+  _ = deck.settle_on(player.cue())
+  player.advance(0.35)
+  player.play_from(player.tape.head() + each(10_000, -10_000, -20_000))
+  expect strength(deck.settle_on(player.cue()), 440.0, 48_000) > 0.49
+}
+
 test "a harder catch never does less damage" (scar: Scar, more: u8, offset: u16) {
   light = scar.crease()
   place = light.from + Int(offset) % (light.to - light.from)
