@@ -179,3 +179,36 @@ test "a crease crackles even in a rest, and makes a held note drop out" {
     moments.map(seconds => sound_at(held, creases, seconds) - sound_at(rest, creases, seconds))
   expect levels.any(level => level < 0.2) and levels.any(level => level > 0.9)
 }
+
+// A skip is of up to a third of a second either way, and a jump is to anywhere in the song.
+type Press = toggle | skip(i16) | jump(u8)
+
+fn Playback.press(edit self, press: Press) {
+  match press {
+    :toggle => @toggle()
+    :skip(length) => @play_from(@tape.head() + length)
+    :jump(tenths) => @play_from(Int(tenths) * 10_000)
+  }
+}
+
+// Each press is followed by up to 15 frames of 16 ms. The deck has three to get up to speed.
+test "whatever is pressed, the player sounds at the counter's place and the song's own speed" (
+  presses: List<(Press, u8)>,
+) {
+  var player = Playback(tape.Tape()), deck = Deck([], 1000.0)
+  for (press, frames) in presses {
+    player.press(press)
+    for frame in 0..frames % 16 {
+      cue = player.cue()
+      deck.follow(cue)
+      from = deck.seconds
+      for _ in 0..16 { _ = deck.next_sample() }
+      if player.transport == :playing and frame >= 3 {
+        expect from.is_near(F64(cue.place) / 100_000.0, 0.01)
+        expect ((deck.seconds - from) / 0.016).is_near(1.0, 0.005)
+      }
+
+      player.advance(0.016)
+    }
+  }
+}
