@@ -8,6 +8,9 @@ pub data Cue {
   speed: F64 = 0.0,
   creases: List<Crease> = [],
   is_creasing: Bool = false,
+
+  // This changes each time that the tape is sent straight to a place.
+  skips: Int = 0,
 }
 
 // How badly one crease damages a place that it covers. The damage fades in and out at its ends.
@@ -106,6 +109,11 @@ pub fn Deck.new(take samples: List<F32>, rate: F64) -> Deck { Deck { samples, ra
 pub fn Deck.follow(edit self, take cue: Cue) {
   claim identical(@cue, cue) and identical(@samples, old @samples)
 
+  // A skip, however short, isn't lateness. Making it up would bend the song out of tune.
+  claim if cue.skips != old @cue.skips {
+    identical(@seconds, tape.seconds_at(cue.place)) and @lag == 0.0
+  }
+
   // A fresh crease is already past the head, so the deck makes the noise of it happening.
   if cue.is_creasing and not @cue.is_creasing { @crunch = 1.0 }
 
@@ -113,8 +121,8 @@ pub fn Deck.follow(edit self, take cue: Cue) {
   // it jumped over the song's opening.
   if @speed < 0.0 < cue.speed { @speed = 0.0 }
   @lag = tape.seconds_at(cue.place) - @seconds
-  if @lag.abs() > 0.25 or @speed.abs() < 0.01 {
-    @seconds += @lag
+  if cue.skips != @cue.skips or @lag.abs() > 0.25 or @speed.abs() < 0.01 {
+    @seconds = tape.seconds_at(cue.place)
     @lag = 0.0
   }
 

@@ -8,7 +8,7 @@ import ./speaker { Speaker }
 var is_muted = false
 
 live source = if game.phase == :finished { player.cue } else { game.cue }
-live cue = if @is_muted { Cue { place: @source.place } } else { @source }
+live cue = if @is_muted { Cue { place: @source.place, skips: @source.skips } } else { @source }
 
 task load_song {
   restart on game.seed

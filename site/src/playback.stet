@@ -6,7 +6,7 @@ const rewind_speed = 14.0
 
 pub type Transport = rewinding | playing | stopped
 
-pub type Playback { pub readonly tape: Tape, pub readonly transport: Transport }
+pub type Playback { pub readonly tape: Tape, pub readonly transport: Transport, skips: Int = 0 }
 
 // The player rewinds the cassette that it's given, and then plays it.
 pub fn Playback.new(take cassette: Tape) -> Playback {
@@ -26,10 +26,10 @@ pub fn Playback.speed(self) -> F64 {
 
 // What the deck should play. The scars can be left out, to compare the song without them.
 pub fn Playback.cue(self, has_scars: Bool = true) -> Cue {
-  claim result.place == @tape.head()
+  claim result.place == @tape.head() and result.skips == @skips
   claim if has_scars { result.creases == @tape.creases } else { result.creases.is_empty() }
 
-  Cue { place: @tape.head(), speed: @speed(), creases: if has_scars { @tape.creases } else { [] } }
+  Cue { place: @tape.head(), speed: @speed(), creases: if has_scars { @tape.creases } else { [] }, skips: @skips }
 }
 
 pub fn Playback.advance(edit self, seconds: F64) {
@@ -66,9 +66,10 @@ pub fn Playback.advance(edit self, seconds: F64) {
 
 pub fn Playback.play_from(edit self, place: Int) {
   claim @tape.head() == place.clamp(0, tape.song_length) and @tape.creases == old @tape.creases
-  claim @transport == :playing
+  claim @transport == :playing and @skips != old @skips
 
   @seek(place)
+  @skips += 1
   @transport = :playing
 }
 
