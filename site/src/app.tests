@@ -62,6 +62,20 @@ test "a pause keeps the swing, which goes on at the next press" {
   expect not tab.is_visible("Paused") and has_loop(tab) and position(tab).0 > paused_at.0
 }
 
+test "a brake that's held all through a pause is still on afterward" {
+  tab = start_game()
+  tab.key_down("space")
+  wait(750ms)
+  tab.key_down("s")
+  wait(300ms)
+  tab.press("escape")
+  tab.key_up("space")
+  tab.key_down("space")
+  wait(300ms)
+  expect tab.attribute(css("#gauge .band"), "x") == "50.0"
+    and tab.has_text(css("#pitch"), "In tune")
+}
+
 test "leaving the tab pauses the game" {
   tab = start_game()
   tab.key_down("space")
