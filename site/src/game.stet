@@ -65,7 +65,6 @@ pub fn press(take press: Press, control: Control) {
 
 pub fn pause() {
   if @phase == :playing { @phase = :paused }
-  hands.lift_all()
 }
 
 pub fn float_note(at: Point, pitch: Pitch) { @floating.push(FloatingNote { at, pitch }) }
@@ -75,6 +74,7 @@ task pause_when_away {
   loop {
     await Window.wait_for(["blur", "visibilitychange"])
     pause()
+    hands.lift_all()
   }
 }
 
