@@ -1,5 +1,7 @@
-import test_tabs { wait }
-import ./helpers { FakeSpeaker, play_through, start_game }
+import test_tabs { open_tab, wait }
+import ./autopilot
+import ./helpers { FakeSpeaker, play_through, position, start_game }
+import ./run { Run }
 import ./speaker
 
 with test_tabs, speaker.Speaker = FakeSpeaker {}
@@ -8,12 +10,45 @@ expect Best { percent: 80, creases: 5 }.beats(Best { percent: 79, creases: 0 })
 expect Best { percent: 80, creases: 1 }.beats(Best { percent: 80, creases: 2 })
 expect not Best { percent: 80, creases: 2 }.beats(Best { percent: 80, creases: 1 })
 
-test "a best trip is kept by someone who pauses as it ends, and starts over" {
+type Exit = start_over | new_song | hide | reload
+
+test "a trip counts as soon as it's home, however the page is left" {
   set_time_limit(120s)
   tab = start_game()
   _ = play_through(tab)
-  tab.press("escape")
+  expect not tab.is_visible("Swing again")
+  match each(Exit.start_over, :new_song, :hide, :reload) {
+    :start_over => {
+      tab.press("escape")
+      wait(2s)
+      tab.click("Start over")
+    }
+    :new_song => {
+      tab.click("Pause")
+      tab.click("New song")
+    }
+    :hide => tab.hide()
+    :reload => tab.reload()
+  }
+
   wait(2s)
-  tab.click("Start over")
   expect tab.stored(:local, "side-a") == `{"best":{"percent":98,"creases":0}}`
+}
+
+// It's home for just one step, so near the end there's a frame for each.
+test "the autopilot's trip behind the title doesn't count" {
+  set_time_limit(120s)
+  var run = Run(), steps = 0
+  while run.stance != :home {
+    run.step(autopilot.controls(run))
+    steps += 1
+  }
+
+  tab = open_tab("/")
+  tab.set_frame_rate(20)
+  wait(4ms * steps - 500ms)
+  expect position(tab).0 > 11_000.0
+  tab.set_frame_rate(250)
+  wait(1s)
+  expect position(tab).0 < 1000.0 and tab.stored(:local, "side-a") is none
 }
