@@ -20,8 +20,9 @@ Records is Json
 
 live records = storage.slot("side-a", Records {}, shows_notice: false)
 
+// A trip counts as soon as it's home, since a pause can hold up the finish card for good.
 task keep_best {
-  run while game.phase == :finished
+  run while game.phase != :title and game.trip.stance == :home
 
   trip = Best { percent: game.trip.tuning.percent(), creases: game.trip.tape.creases.size }
   @records.change(it => {
