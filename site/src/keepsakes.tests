@@ -52,3 +52,13 @@ test "the autopilot's trip behind the title doesn't count" {
   wait(1s)
   expect position(tab).0 < 1000.0 and tab.stored(:local, "side-a") is none
 }
+
+test "a saved best that no trip could have made gives way to a real one" {
+  set_time_limit(120s)
+  tab = start_game()
+  (percent, creases) = each((100, Int.min_value()), (1000, 0))
+  tab.store(:local, "side-a", "\{\"best\":\{\"percent\":{percent},\"creases\":{creases}}}")
+  _ = play_through(tab)
+  wait(1s)
+  expect tab.is_visible("Your best: 98% in tune, with 0 creases.")
+}
