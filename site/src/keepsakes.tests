@@ -62,3 +62,13 @@ test "a saved best that no trip could have made gives way to a real one" {
   wait(1s)
   expect tab.is_visible("Your best: 98% in tune, with 0 creases.")
 }
+
+test "a saved best is read just if a trip could have made it" (percent: i8, creases: Int) {
+  text = "\{\"best\":\{\"percent\":{percent},\"creases\":{creases}}}"
+  if json.try_decode<Records>(text)?.best is some(best) {
+    expect 0 <= percent <= 100 and creases >= 0
+    expect best.percent == percent and best.creases == creases and not best.beats(best)
+  } else {
+    expect not (0 <= percent <= 100 and creases >= 0)
+  }
+}
