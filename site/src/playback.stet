@@ -29,7 +29,12 @@ pub fn Playback.cue(self, has_scars: Bool = true) -> Cue {
   claim result.place == @tape.head() and result.skips == @skips
   claim if has_scars { result.creases == @tape.creases } else { result.creases.is_empty() }
 
-  Cue { place: @tape.head(), speed: @speed(), creases: if has_scars { @tape.creases } else { [] }, skips: @skips }
+  Cue {
+    place: @tape.head(),
+    speed: @speed(),
+    creases: if has_scars { @tape.creases } else { [] },
+    skips: @skips,
+  }
 }
 
 pub fn Playback.advance(edit self, seconds: F64) {
