@@ -18,7 +18,17 @@ fn Best.beats(self, other: Best) -> Bool { (@percent, -@creases) > (other.percen
 data Records { best: Best? = none }
 Records is Json
 
-live records = storage.slot("side-a", Records {}, shows_notice: false)
+// Storage can be edited by hand, so a best that no trip could have made counts as unreadable.
+fn read_records(text: Str) -> Records? {
+  found = try json.try_decode<Records>(text)
+  if found.best is some(best) and not (0 <= best.percent <= 100 and best.creases >= 0) {
+    return none
+  }
+
+  found
+}
+
+live records = storage.slot("side-a", Records {}, from_text: read_records, shows_notice: false)
 
 // A trip counts as soon as it's home, since a pause can hold up the finish card for good.
 task keep_best {

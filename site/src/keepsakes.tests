@@ -65,7 +65,7 @@ test "a saved best that no trip could have made gives way to a real one" {
 
 test "a saved best is read just if a trip could have made it" (percent: i8, creases: Int) {
   text = "\{\"best\":\{\"percent\":{percent},\"creases\":{creases}}}"
-  if json.try_decode<Records>(text)?.best is some(best) {
+  if read_records(text)?.best is some(best) {
     expect 0 <= percent <= 100 and creases >= 0
     expect best.percent == percent and best.creases == creases and not best.beats(best)
   } else {
