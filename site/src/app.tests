@@ -163,6 +163,26 @@ test "on a phone, the controls fit, and two thumbs work them at once" {
   expect has_loop(tab) and tab.attribute(css("#gauge .band"), "x") == "10.0"
 }
 
+test "the title and the pause are inside a window of any size" {
+  set_time_limit(120s)
+  tab = open_tab("/?song=1")
+  tab.set_frame_rate(4)
+  if each(false, true) {
+    tab.click("Play")
+    tab.click("Pause")
+  }
+
+  for (width, height) in [
+    (1280, 800), (768, 1024), (568, 320), (360, 740), (320, 568), (280, 653),
+  ] {
+    tab.resize(width, height)
+    box = tab.bounding_box(css(".insert"))
+    expect 0.0 <= box.x and box.x + box.width <= F64(width)
+    expect 0.0 <= box.y and box.y + box.height <= F64(height)
+    expect not tab.overflows_horizontally(css(".insert"))
+  }
+}
+
 test "nothing that's clicked or pressed at random breaks the page" {
   set_time_limit(120s)
   tab = open_tab("/")
