@@ -14,7 +14,7 @@ dd { margin: 0; }
 cite { font-weight: 700; }
 
 /* It keeps clear of the cassette, which is left of the middle. */
-.pause { top: max(22%, 60px); left: min(55%, 100% - 332px); width: 320px; }
+.pause { top: max(22%, 60px); left: clamp(12px, 100% - 332px, 55%); width: min(320px, 100% - 24px); }
 @media (orientation: portrait) { .pause { top: 134px; } }
 
 @media (max-height: 520px) { h1 span { display: inline; font-size: 1em; } }
