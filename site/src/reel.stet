@@ -1,5 +1,6 @@
 // The supply reel and its brake. The brake is a slipping clutch: while the tension is inside its
 // band, the tape settles at the song's own speed. Squeezing moves the band up.
+import ./tape
 
 // The brake takes this long to close or to open.
 const squeeze_seconds = 0.25
@@ -30,6 +31,11 @@ pub spec fn is_settling(before: F64, after: F64) -> Bool {
 pub type Pitch = rewinding | stopped | flat | in_tune | sharp
 
 pub fn Reel.band(self) -> Band {
+  // There's always some green to aim for, and none of it is over the limit.
+  claim if 0.0 <= @brake <= 1.0 {
+    0.0 < result.low and result.low + 40.0 <= result.high < F64(tape.tension_limit)
+  }
+
   Band { low: 10.0 + 40.0 * @brake, high: 52.0 + 63.0 * @brake }
 }
 
@@ -44,6 +50,15 @@ pub fn Reel.pitch(self) -> Pitch {
 
 pub fn Reel.work_brake(edit self, is_squeezed: Bool, seconds: F64) {
   claim if 0.0 <= old @brake <= 1.0 and 0.0 <= seconds <= 0.1 { 0.0 <= @brake <= 1.0 }
+
+  // Each step of the game closes or opens it by over 1.5% of its travel, until it's at the end.
+  claim if 0.0 <= old @brake <= 1.0 and seconds == 0.004 {
+    if is_squeezed {
+      @brake >= min(old @brake + 0.015, 1.0)
+    } else {
+      @brake <= max(old @brake - 0.015, 0.0)
+    }
+  }
 
   travel = seconds / squeeze_seconds
   @brake = (@brake + if is_squeezed { travel } else { -travel }).clamp(0.0, 1.0)

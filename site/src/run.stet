@@ -202,6 +202,9 @@ pub fn Run.step(edit self, controls: Controls) {
     reel.is_settling(old @reel.speed, @reel.speed)
   }
 
+  // Keeping the needle in the green never creases the tape.
+  claim if @reel.band().has(F64(@tension)) { @tape.creases == old @tape.creases }
+
   // A part of the song counts as in tune just when it has been played in tune. So whatever the
   // gauge says, none is won unless the tape really moves within 3% of 400 micrometers.
   claim @has_scored_fairly(old self)
