@@ -214,3 +214,17 @@ test "a throw that never lands changes nothing about the next" (fumbles: Fumbles
     expect tapped.body == untouched.body and tapped.target() == untouched.target()
   })
 }
+
+// The claims add up three figures. This ties the one for the air to the loop that's drawn.
+test "the tape in the air is as long as the loop, which stretches only on a hook" (
+  fumbles: Fumbles,
+) {
+  play_with(fumbles, (before, run) => {
+    stretch = 2.0 * (run.tip - run.body.at).length() - F64(run.tape.air) / 1000.0
+    if before.stance == :swinging and run.stance != :flying {
+      expect stretch > -0.01 or run.tape.is_creasing
+    } else {
+      expect stretch.is_near(0.0, 0.01)
+    }
+  })
+}
