@@ -34,3 +34,11 @@ test "hanging on in silence leaves no crease, stays below the hook, and can reac
   swing_until(edit run, it => it.hook != hook)
   expect run.hook == hook + 1 and run.drops == 0
 }
+
+// The swing on the peg is a wide one by then, so any limit on leaning would show.
+test "while there's song left, the cassette leans into a swing of any size" {
+  var run = Run()
+  swing_until(edit run, it => it.hook == 16)
+  while run.tape.supply > 0 { run.step(Controls { is_holding: true, is_braking: true }) }
+  expect (run.body.at.x.to_fixed(2), run.body.at.y.to_fixed(2)) == ("10347.86", "897.11")
+}

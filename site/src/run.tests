@@ -228,3 +228,35 @@ test "the tape in the air is as long as the loop, which stretches only on a hook
     }
   })
 }
+
+// A loop of any length, in millimeters, that's let go from rest at up to 70 degrees to either side.
+data Hang { hook: u8, length: Millimeters, degrees: Degrees, is_braking: Bool }
+type Millimeters = Int where 1 <= it <= 1200
+type Degrees = Int where -70 <= it <= 70
+
+fn hanging_in_silence(hang: Hang) -> Run {
+  hooks = List.filled_by(room.hooks.size, i => i).filter(i => room.hooks[i].fixture != :pencil)
+  hook = hooks[Int(hang.hook) % hooks.size]
+  tip = room.hooks[hook].at
+
+  // Nothing that has been swung ever hangs dead straight.
+  angle = (F64(hang.degrees) + 0.1).to_radians()
+  var spent = Tape()
+  spent.pay_out(tape.song_length)
+  spent.fit_loop(2000 * hang.length)
+  at = tip + point(angle.sin(), angle.cos()) * F64(hang.length)
+  Run { tape: spent, body: Body { at }, stance: :swinging, tip, hook }
+}
+
+test "in silence, leaning builds a gentle swing enough to go on, and no further" (hang: Hang) {
+  var run = hanging_in_silence(hang), farthest = 0.0
+  for step in 0..15_000 {
+    // A loop that's long enough to touch the furniture ends in a drop, or at the tape player.
+    if run.body.is_grounded() or run.stance == :home { return }
+    run.step(Controls { is_holding: true, is_braking: hang.is_braking })
+    expect run.tension <= 130 and run.body.at.y > run.tip.y
+    if step > 12_500 { farthest = max(farthest, run.body.at.x - run.tip.x) }
+  }
+
+  expect run.tape.creases.is_empty() and farthest > 0.7 * run.loop_reach()
+}
