@@ -121,7 +121,7 @@ test "each hard catch after the song has run out creases its last 3.5 cm" {
   tab = start_game()
   _ = play_as(tab, late_once_silent)
   wait(1s)
-  expect tab.texts(css(".scars button")) == ["0:23.6 · 188 g", "0:23.6 · 254 g"]
+  expect tab.texts(css(".scars button")) == ["0:23.6 · 187 g", "0:23.6 · 213 g"]
   expect heard().creases.map(crease => (crease.from, crease.to))
     == [(2_365_000, 2_400_000), (2_365_000, 2_400_000)]
 }

@@ -23,6 +23,10 @@ const damping = 2.8
 // The cassette leans into its swing, as a child would, which makes up for what the brake takes.
 const lean = 42.0
 
+// A locked reel takes nothing, so then it leans only until its swing would rise to this share of
+// the loop's length below the hook. That's 50 degrees to each side.
+const locked_swing_depth = 0.64
+
 const throw_speed = 5000.0
 const gather_speed = 1500.0
 const leap = point(130.0, -40.0)
@@ -305,8 +309,17 @@ fn Run.pull(self) -> Point {
   if @stance != :swinging { return point(0.0, 0.0) }
   up = @span().normalize_or_zero()
   forward = up.perpendicular()
-  leaning = if @body.velocity.dot(forward) > 0.0 { lean } else { 0.0 }
+  may_lean = @tape.supply > 0 or @is_swing_small()
+  leaning = if may_lean and @body.velocity.dot(forward) > 0.0 { lean } else { 0.0 }
   up * (F64(@tension) * gravity / grams) + forward * leaning
+}
+
+// This goes by how high the cassette's speed and the loop's stretch could carry it, so it gives the
+// same answer all through a swing.
+fn Run.is_swing_small(self) -> Bool {
+  stretch = max(@span().length() - @loop_reach(), 0.0)
+  rise = (@body.velocity.length_squared() + stiffness * stretch * stretch) / (2.0 * gravity)
+  @body.at.y - rise > @tip.y + locked_swing_depth * @loop_reach()
 }
 
 // Turns the reel, and pays out the tape that it gives.

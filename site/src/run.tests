@@ -231,7 +231,7 @@ test "the tape in the air is as long as the loop, which stretches only on a hook
 
 // A loop of any length, in millimeters, that's let go from rest at up to 70 degrees to either side.
 data Hang { hook: u8, length: Millimeters, degrees: Degrees, is_braking: Bool }
-type Millimeters = Int where 1 <= it <= 1200
+type Millimeters = Int where 1 <= it <= 1280
 type Degrees = Int where -70 <= it <= 70
 
 fn hanging_in_silence(hang: Hang) -> Run {
@@ -248,15 +248,27 @@ fn hanging_in_silence(hang: Hang) -> Run {
   Run { tape: spent, body: Body { at }, stance: :swinging, tip, hook }
 }
 
+// A swing that runs into the furniture without any leaning isn't a gentle one. The loop stretches
+// by about 20 mm.
+fn has_room(run: Run, degrees: Int) -> Bool {
+  angles = List.filled_by(2 * degrees.abs() + 1, i => F64(i - degrees.abs()).to_radians())
+  not angles.any(angle => {
+    Body { at: run.tip + point(angle.sin(), angle.cos()) * (run.loop_reach() + 20.0) }.is_grounded()
+  })
+}
+
 test "in silence, leaning builds a gentle swing enough to go on, and no further" (hang: Hang) {
   var run = hanging_in_silence(hang), farthest = 0.0
+  if not has_room(run, hang.degrees) { return }
+  has_room_to_grow = has_room(run, 55)
   for step in 0..15_000 {
-    // A loop that's long enough to touch the furniture ends in a drop, or at the tape player.
-    if run.body.is_grounded() or run.stance == :home { return }
     run.step(Controls { is_holding: true, is_braking: hang.is_braking })
-    expect run.tension <= 130 and run.body.at.y > run.tip.y
+
+    // A long loop may end in a drop, or at the tape player.
+    if run.stance != :swinging { return }
+    expect run.tape.creases.is_empty() and run.body.at.y > run.tip.y
     if step > 12_500 { farthest = max(farthest, run.body.at.x - run.tip.x) }
   }
 
-  expect run.tape.creases.is_empty() and farthest > 0.7 * run.loop_reach()
+  expect farthest > 0.7 * run.loop_reach() or not has_room_to_grow
 }
