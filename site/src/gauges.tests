@@ -50,3 +50,26 @@ test "a hard catch's worst tension is marked for a second and a half, and the ne
   wait(60ms)
   expect has_no_mark(tab)
 }
+
+type FrameRate = Int where 2 <= it <= 60
+
+// The game moves on by at most a tenth of a second in a frame, so it's slow below 10 a second.
+test "the frame that shows a crease marks its tension, at any frame rate" (
+  rate: FrameRate,
+  held: u8,
+  fallen: u8,
+) {
+  set_time_limit(120s)
+  tenth = 1s / min(rate, 10)
+  tab = throw_late(rate, tenth * (8 + Int(held) % 8), tenth * (3 + Int(fallen) % 6))
+  var shown = List<Crease>()
+  for _ in 0..max(rate, 10) {
+    wait(1s / rate)
+    creases = heard().creases
+    if creases != shown and creases.last() is some(crease) {
+      expect is_marked(tab, crease.tension, at: min(crease.tension, 170))
+    }
+
+    shown = creases
+  }
+}
