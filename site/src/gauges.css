@@ -15,8 +15,14 @@ svg { width: 100%; height: 26px; }
 .too-hard { fill: var(--hurt); }
 .needle { stroke: #fff; stroke-width: 4px; vector-effect: non-scaling-stroke; }
 
+/* The mark is a flagpole. Its flag has a row of its own, so that it covers nothing. */
+.mark { stroke: #ffe14d; stroke-width: 4px; vector-effect: non-scaling-stroke; }
+.flag { position: relative; height: 1.1em; margin-block: -4px; line-height: 1.1; }
+#worst { position: absolute; margin-right: -2px; padding-inline: 4px; border-radius: 4px 0 0 4px; color: var(--night); background: #ffe14d; }
+
 @media (max-height: 520px) {
   .gauges { gap: 0; padding: 2px 12px; }
+  .flag { margin-block: 0; }
   svg { height: 14px; }
 }
 

@@ -14,6 +14,11 @@ pub table word_for(pitch: Pitch) -> Str {
   :sharp     => "Sharp"
 }
 
+// How far a tension is from the right of the main gauge, which has a margin of 2 at each end.
+fn percent_from_end(tension: Int) -> F64 {
+  100.0 * F64(full_scale + 2 - min(tension, full_scale)) / F64(full_scale + 4)
+}
+
 pub view Gauges(run: Run) {
   <section class="gauges panel" aria-label="Gauges">
     <p class="readings">
@@ -25,20 +30,25 @@ pub view Gauges(run: Run) {
       </span>
       <span id="limit">"Creases over " <b>"{tension_limit} g"</b></span>
     </p>
+    <p class="flag">
+      if run.mark() is some(worst) {
+        <b id="worst" style.right="{percent_from_end(worst)}%">"{worst} g"</b>
+      }
+    </p>
     <svg
       id="gauge"
       viewBox="-2 -1 {full_scale + 4} 12"
       preserveAspectRatio="none"
       aria-hidden="true"
     >
-      <TensionBar tension={run.tension} band={run.reel.band()}/>
+      <TensionBar tension={run.tension} band={run.reel.band()} mark={run.mark()}/>
     </svg>
     <Lengths reels={run.tape}/>
   </section>
 }
 
 // The song comes into tune, and stays there, while the needle is in the green band.
-pub view TensionBar(tension: Int, band: Band) {
+pub view TensionBar(tension: Int, band: Band, mark: Int? = none) {
   <rect class="track" width={full_scale} y="1.5" height="7"/>
   <rect
     class="band"
@@ -48,6 +58,7 @@ pub view TensionBar(tension: Int, band: Band) {
     height="7"
   />
   <rect class="too-hard" x={tension_limit} width={full_scale - tension_limit} y="1.5" height="7"/>
+  if mark is some(worst) { <path class="mark" d="M {min(worst, full_scale)} -1 v 12"/> }
   <path class="needle" d="M {min(tension, full_scale)} -1 v 12"/>
 }
 

@@ -60,10 +60,10 @@ test "the frame that shows a crease marks its tension, at any frame rate" (
   fallen: u8,
 ) {
   set_time_limit(120s)
-  tenth = 1s / min(rate, 10)
-  tab = throw_late(rate, tenth * (8 + Int(held) % 8), tenth * (3 + Int(fallen) % 6))
+  tab = throw_late(10, 100ms * (8 + Int(held) % 8), 100ms * (3 + Int(fallen) % 6))
+  tab.set_frame_rate(rate)
   var shown = List<Crease>()
-  for _ in 0..max(rate, 10) {
+  for _ in 0..max(rate, 10) * 6 / 10 {
     wait(1s / rate)
     creases = heard().creases
     if creases != shown and creases.last() is some(crease) {
@@ -72,4 +72,33 @@ test "the frame that shows a crease marks its tension, at any frame rate" (
 
     shown = creases
   }
+}
+
+test "a pause doesn't use up the mark's time" {
+  tab = throw_late(50, 800ms, 300ms)
+  wait_out_catch(tab)
+  tab.press("escape")
+  wait(3s)
+  expect is_marked(tab, 157, at: 157)
+}
+
+test "a tension off the scale is marked at its end, until a lighter catch takes its place" {
+  tab = throw_late(50, 1000ms, 700ms)
+  wait(220ms)
+  expect is_marked(tab, 229, at: 170)
+  tab.key_up("space")
+  wait(20ms)
+  tab.key_down("space")
+  wait(700ms)
+  expect heard().creases.map(crease => crease.tension) == [229, 185]
+  expect is_marked(tab, 185, at: 170)
+}
+
+test "the mark's figure is drawn at the mark" {
+  set_time_limit(120s)
+  tab = throw_late(10, 800ms, each(300ms, 700ms))
+  wait_out_catch(tab)
+  (figure, mark) = (tab.bounding_box(css("#worst")), tab.bounding_box(css(".mark")))
+  expect (figure.x + figure.width).is_near(mark.x + mark.width / 2.0, 3.0)
+  expect (figure.y + figure.height).is_near(mark.y, 3.0)
 }

@@ -33,6 +33,9 @@ const leap = point(130.0, -40.0)
 const winding_seconds = 1.5
 const seconds_to_give_up = 0.7
 
+// The gauge marks a hard catch for a second and a half, which is longer than any frame.
+const steps_marked = 375
+
 pub data Controls { is_holding: Bool = false, is_braking: Bool = false }
 
 // A pencil is drawing the cassette in from `start`, and winding the head back from `from` to `to`.
@@ -40,6 +43,9 @@ pub data Winding { start: Body, from: Int, to: Int, is_rescue: Bool, progress: F
 
 // A throw is on its way to a position in `room.hooks`.
 pub type Stance = perched | flying | throwing(Int) | swinging | winding(Winding) | home
+
+// One unbroken spell over the limit: its worst tension, and how long ago it was last over.
+data HardCatch { worst: Int, steps_since: Int = 0 }
 
 pub type Run {
   pub readonly tape: Tape = Tape(),
@@ -61,8 +67,7 @@ pub type Run {
   pub readonly drops: Int = 0,
   pub readonly seconds: F64 = 0.0,
 
-  // When the tension was last over the limit, by `seconds`.
-  strained_at: F64? = none,
+  latest_catch: HardCatch? = none,
 
   // Where the latest pencil winds the song back to.
   head_at_pencil: Int = 0,
@@ -73,6 +78,10 @@ pub type Run {
   pub readonly must_let_go: Bool = false,
 }
   claim if @tape.is_creasing { @tension > tape.tension_limit }
+
+  // The gauge has a mark all through a hard catch, and a mark is always over the limit.
+  claim if @tension > tape.tension_limit { @mark() is some(worst) and worst >= @tension }
+  claim if @latest_catch is some(latest) { latest.worst > tape.tension_limit }
 
   // The tape never jumps away from its crease in the middle of a catch.
   claim if @tape.is_creasing and @stance == :swinging { @tape.adjoins_last_crease() }
@@ -146,7 +155,16 @@ pub fn Run.target(self) -> Int? {
 }
 
 pub fn Run.was_strained_within(self, seconds: F64) -> Bool {
-  @strained_at is some(time) and @seconds < time + seconds
+  @latest_catch is some(latest) and F64(latest.steps_since) * step_seconds < seconds
+}
+
+// The tension that the gauge marks, if any.
+pub fn Run.mark(self) -> Int? {
+  claim (result is not none) == (@latest_catch is some(latest) and latest.steps_since * 4 <= 1500)
+  claim result is none or result == @latest_catch?.worst
+
+  latest = try @latest_catch
+  if latest.steps_since <= steps_marked { latest.worst } else { none }
 }
 
 pub fn Run.step(edit self, controls: Controls) {
@@ -188,6 +206,19 @@ pub fn Run.step(edit self, controls: Controls) {
 
   claim @tape.creases.size
     == old @tape.creases.size + if @tape.is_creasing and not old @tape.is_creasing { 1 } else { 0 }
+
+  // The tape never creases without the gauge showing the limit passed.
+  claim if @tape.creases != old @tape.creases { @mark() is some(worst) and worst > tape.tension_limit }
+
+  // The mark is the worst of this catch alone. Once that's over, it only gets older.
+  claim if @tension > tape.tension_limit {
+    so_far = if was_in_catch { (old self).mark() else 0 } else { 0 }
+    @latest_catch == HardCatch { worst: max(so_far, @tension), steps_since: 0 }
+  } else if old @latest_catch is some(before) {
+    @latest_catch == HardCatch { ..before, steps_since: before.steps_since + 1 }
+  } else {
+    @latest_catch is none
+  }
 
   // The head moves at the speed that the gauge and the speaker are given.
   claim @has_followed_reel(old @tape.head())
@@ -249,14 +280,28 @@ pub fn Run.step(edit self, controls: Controls) {
   @seconds += step_seconds
   @reel.work_brake(controls.is_braking, step_seconds)
   @work_loop(controls.is_holding)
-  @tension = @loop_tension()
+  tension = @loop_tension()
+  @latest_catch = @catch_after(tension)
+  @tension = tension
   @tape.strain(@tension)
-  if @tension > tape.tension_limit { @strained_at = @seconds }
   match @stance {
     :perched | :home => @rest()
     :winding(winding) => @wind(winding)
     :flying | :throwing(_) | :swinging => @fly()
   }
+}
+
+// What the latest hard catch will be after a step at this tension.
+fn Run.catch_after(self, tension: Int) -> HardCatch? {
+  if tension <= tape.tension_limit {
+    return @latest_catch.map(latest => HardCatch { ..latest, steps_since: latest.steps_since + 1 })
+  }
+
+  if @tension > tape.tension_limit and @latest_catch is some(latest) {
+    return HardCatch { worst: max(latest.worst, tension) }
+  }
+
+  HardCatch { worst: tension }
 }
 
 fn Run.work_loop(edit self, is_holding: Bool) {
