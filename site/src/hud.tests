@@ -97,6 +97,17 @@ test "the first swing is coached, and following the words reaches the second hoo
   expect tab.attribute(css(".target"), "transform") == "translate(2000.0 470.0)"
 }
 
+test "a fall with no hook ringed is told that there's none in reach" {
+  tab = start_game()
+  tab.set_frame_rate(50)
+  tab.key_down("space")
+  wait(500ms)
+  tab.key_up("space")
+  wait(2s)
+  expect tab.count(css(".target")) == 0
+  expect tab.texts(css("#advice")) == ["No hook in reach."]
+}
+
 test "a hard catch and a drop are each explained" {
   tab = start_game()
   catch_hard(tab)
