@@ -19,3 +19,18 @@ test "someone who never brakes is told when the song runs out" {
 
   expect advice(run) == "The song has run out, so the reel is locked. Go gently."
 }
+
+// Each move is which controls to hold, and for how many steps.
+type Moves = List<(Controls, u8)> where it.size <= 12
+
+test "the coach asks for a throw only at a ringed hook, and else says so" (moves: Moves) {
+  var run = Run()
+  for (controls, length) in moves {
+    for _ in 0..Int(length) * 2 {
+      run.step(controls)
+      line = advice(run) else continue
+      if line.starts_with("Hold Throw") { expect run.target() is not none }
+      if line == "No hook in reach." { expect run.target() is none }
+    }
+  }
+}
