@@ -27,7 +27,11 @@ pub fn advice(run: Run) -> Text? {
 }
 
 fn lesson(run: Run) -> Text {
-  if run.stance == :flying { return "Hold Throw again to catch the next one." }
+  if run.stance == :flying {
+    if run.target() is none { return "No hook in reach." }
+    return "Hold Throw again to catch the next one."
+  }
+
   if run.stance is :throwing(_) { return "Keep holding…" }
   past = run.body.at.x - room.hooks[run.hook].at.x
   if past > run.loop_reach() * 0.3 and run.body.velocity.x > 0.0 { return "Let go as you rise!" }
