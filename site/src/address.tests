@@ -1,0 +1,31 @@
+// The page's address, which names the song.
+import test_tabs { BrowserTab, css, open_tab }
+import ./helpers { FakeSpeaker }
+import ./song { Seed, Song }
+import ./speaker { Speaker }
+
+with test_tabs, Speaker = FakeSpeaker {}
+
+fn loaded_song() -> Seed {
+  Speaker.load.calls.last()?.args.seed else panic("no song was loaded")
+}
+
+// Opens this address after another, which Back should return to.
+fn open_second(address: Str) -> BrowserTab {
+  tab = open_tab("/?before")
+  tab.visit(address)
+  tab
+}
+
+test "a new song is still there after a reload, and Back leaves the page" {
+  tab = open_second("/?song=1")
+  tab.click("Play")
+  tab.click("Pause")
+  tab.click("New song")
+  title = Song(loaded_song()).title
+  expect tab.texts(css("h1")) == [title] and title != "Borrowed Bus Home"
+  tab.reload()
+  expect tab.texts(css("cite")) == [title]
+  tab.back()
+  expect tab.address() == "/?before"
+}
