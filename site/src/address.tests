@@ -29,3 +29,30 @@ test "a new song is still there after a reload, and Back leaves the page" {
   tab.back()
   expect tab.address() == "/?before"
 }
+
+type Move = play | start_over | new_song | reload
+type Moves = List<Move> where it.size <= 5
+
+test "once a game starts the address names its song, and adds no step to Back" (
+  opening: u8,
+  moves: Moves,
+) {
+  tab = open_second(["/", "/?song=1", "/?song=x", "/?from=a-friend"][Int(opening) % 4])
+  for move in moves {
+    if move == :reload {
+      tab.reload()
+      continue
+    }
+
+    if tab.is_visible("Play") { tab.click("Play") }
+    if move != :play {
+      tab.click("Pause")
+      tab.click(if move == :new_song { "New song" } else { "Start over" })
+    }
+
+    expect tab.address().ends_with("song={loaded_song()}")
+  }
+
+  tab.back()
+  expect tab.address() == "/?before"
+}
