@@ -31,14 +31,10 @@ test "a new song is still there after a reload, and Back leaves the page" {
 }
 
 type Move = play | start_over | new_song | reload
-type Moves = List<Move> where it.size <= 5
 
-test "once a game starts the address names its song, and adds no step to Back" (
-  opening: u8,
-  moves: Moves,
-) {
-  tab = open_second(["/", "/?song=1", "/?song=x", "/?from=a-friend"][Int(opening) % 4])
-  for move in moves {
+test "once a game starts the address names its song, and adds no step to Back" {
+  tab = open_second(each("/", "/?song=1", "/?song=x", "/?from=a-friend"))
+  for move in [each(Move.all), each(Move.all), :new_song] {
     if move == :reload {
       tab.reload()
       continue
@@ -50,7 +46,7 @@ test "once a game starts the address names its song, and adds no step to Back" (
       tab.click(if move == :new_song { "New song" } else { "Start over" })
     }
 
-    expect tab.address().ends_with("song={loaded_song()}")
+    expect "{tab.address()}&".contains("song={loaded_song()}&")
   }
 
   tab.back()

@@ -38,10 +38,11 @@ fn random_seed() -> Seed { Random.below(1_000_000) }
 
 pub live is_under_way = @phase is :playing | :paused
 
-// Starts from the first pencil, with a fresh copy of the song.
+// Starts from the first pencil, with a fresh copy of the song. A reload comes back to that song.
 pub fn start() {
   reset()
   @phase = :playing
+  router.replace(router.with_current_query("?song={@seed}"))
 }
 
 pub fn start_new_song() {
