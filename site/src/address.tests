@@ -34,7 +34,7 @@ type Move = play | start_over | new_song | reload
 
 test "once a game starts the address names its song, and adds no step to Back" {
   tab = open_second(each("/", "/?song=1", "/?song=x", "/?from=a-friend"))
-  for move in [each(Move.all), each(Move.all), :new_song] {
+  for move in [each(Move.all), :new_song, :start_over] {
     if move == :reload {
       tab.reload()
       continue

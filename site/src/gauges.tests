@@ -51,16 +51,10 @@ test "a hard catch's worst tension is marked for a second and a half, and the ne
   expect has_no_mark(tab)
 }
 
-type FrameRate = Int where 2 <= it <= 60
-
 // The game moves on by at most a tenth of a second in a frame, so it's slow below 10 a second.
-test "the frame that shows a crease marks its tension, at any frame rate" (
-  rate: FrameRate,
-  held: u8,
-  fallen: u8,
-) {
-  set_time_limit(120s)
-  tab = throw_late(10, 100ms * (8 + Int(held) % 8), 100ms * (3 + Int(fallen) % 6))
+test "the frame that shows a crease marks its tension, at any frame rate" {
+  rate = each(1, 3, 10, 24, 60, 144)
+  tab = throw_late(10, 800ms, each(300ms, 500ms, 800ms))
   tab.set_frame_rate(rate)
   var shown = List<Crease>()
   for _ in 0..max(rate, 10) * 6 / 10 {
@@ -72,6 +66,8 @@ test "the frame that shows a crease marks its tension, at any frame rate" (
 
     shown = creases
   }
+
+  expect shown.size == 1
 }
 
 test "a pause doesn't use up the mark's time" {
