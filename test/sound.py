@@ -1,0 +1,86 @@
+#!/usr/bin/env python3
+"""Listens to what the built page gives the browser to play, which a page test can't do."""
+import re
+import sys
+import time
+
+sys.dont_write_bytecode = True
+from lib.chromium import browser
+
+CANT_PLAY = "This browser can't play the song."
+
+# Puts a meter in front of the browser's output. `loudness()` is its peak over the last 40 ms or so.
+METER = """
+const output = Object.getOwnPropertyDescriptor(BaseAudioContext.prototype, "destination").get
+let meter
+Object.defineProperty(BaseAudioContext.prototype, "destination", {
+  get() {
+    if (!meter) (meter = new AnalyserNode(this)).connect(output.call(this))
+    return meter
+  },
+})
+window.loudness = () => {
+  if (meter?.context.state != "running") return 0
+  const samples = new Float32Array(meter.fftSize)
+  meter.getFloatTimeDomainData(samples)
+  return Math.max(...samples.map(Math.abs))
+}
+"""
+
+
+def counter(tab):
+    return float(re.search(r"0:(\d\d\.\d)", tab.text())[1])
+
+
+def expect_sound(tab):
+    tab.wait_until("sound would reach the output", lambda: tab.value("loudness()") > 0.02)
+
+
+def expect_silence(tab):
+    tab.wait_until("the output would fall silent", lambda: tab.value("loudness()") < 0.0001)
+    for _ in range(10):
+        time.sleep(0.03)
+        assert tab.value("loudness()") < 0.0001, "The sound came back."
+
+
+def expect_swing(tab):
+    tab.wait_until("a second of the song would pay out", lambda: counter(tab) >= 1.0)
+
+
+def test_a_swing_is_heard_and_a_pause_is_silent(tab):
+    with tab.open("/game/?song=1", METER):
+        tab.click("Play")
+        for button in ["New song", "Start over"]:
+            expect_silence(tab)
+            tab.space(True)
+            expect_swing(tab)
+            expect_sound(tab)
+            assert CANT_PLAY not in tab.text()
+            tab.click("Pause")
+            tab.space(False)
+            expect_silence(tab)
+            tab.click(button)
+
+        assert re.fullmatch(r"/game/\?song=\d+", tab.value("location.pathname + location.search"))
+
+
+def test_a_browser_with_no_sound_says_so_and_swings(tab):
+    for breakage in [
+        "delete window.AudioContext",
+        "delete BaseAudioContext.prototype.audioWorklet",
+        "AudioWorklet.prototype.addModule = () => Promise.reject(new Error())",
+        "delete window.Worker",
+    ]:
+        print(" ", breakage, flush=True)
+        with tab.open("/game/?song=1", breakage):
+            tab.click("Play")
+            tab.space(True)
+            tab.wait_for_text(CANT_PLAY)
+            expect_swing(tab)
+
+
+with browser() as tab:
+    for name, test in list(globals().items()):
+        if name.startswith("test_"):
+            print(name, flush=True)
+            test(tab)
