@@ -67,9 +67,11 @@ def test_a_swing_is_heard_and_a_pause_is_silent(tab):
 def test_a_browser_with_no_sound_says_so_and_swings(tab):
     for breakage in [
         "delete window.AudioContext",
+        "window.AudioContext = function () { throw new Error() }",
         "delete BaseAudioContext.prototype.audioWorklet",
         "AudioWorklet.prototype.addModule = () => Promise.reject(new Error())",
         "delete window.Worker",
+        "AudioNode.prototype.connect = () => { throw new Error() }",
     ]:
         print(" ", breakage, flush=True)
         with tab.open("/game/?song=1", breakage):

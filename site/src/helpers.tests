@@ -1,3 +1,4 @@
+import sim
 import test_tabs { BrowserTab, css, open_tab, wait }
 import ./autopilot
 import ./deck { Cue }
@@ -5,10 +6,14 @@ import ./run { Controls, Run }
 import ./song { Seed }
 import ./speaker { Speaker }
 
-pub data FakeSpeaker {}
+pub data FakeSpeaker { delay: Duration = 0s, can_play: Bool = true }
 
 pub FakeSpeaker is Speaker {
-  fn load(self, _seed: Seed) {}
+  fn load(self, _seed: Seed) -> Speaker.load {
+    if @delay > 0s { Sim.delay(@delay.ms()) }
+    if @can_play { :loaded } else { :unavailable }
+  }
+
   fn follow(self, _cue: Cue) {}
 }
 

@@ -13,7 +13,7 @@ live cue = if @is_muted { Cue { place: @source.place, skips: @source.skips } } e
 task load_song {
   restart on game.seed
 
-  Speaker.load(game.seed)
+  speaker.load(game.seed)
 }
 
 task send_cues {

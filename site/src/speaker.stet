@@ -1,19 +1,29 @@
 // The page's sound. It's behind a port, so that a test can hear what the page asks for.
 import browser
 import sound
+import tasks
 import worker
 import ./deck { Cue, Deck }
 import ./song { Seed, Song }
 import ./synth
 
 pub port Speaker {
-  load(seed: Seed)
+  // Waits until the song is on the deck, or it's plain that the browser can't play it.
+  load(seed: Seed) within forever -> loaded | unavailable
   follow(cue: Cue)
 }
 
 pub var is_unavailable = false
 var audio: AudioContext? = none
 var latest_cue = Cue {}
+var has_deck = false
+
+pub action load(seed: Seed) {
+  restart if running
+
+  @is_unavailable = false
+  if await Speaker.load(seed) is not :loaded { @is_unavailable = true }
+}
 
 // A browser allows sound only after a click or a key press, so each of those calls this.
 pub action wake() {
@@ -27,7 +37,12 @@ pub action wake() {
 pub data BrowserSpeaker {}
 
 pub BrowserSpeaker is Speaker {
-  fn load(self, seed: Seed) { keep_playing(seed) }
+  fn load(self, seed: Seed) -> Speaker.load {
+    keep_playing(seed)
+    await until speaker.has_deck or not keep_playing.running
+    if speaker.has_deck { :loaded } else { :unavailable }
+  }
+
   fn follow(self, cue: Cue) { speaker.latest_cue = cue }
 }
 
@@ -35,9 +50,10 @@ pub BrowserSpeaker is Speaker {
 action keep_playing(seed: Seed) {
   restart if running
 
-  @is_unavailable = false
-  await run_deck(seed)
-  @is_unavailable = true
+  @has_deck = false
+
+  // A call that the browser refuses is a panic, which mustn't leave `load` waiting.
+  await tasks.isolated(() => await run_deck(seed)) catch _ {}
 }
 
 // The song is recorded in a worker and played on the audio thread, so neither holds up a frame.
@@ -51,6 +67,7 @@ fn run_deck(seed: Seed) {
   loop {
     cue = @latest_cue
     await kept.run((edit it) => it.follow(cue))
+    @has_deck = true
     await until @latest_cue != cue
   }
 }
