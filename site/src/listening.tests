@@ -1,6 +1,6 @@
 // How a game goes when its song is slow to load, or can't be played.
 import test_tabs { css, wait }
-import ./helpers { FakeSpeaker, position, start_game }
+import ./helpers { FakeSpeaker, heard, position, start_game }
 import ./speaker { Speaker }
 
 with test_tabs
@@ -11,4 +11,27 @@ test "a browser with no sound says so, and the cassette swings"
   tab.key_down("space")
   wait(1s)
   expect tab.is_visible("This browser can't play the song.") and position(tab).0 > 500.0
+}
+
+test "a throw waits for a new song, and not for the same one"
+    with Speaker = FakeSpeaker { delay: 2s } {
+  tab = start_game()
+  tab.set_frame_rate(50)
+  wait(3s)
+  tab.click("Pause")
+  tab.click("New song")
+  tab.key_down("space")
+  wait(1s)
+  expect tab.texts(css("#progress span")) == ["0:00.0", "0% in tune", "0 creases"]
+  expect tab.texts(css("#advice")) == ["Threading the tape…"] and position(tab) == (400.0, 560.0)
+  wait(1550ms)
+  expect tab.texts(css("#progress span")) == ["0:00.5", "2% in tune", "0 creases"]
+  expect heard().speed > 0.97 and not tab.is_visible("Threading the tape…")
+  tab.key_up("space")
+  tab.click("Pause")
+  tab.click("Start over")
+  expect tab.is_visible("Hold Throw to loop the ringed hook.")
+  tab.key_down("space")
+  wait(550ms)
+  expect tab.texts(css("#progress span")) == ["0:00.5", "2% in tune", "0 creases"]
 }
