@@ -27,6 +27,18 @@ window.loudness = () => {
 }
 """
 
+# Each of these holds up one thing that sound needs, until `release()`.
+HELD = "const hold = () => new Promise(done => (window.release = done));"
+SLOW_SONG = HELD + """
+const post = Worker.prototype.postMessage
+Worker.prototype.postMessage = function (...args) { hold().then(() => post.apply(this, args)) }
+"""
+SLOW_OUTPUT = HELD + """
+const gate = hold(), resume = AudioContext.prototype.resume
+AudioContext.prototype.resume = function () { return gate.then(() => resume.call(this)) }
+window.AudioContext = class extends AudioContext { constructor() { super(); this.suspend() } }
+"""
+
 
 def counter(tab):
     return float(re.search(r"0:(\d\d\.\d)", tab.text())[1])
@@ -45,6 +57,11 @@ def expect_silence(tab):
 
 def expect_swing(tab):
     tab.wait_until("a second of the song would pay out", lambda: counter(tab) >= 1.0)
+
+
+def expect_wait(tab):
+    time.sleep(1.5)
+    assert counter(tab) == 0 and "Threading the tape…" in tab.text(), tab.text()
 
 
 def test_a_swing_is_heard_and_a_pause_is_silent(tab):
@@ -79,6 +96,38 @@ def test_a_browser_with_no_sound_says_so_and_swings(tab):
             tab.space(True)
             tab.wait_for_text(CANT_PLAY)
             expect_swing(tab)
+
+
+def test_a_throw_waits_for_each_song(tab):
+    with tab.open("/game/?song=1", METER + SLOW_SONG):
+        for button in ["Play", "New song"]:
+            tab.click(button)
+            tab.space(True)
+            expect_wait(tab)
+            tab.value("release()")
+            expect_sound(tab)
+            tab.click("Pause")
+            tab.space(False)
+
+
+def test_a_throw_waits_for_the_output_to_wake(tab):
+    with tab.open("/game/?song=1", METER + SLOW_OUTPUT):
+        tab.click("Play")
+        tab.space(True)
+        expect_wait(tab)
+        tab.value("release()")
+        expect_sound(tab)
+
+
+def test_an_output_that_will_not_wake_is_given_up_until_it_does(tab):
+    with tab.open("/game/?song=1", METER + SLOW_OUTPUT):
+        tab.click("Play")
+        tab.space(True)
+        tab.wait_for_text(CANT_PLAY)
+        expect_swing(tab)
+        tab.value("release()")
+        expect_sound(tab)
+        assert CANT_PLAY not in tab.text()
 
 
 with browser() as tab:

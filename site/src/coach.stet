@@ -5,7 +5,8 @@ import ./strip { time_at }
 
 const seconds_to_read = 2.5
 
-pub fn advice(run: Run) -> Text? {
+pub fn advice(run: Run, is_threading: Bool = false) -> Text? {
+  if is_threading { return "Threading the tape…" }
   if run.stance is :winding(winding) {
     if winding.is_rescue { return "Dropped! Back to the last pencil." }
     return "The pencil winds the song back for another stretch."

@@ -9,6 +9,7 @@ import ./point { Point, point }
 import ./reel { Pitch }
 import ./run { Run, step_seconds }
 import ./song { Seed, Song }
+import ./speaker
 
 // After a longer gap than this, in seconds, the game carries on from where it was.
 const longest_frame = 0.1
@@ -37,6 +38,9 @@ fn seed_in_address() -> Seed? { Seed.of(try router.query("song")?.to_int()) }
 fn random_seed() -> Seed { Random.below(1_000_000) }
 
 pub live is_under_way = @phase is :playing | :paused
+
+// A game stands still until its song can be heard.
+pub live is_threading = @is_under_way and speaker.is_preparing(@seed)
 
 // Starts from the first pencil, with a fresh copy of the song. A reload comes back to that song.
 pub fn start() {
@@ -114,7 +118,9 @@ task animate {
 
 // The autopilot plays behind the title, unless the person has asked for less motion.
 fn step() {
-  if @phase != :title {
+  if @is_threading {
+    @trip.stand_by(hands.controls)
+  } else if @phase != :title {
     @trip.step(hands.controls)
   } else if @trip.stance == :home {
     reset()

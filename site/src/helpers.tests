@@ -1,4 +1,3 @@
-import sim
 import test_tabs { BrowserTab, css, open_tab, wait }
 import ./autopilot
 import ./deck { Cue }
@@ -6,11 +5,12 @@ import ./run { Controls, Run }
 import ./song { Seed }
 import ./speaker { Speaker }
 
-pub data FakeSpeaker { delay: Duration = 0s, can_play: Bool = true }
+// A song goes on loading for as long as `is_busy` is true.
+pub data FakeSpeaker { is_busy: Bool = false, can_play: Bool = true }
 
 pub FakeSpeaker is Speaker {
   fn load(self, _seed: Seed) -> Speaker.load {
-    if @delay > 0s { Sim.delay(@delay.ms()) }
+    if @is_busy { return :timed_out }
     if @can_play { :loaded } else { :unavailable }
   }
 

@@ -32,7 +32,9 @@ pub view Hud() {
       </div>
     </header>
     <p id="advice" role="status">
-      if coach.advice(game.trip) is some(line) { <span class="panel">{line}</span> }
+      if coach.advice(game.trip, is_threading: game.is_threading) is some(line) {
+        <span class="panel">{line}</span>
+      }
     </p>
     <footer>
       <Pad control={:brake} id="brake" class="pad" class.held={hands.controls.is_braking}>

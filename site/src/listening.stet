@@ -16,6 +16,15 @@ task load_song {
   speaker.load(game.seed)
 }
 
+// A browser that has nothing to play through may never wake its output, and never say so.
+task limit_waking {
+  run while game.phase == :playing and speaker.is_asleep
+
+  speaker.wake()
+  await sleep(5s)
+  speaker.give_up_waking()
+}
+
 task send_cues {
   restart on @cue
 
@@ -23,7 +32,7 @@ task send_cues {
 }
 
 pub view SoundButton() {
-  if speaker.is_unavailable {
+  if speaker.cannot_play {
     <small role="alert">"This browser can't play the song."</small>
   } else {
     <button

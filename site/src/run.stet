@@ -208,7 +208,9 @@ pub fn Run.step(edit self, controls: Controls) {
     == old @tape.creases.size + if @tape.is_creasing and not old @tape.is_creasing { 1 } else { 0 }
 
   // The tape never creases without the gauge showing the limit passed.
-  claim if @tape.creases != old @tape.creases { @mark() is some(worst) and worst > tape.tension_limit }
+  claim if @tape.creases != old @tape.creases {
+    @mark() is some(worst) and worst > tape.tension_limit
+  }
 
   // The mark is the worst of this catch alone. Once that's over, it only gets older.
   claim if @tension > tape.tension_limit {
@@ -289,6 +291,13 @@ pub fn Run.step(edit self, controls: Controls) {
     :winding(winding) => @wind(winding)
     :flying | :throwing(_) | :swinging => @fly()
   }
+}
+
+// Takes the place of a step while the song can't be heard. Only the brake works.
+pub fn Run.stand_by(edit self, controls: Controls) {
+  claim identical(self, Run { ..old self, reel: Reel { ..old @reel, brake: @reel.brake } })
+
+  @reel.work_brake(controls.is_braking, step_seconds)
 }
 
 // What the latest hard catch will be after a step at this tension.

@@ -13,16 +13,31 @@ pub port Speaker {
   follow(cue: Cue)
 }
 
-pub var is_unavailable = false
+// Until the browser's output is awake, even a song that has loaded is silent.
+type Output = asleep | awake | stuck
+
+var is_unavailable = false
+var loaded: Seed? = none
+var output = Output.awake
 var audio: AudioContext? = none
 var latest_cue = Cue {}
 var has_deck = false
+
+pub live cannot_play = @is_unavailable or @output == :stuck
+pub live is_asleep = @output == :asleep
+
+// Whether this song can't be heard yet, but is expected to be.
+pub fn is_preparing(seed: Seed) -> Bool { not @cannot_play and (@loaded != seed or @is_asleep) }
+
+// This lasts until the output wakes after all.
+pub fn give_up_waking() { @output = :stuck }
 
 pub action load(seed: Seed) {
   restart if running
 
   @is_unavailable = false
-  if await Speaker.load(seed) is not :loaded { @is_unavailable = true }
+  @loaded = none
+  if await Speaker.load(seed) is :loaded { @loaded = seed } else { @is_unavailable = true }
 }
 
 // A browser allows sound only after a click or a key press, so each of those calls this.
@@ -69,5 +84,15 @@ fn run_deck(seed: Seed) {
     await kept.run((edit it) => it.follow(cue))
     @has_deck = true
     await until @latest_cue != cue
+  }
+}
+
+task watch_output {
+  run while @audio is not none
+
+  context = @audio else return
+  loop {
+    @output = if context.state == :running { :awake } else { :asleep }
+    _ = await context.next_statechange()
   }
 }
