@@ -1,9 +1,9 @@
 // What the panels leave in sight, in windows of many sizes.
 import test_tabs { BoundingBox, BrowserTab, css, wait }
 import ./helpers { FakeSpeaker, position, start_game }
-import ./speaker
+import ./speaker { Speaker }
 
-with test_tabs, speaker.Speaker = FakeSpeaker {}
+with test_tabs, Speaker = FakeSpeaker {}
 
 fn start_in(window: (Int, Int)) -> BrowserTab {
   tab = start_game()
@@ -41,4 +41,59 @@ test "a falling cassette is in sight all the way to the floor" {
   }
 
   expect lowest > 1550.0
+}
+
+// These are on both sides of each size at which the styles change.
+const windows: List<(Int, Int)> = [
+  (320, 568), (568, 320), (390, 844), (844, 390), (460, 700), (461, 701), (568, 521), (700, 520),
+  (701, 521), (701, 701), (768, 1024), (1280, 800), (2560, 1080),
+]
+
+// It swings, falls, catches hard, bounces and is dropped, and the window changes as it goes.
+test "no panel hides the cassette or its hooks, and the gauge is whole, in any window" {
+  set_time_limit(120s)
+  Speaker.can_play = each(true, false)
+  tab = start_in(windows[0])
+  for (is_holding, time) in [
+    (true, 1000ms),
+    (false, 700ms),
+    (true, 300ms),
+    (true, 1500ms),
+    (false, 1500ms),
+    (false, 2s),
+  ] {
+    if is_holding != (tab.count(css("#throw.held")) == 1) {
+      if is_holding { tab.key_down("space") } else { tab.key_up("space") }
+    }
+
+    wait(time)
+    expect_good_windows(tab)
+  }
+}
+
+test "nor does the pause card" {
+  set_time_limit(120s)
+  tab = start_in(windows[0])
+  tab.key_down("space")
+  wait(each(300ms, 1900ms))
+  tab.press("escape")
+  expect_good_windows(tab)
+}
+
+fn expect_good_windows(tab: BrowserTab) {
+  for window in windows {
+    tab.resize(window.0, window.1)
+    expect_clear_view(tab, window)
+    panels = tab.bounding_boxes(css(".panel, .pad, .insert"))
+    for i, panel in panels {
+      expect is_inside(panel, window) and not panels[..i].any(other => other.overlaps(panel))
+    }
+
+    expect not tab.overflows_horizontally(css(".panel, .gauges p:not(.flag)"))
+    expect tab.bounding_boxes(css("#gauge, .readings b, #worst")).all(box => box.height >= 12.0)
+
+    // Shrinking the room to a speck would keep it clear of the panels too.
+    hero = tab.bounding_box(css("#hero"))
+    expect max(hero.width, hero.height) >= 16.0
+  }
 }
