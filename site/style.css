@@ -16,9 +16,17 @@
 
 body { margin: 0; background: var(--night); }
 
+/* The picture has a row to itself, so that no panel can lie over what the camera keeps in sight. */
 main {
   position: fixed;
   inset: 0;
+  display: grid;
+  grid-template:
+    [header] minmax(14%, auto)
+    [picture] minmax(0, 1fr)
+    [advice] auto
+    [footer] minmax(14%, auto)
+    / 100%;
   overflow: hidden;
   color: var(--cream);
   -webkit-user-select: none;
@@ -26,7 +34,8 @@ main {
   -webkit-tap-highlight-color: transparent;
 }
 
-.room { position: absolute; inset: 0; touch-action: none; cursor: pointer; }
+.room, .hud { grid-area: 1 / 1 / -1 / -1; display: grid; grid-template: subgrid / 100%; }
+.room { touch-action: none; cursor: pointer; }
 
 .panel { background: #120e26f0; border: 1px solid #ffffff1a; border-radius: 16px; }
 
@@ -65,11 +74,25 @@ main:has(.beside) .stage { translate: min(280px, 29vw) 0; }
 
 @media (orientation: portrait) {
   .beside { inset: auto 10px 10px; translate: none; width: auto; max-width: 520px; max-height: 72%; margin-inline: auto; }
-  main:has(.beside) .stage { translate: 0 -26%; }
+  main:has(.beside) .stage { translate: 0 -26dvh; }
 }
 
 @media (max-width: 700px), (max-height: 520px) {
   .insert { gap: 10px; padding: 42px 16px 14px; font-size: 0.875rem; }
+}
+
+/* The pause card takes the coach's row in a tall window. In a wide one it's beside the picture, which
+   stays in the middle if there's room. */
+.insert.pause { position: relative; width: min(320px, 100% - 24px); max-height: none; box-shadow: none; }
+
+@media (orientation: portrait) {
+  .pause { grid-area: advice / 1; place-self: end center; margin-block: 6px; }
+  main:has(.pause) #advice { visibility: hidden; }
+}
+
+@media (orientation: landscape) {
+  .pause { grid-area: picture / 1; place-self: center end; margin-right: max(12px, 50% - 50vh - 240px); }
+  main:has(.pause) .stage { padding-inline: clamp(0px, 100vw - 70vh - 340px, 340px) 340px; }
 }
 
 @media (prefers-reduced-motion: reduce) { .stage { transition: none; } }

@@ -13,8 +13,9 @@ dd { margin: 0; }
 .track { margin: 0; }
 cite { font-weight: 700; }
 
-/* It keeps clear of the cassette, which is left of the middle. */
-.pause { top: max(22%, 60px); left: clamp(12px, 100% - 332px, 55%); width: min(320px, 100% - 24px); }
-@media (orientation: portrait) { .pause { top: 134px; } }
+@media (max-height: 700px) {
+  .insert.pause { gap: 4px; padding: 36px 16px 10px; font-size: 0.875rem; }
+  .pause h2 { font-size: 1.3em; }
+}
 
 @media (max-height: 520px) { h1 span { display: inline; font-size: 1em; } }

@@ -17,13 +17,21 @@ svg { width: 100%; height: 26px; }
 
 /* The mark is a flagpole. Its flag has a row of its own, so that it covers nothing. */
 .mark { stroke: #ffe14d; stroke-width: 4px; vector-effect: non-scaling-stroke; }
-.flag { position: relative; height: 1.1em; margin-block: -4px; line-height: 1.1; }
+.flag { position: relative; height: 1.25em; margin-block: -4px; line-height: 1.25; }
 #worst { position: absolute; margin-right: -2px; padding-inline: 4px; border-radius: 4px 0 0 4px; color: var(--night); background: #ffe14d; }
 
-@media (max-height: 520px) {
-  .gauges { gap: 0; padding: 2px 12px; }
+@media (max-height: 700px) {
+  .gauges { gap: 0; padding-block: 4px; }
   .flag { margin-block: 0; }
+  svg { height: 20px; }
+}
+
+@media (max-height: 520px) {
+  .gauges { padding: 2px 12px; }
   svg { height: 14px; }
 }
 
-@media (max-width: 700px) { #pitch { font-size: 1em; } }
+@media (max-width: 800px) {
+  .gauges { padding-inline: 8px; font-size: 0.75rem; }
+  #pitch { font-size: 1em; }
+}

@@ -1,17 +1,10 @@
 /* Presses go through to the room, except on a button or a pad. */
-.hud {
-  position: absolute;
-  inset: 0;
-  display: flex;
-  flex-direction: column;
-  align-items: center;
-  gap: 10px;
-  padding: 12px;
-  pointer-events: none;
-}
+.hud { position: relative; justify-items: center; pointer-events: none; --space: 12px; }
 
 nav, .pad { pointer-events: auto; }
-header, footer { width: min(100%, 900px); }
+header, footer { width: min(100% - 2 * var(--space), 900px); margin-block: var(--space); }
+header { grid-row: header; align-self: start; margin-bottom: 0; }
+footer { grid-row: footer; align-self: end; }
 
 header { display: grid; grid-template-columns: 1fr auto auto; align-items: center; gap: 0 16px; padding: 4px 12px 12px; }
 h1 { margin: 0; font: italic 700 1.2rem var(--font-heading); white-space: nowrap; overflow: hidden; text-overflow: ellipsis; }
@@ -22,10 +15,22 @@ nav { display: flex; align-items: center; }
 .in-tune { color: var(--tuned); }
 .creases { color: var(--hurt); }
 
-#advice { margin: auto 0 0; text-align: center; font-size: 1.15em; font-weight: 600; }
-#advice span { display: block; padding: 0.45em 1.1em; }
+/* Its row is as tall as its longest line, so that the picture keeps still as the lines change. */
+#advice {
+  grid-row: advice;
+  display: grid;
+  align-content: end;
+  min-height: calc(var(--lines, 1) * 1.25em + 0.7em + 2px);
+  margin: 0 var(--space);
+  text-align: center;
+  font-size: 1.15em;
+  font-weight: 600;
+  line-height: 1.25;
+}
 
-footer { display: grid; grid-template-columns: 140px 1fr 140px; gap: 10px; }
+#advice span { padding: 0.35em 1.1em; }
+
+footer { display: grid; grid-template-columns: 140px minmax(0, 1fr) 140px; gap: var(--space); }
 
 .pad {
   display: grid;
@@ -54,15 +59,26 @@ footer { display: grid; grid-template-columns: 140px 1fr 140px; gap: 10px; }
   footer { grid-template-columns: 1fr 1fr; font-size: 0.8rem; }
   .middle { grid-area: 1 / 1 / auto / -1; }
   .pad { min-height: 84px; }
+  #advice { font-size: 0.95em; }
+}
+
+@media (max-width: 460px) { #advice { --lines: 2; } }
+
+@media (max-height: 700px) {
+  .hud { --space: 6px; --strip-height: 18px; }
+  header { padding: 0 10px 6px; }
+  #progress { margin-top: 0; }
+  #advice { font-size: 0.9rem; }
+  .pad { min-height: 60px; }
 }
 
 @media (max-height: 520px) {
-  .hud { gap: 4px; padding: 4px 8px; font-size: 0.78rem; --strip-height: 14px; }
+  .hud { font-size: 0.78rem; --space: 4px; --strip-height: 14px; }
   header { grid-template-columns: auto 1fr auto auto; padding: 0 10px; }
   h1 { font-size: 0.9rem; }
   .song { grid-area: 1 / 2; }
   #progress { grid-area: 1 / 3; margin: 0; }
-  footer { grid-template-columns: 110px minmax(0, 420px) 110px; justify-content: space-between; }
+  footer { grid-template-columns: 104px minmax(0, 420px) 104px; justify-content: space-between; }
   .middle { grid-area: 1 / 2; }
   .pad { min-height: 0; }
 }

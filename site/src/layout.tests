@@ -32,9 +32,8 @@ test "a falling cassette is in sight all the way to the floor" {
   tab.key_down("space")
   wait(500ms)
   tab.key_up("space")
-  wait(2s)
   var lowest = 0.0
-  for _ in 0..10 {
+  for _ in 0..36 {
     expect_clear_view(tab, window)
     lowest = max(lowest, position(tab).1)
     wait(100ms)

@@ -96,7 +96,7 @@ pub type Run {
 
   // A pencil is never swung from as if it were a lamp, and none is caught twice.
   claim 0 <= @pencil <= @hook < room.hooks.size and is_pencil(@pencil)
-  claim if @stance == :swinging { not is_pencil(@hook) }
+  claim if @stance == :swinging { not is_pencil(@hook) and @tip == room.hooks[@hook].at }
   claim if @stance is :throwing(target) { @pencil < target < room.hooks.size and @hook <= target }
 
   // No pencil is used up without winding the song back.
@@ -442,7 +442,9 @@ fn Run.taut_length(self) -> Size {
 }
 
 fn Run.catch_hook(edit self, hook: Int) {
-  proved require @stance == :throwing(hook) and not @tape.is_creasing
+  proved require @stance == :throwing(hook)
+    and @tip == room.hooks[hook].at
+    and not @tape.is_creasing
 
   if room.hooks[hook].fixture == :pencil {
     @start_winding(hook, max(@tape.head() - pencil_length, 0), is_rescue: false)

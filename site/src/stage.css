@@ -1,4 +1,4 @@
-.stage { position: absolute; inset: 0; width: 100%; height: 100%; overflow: visible; }
+.stage { grid-row: picture; width: 100%; height: 100%; overflow: visible; }
 
 .loop { fill: none; stroke-width: 6; stroke-linejoin: round; }
 .leader { stroke: #e9e2ff; stroke-opacity: 0.6; }

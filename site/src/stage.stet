@@ -1,4 +1,5 @@
 // The picture of the room, with the cassette and its loop.
+import ./camera { Camera }
 import ./cassette { Cassette }
 import ./furniture { TapePlayer }
 import ./game
@@ -17,25 +18,27 @@ fn points(line: [Point]) -> Text {
   line.map(at => "{at.x.to_fixed(1)},{at.y.to_fixed(1)}").join(" ")
 }
 
-// The view box is the least that shows. A window of another shape sees more of the room.
+fn view_box(lens: Camera) -> Text {
+  [lens.left, lens.top, lens.right - lens.left, lens.bottom - lens.top]
+    .map(it => it.to_fixed(1))
+    .join(" ")
+}
+
+// The room goes on outside the view box, to fill the window.
 pub view Stage() {
-  <svg class="stage" viewBox="-500 -780 1000 1560" role="img" aria-label="The bedroom">
-    <g transform="scale({game.lens.zoom.to_fixed(3)}) {translation(game.lens.center * -1.0)}">
-      <Scenery/>
-      <TapePlayer solid={room.player} thump={player.thump}/>
-      if game.trip.target() is some(target) { <Target hook={room.hooks[target]}/> }
-      for i, note in game.floating key i { <Quaver note={note}/> }
-      <Loop run={game.trip}/>
-      <g
-        id="hero"
-        transform="{translation(game.trip.body.at)} rotate({game.trip.body.tilt.to_degrees().to_fixed(1)})"
-      >
-        <Cassette
-          reels={if game.phase == :finished { player.machine.tape } else { game.trip.tape }}
-        />
-      </g>
-      if game.trip.stance == :swinging { <NearGauge run={game.trip}/> }
+  <svg class="stage" viewBox={view_box(game.lens)} role="img" aria-label="The bedroom">
+    <Scenery/>
+    <TapePlayer solid={room.player} thump={player.thump}/>
+    if game.trip.target() is some(target) { <Target hook={room.hooks[target]}/> }
+    for i, note in game.floating key i { <Quaver note={note}/> }
+    <Loop run={game.trip}/>
+    <g
+      id="hero"
+      transform="{translation(game.trip.body.at)} rotate({game.trip.body.tilt.to_degrees().to_fixed(1)})"
+    >
+      <Cassette reels={if game.phase == :finished { player.machine.tape } else { game.trip.tape }}/>
     </g>
+    if game.trip.stance == :swinging { <NearGauge run={game.trip}/> }
   </svg>
 }
 

@@ -1,0 +1,27 @@
+import ./autopilot
+import ./run { Controls }
+
+// A hook that's ringed outside the view makes it open at once, so the view has to be ahead of that.
+test "on a steady trip, the view never jumps or opens far" {
+  var run = Run(), camera = Camera.framing(Run())
+  loop {
+    for _ in 0..4 { run.step(autopilot.controls(run)) }
+    if run.stance == :home { return }
+    before = camera
+    camera.follow(run, 0.016)
+    expect (camera.right - before.right).abs() < 30.0 and (camera.top - before.top).abs() < 30.0
+    expect camera.right - camera.left < 1300.0 and camera.bottom - camera.top < 1300.0
+  }
+}
+
+test "whatever is pressed, the view has the cassette in it" (moves: List<(Controls, u8)>) {
+  var run = Run(), camera = Camera.framing(Run())
+  for (controls, length) in moves {
+    for _ in 0..Int(length) / 4 {
+      for _ in 0..8 { run.step(controls) }
+      camera.follow(run, 0.032)
+      expect camera.left < run.body.at.x < camera.right
+        and camera.top < run.body.at.y < camera.bottom
+    }
+  }
+}
