@@ -27,14 +27,18 @@ window.loudness = () => {
 }
 """
 
-# Each of these holds up one thing that sound needs, until `release()`.
-HELD = "const hold = () => new Promise(done => (window.release = done));"
+# Each of these holds up one thing that sound needs, from `hold()` until `release()`.
+HELD = """
+let gate
+window.hold = () => { gate = new Promise(done => (window.release = done)) }
+hold()
+"""
 SLOW_SONG = HELD + """
 const post = Worker.prototype.postMessage
-Worker.prototype.postMessage = function (...args) { hold().then(() => post.apply(this, args)) }
+Worker.prototype.postMessage = function (...args) { gate.then(() => post.apply(this, args)) }
 """
 SLOW_OUTPUT = HELD + """
-const gate = hold(), resume = AudioContext.prototype.resume
+const resume = AudioContext.prototype.resume
 AudioContext.prototype.resume = function () { return gate.then(() => resume.call(this)) }
 window.AudioContext = class extends AudioContext { constructor() { super(); this.suspend() } }
 """
@@ -98,6 +102,15 @@ def test_a_browser_with_no_sound_says_so_and_swings(tab):
             expect_swing(tab)
 
 
+def test_a_deck_that_breaks_in_mid_game_says_so(tab):
+    with tab.open("/game/?song=1", METER):
+        tab.click("Play")
+        tab.space(True)
+        expect_sound(tab)
+        tab.value("MessagePort.prototype.postMessage = () => { throw new Error() }; 0")
+        tab.wait_for_text(CANT_PLAY)
+
+
 def test_a_throw_waits_for_each_song(tab):
     with tab.open("/game/?song=1", METER + SLOW_SONG):
         for button in ["Play", "New song"]:
@@ -108,6 +121,7 @@ def test_a_throw_waits_for_each_song(tab):
             expect_sound(tab)
             tab.click("Pause")
             tab.space(False)
+            tab.value("hold()")
 
 
 def test_a_throw_waits_for_the_output_to_wake(tab):

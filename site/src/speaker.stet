@@ -23,7 +23,8 @@ var audio: AudioContext? = none
 var latest_cue = Cue {}
 var has_deck = false
 
-pub live cannot_play = @is_unavailable or @output == :stuck
+live has_lost_deck = @has_deck and not keep_playing.running
+pub live cannot_play = @is_unavailable or @has_lost_deck or @output == :stuck
 pub live is_asleep = @output == :asleep
 
 // Whether this song can't be heard yet, but is expected to be.
