@@ -1,5 +1,4 @@
 // A steady hand on both controls. It plays behind the title, and in tests.
-import ./room
 import ./run { Controls, Run }
 import ./tape
 
@@ -25,7 +24,7 @@ fn wants_loop(run: Run) -> Bool {
 }
 
 fn is_bound_for_player(run: Run) -> Bool {
-  run.hook == room.hooks.size - 1 and run.body.velocity.x > 0.0
+  run.hook == run.room.hooks.size - 1 and run.body.velocity.x > 0.0
 }
 
 // It keeps the tension in the middle of the brake's band, but eases off short of the limit.

@@ -1,7 +1,7 @@
 // The cassette as a thing that falls, tumbles and bumps into furniture.
 import math { pi, tau }
 import ./point { Point, point }
-import ./room { Solid }
+import ./room { Room, Solid }
 
 // This is far less than real gravity, so that a swing lasts about a bar of the song.
 pub const gravity = 370.0
@@ -13,11 +13,11 @@ const radius = 36.0
 pub data Body { at: Point, velocity: Point = point(0.0, 0.0), tilt: F64 = 0.0, spin: F64 = 0.0 }
 
 // Moves on under gravity and `push`, which is an acceleration.
-pub fn Body.fall(edit self, push: Point, seconds: F64) {
+pub fn Body.fall(edit self, room: Room, push: Point, seconds: F64) {
   @velocity += (push + point(0.0, gravity)) * seconds
   @at += @velocity * seconds
   @tilt += @spin * seconds
-  @stay_inside_walls()
+  @stay_inside_walls(room)
   for solid in room.solids { @bounce_off(solid, seconds) }
 }
 
@@ -27,13 +27,13 @@ pub fn Body.lean_to(edit self, tilt: F64, seconds: F64) {
   @spin += (gap * 160.0 - @spin * 16.0) * seconds
 }
 
-pub fn Body.is_grounded(self) -> Bool {
+pub fn Body.is_grounded(self, room: Room) -> Bool {
   room.solids.any(solid => @is_over(solid) and @at.y > solid.top - radius - 12.0)
 }
 
 fn Body.is_over(self, solid: Solid) -> Bool { solid.left - radius < @at.x < solid.right + radius }
 
-fn Body.stay_inside_walls(edit self) {
+fn Body.stay_inside_walls(edit self, room: Room) {
   inside = point(@at.x.clamp(radius, room.width - radius), max(@at.y, radius))
   if inside.x != @at.x { @velocity.x *= -0.2 }
   if inside.y != @at.y { @velocity.y *= -0.2 }

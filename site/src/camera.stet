@@ -1,7 +1,6 @@
 // The part of the room that has to show. The page fits it between the panels, so a window of
 // another shape sees more.
 import ./point { Point, point }
-import ./room
 import ./run { Run }
 
 // The view is this wide and this tall, unless it has to open up to keep something in sight.
@@ -24,8 +23,8 @@ spec fn Camera.shows(self, at: Point, margin: F64) -> Bool {
 // The cassette, the hook that it holds and the ringed hook are all in the view.
 spec fn Camera.keeps_in_sight(self, run: Run) -> Bool {
   @shows(run.body.at, cassette_margin)
-    and (run.stance != :swinging or @shows(room.hooks[run.hook].at, hook_margin))
-    and (run.target() is not some(target) or @shows(room.hooks[target].at, hook_margin))
+    and (run.stance != :swinging or @shows(run.room.hooks[run.hook].at, hook_margin))
+    and (run.target() is not some(target) or @shows(run.room.hooks[target].at, hook_margin))
 }
 
 fn Camera.around(center: Point, size: F64) -> Camera {
@@ -44,9 +43,9 @@ pub fn Camera.framing(run: Run) -> Camera {
 
   at = run.body.at
   var camera = if run.stance == :home {
-    Camera.around(room.player_door - point(0.0, 90.0), usual_size / 1.5)
+    Camera.around(run.room.player_door() - point(0.0, 90.0), usual_size / 1.5)
   } else {
-    x = (at.x + 340.0).clamp(640.0, room.width - 500.0)
+    x = (at.x + 340.0).clamp(640.0, run.room.width - 500.0)
     Camera.around(point(x, max(750.0, at.y - 300.0)), usual_size)
   }
 
@@ -72,7 +71,7 @@ fn Camera.open_up_for(edit self, run: Run) {
 
   @include(run.body.at, cassette_margin)
   @include(run.tip, hook_margin)
-  if run.target() is some(target) { @include(room.hooks[target].at, hook_margin) }
+  if run.target() is some(target) { @include(run.room.hooks[target].at, hook_margin) }
 }
 
 fn Camera.include(edit self, at: Point, margin: F64) {

@@ -1,9 +1,10 @@
 import ./autopilot
+import ./helpers { first_trip }
 import ./run { Controls }
 
 // A hook that's ringed outside the view makes it open at once, so the view has to be ahead of that.
 test "on a steady trip, the view never jumps or opens far" {
-  var run = Run(), camera = Camera.framing(Run())
+  var run = first_trip(), camera = Camera.framing(first_trip())
   loop {
     for _ in 0..4 { run.step(autopilot.controls(run)) }
     if run.stance == :home { return }
@@ -15,7 +16,7 @@ test "on a steady trip, the view never jumps or opens far" {
 }
 
 test "whatever is pressed, the view has the cassette in it" (moves: List<(Controls, u8)>) {
-  var run = Run(), camera = Camera.framing(Run())
+  var run = first_trip(), camera = Camera.framing(first_trip())
   for (controls, length) in moves {
     for _ in 0..Int(length) / 4 {
       for _ in 0..8 { run.step(controls) }

@@ -1,5 +1,4 @@
 // A line that says what has just happened, and teaches the controls as far as the first pencil.
-import ./room
 import ./run { Run }
 import ./strip { time_at }
 
@@ -19,7 +18,10 @@ pub fn advice(run: Run, is_threading: Bool = false) -> Text? {
     return "Hard catch! {crease.tension} g creased the song at {time_at(crease.from)}."
   }
 
-  if run.hook == room.hooks.size - 1 { return "One last swing, and let go into the tape player!" }
+  if run.hook == run.room.hooks.size - 1 {
+    return "One last swing, and let go into the tape player!"
+  }
+
   if run.tape.supply == 0 {
     return "The song has run out, so the reel is locked. Go gently."
   }
@@ -34,7 +36,7 @@ fn lesson(run: Run) -> Text {
   }
 
   if run.stance is :throwing(_) { return "Keep holding…" }
-  past = run.body.at.x - room.hooks[run.hook].at.x
+  past = run.body.at.x - run.room.hooks[run.hook].at.x
   if past > run.loop_reach() * 0.3 and run.body.velocity.x > 0.0 { return "Let go as you rise!" }
   if run.tension > 45 { "Hold Brake through the dip to stay in tune." } else { "Keep holding…" }
 }

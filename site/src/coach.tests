@@ -1,8 +1,9 @@
 import ./autopilot
+import ./helpers { first_trip }
 import ./run { Controls }
 
 test "someone who's still holding on at a pencil is told to let go" {
-  var run = Run()
+  var run = first_trip()
   while run.pencil == 0 { run.step(autopilot.controls(run)) }
   expect advice(run) == "The pencil winds the song back for another stretch."
   for _ in 0..500 { run.step(Controls { is_holding: true }) }
@@ -12,7 +13,7 @@ test "someone who's still holding on at a pencil is told to let go" {
 }
 
 test "someone who never brakes is told when the song runs out" {
-  var run = Run()
+  var run = first_trip()
   while run.tape.supply > 0 and run.seconds < 60.0 {
     run.step(Controls { ..autopilot.controls(run), is_braking: false })
   }
@@ -24,7 +25,7 @@ test "someone who never brakes is told when the song runs out" {
 type Moves = List<(Controls, u8)> where it.size <= 12
 
 test "the coach asks for a throw only at a ringed hook, and else says so" (moves: Moves) {
-  var run = Run()
+  var run = first_trip()
   for (controls, length) in moves {
     for _ in 0..Int(length) * 2 {
       run.step(controls)

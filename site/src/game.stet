@@ -7,6 +7,7 @@ import ./hands { Control, Press }
 import ./notes { FloatingNote }
 import ./point { Point, point }
 import ./reel { Pitch }
+import ./room { Room }
 import ./run { Run, step_seconds }
 import ./song { Seed, Song }
 import ./speaker
@@ -18,8 +19,9 @@ pub type Phase = title | playing | paused | finished
 
 pub var phase = Phase.title
 pub var seed = seed_in_address() else random_seed()
-pub var trip = Run()
-pub var lens = Camera.framing(Run())
+pub live bedroom = Room.first()
+pub var trip = Run(@bedroom)
+pub var lens = Camera.framing(@trip)
 pub var floating: List<FloatingNote> = []
 
 var prefers_stillness = Window.matches_media("(prefers-reduced-motion: reduce)")
@@ -55,7 +57,7 @@ pub fn start_new_song() {
 }
 
 fn reset() {
-  @trip = Run()
+  @trip = Run(@bedroom)
   @floating = []
   @lens = Camera.framing(@trip)
   hands.lift_all()

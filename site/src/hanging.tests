@@ -1,5 +1,6 @@
 // Hanging on after the song has run out, when the reel is locked.
 import ./autopilot
+import ./helpers { first_trip }
 import ./run { Controls, Run }
 
 const hold = Controls { is_holding: true }
@@ -19,7 +20,7 @@ fn swing_until(edit run: Run, is_done: fn(Run) -> Bool) {
 // These are the peg after the last pencil, the plant and the lamp.
 test "hanging on in silence leaves no crease, stays below the hook, and can reach the next" {
   hook = each(16, 17, 18)
-  var run = Run()
+  var run = first_trip()
   swing_until(edit run, it => it.hook == hook)
   while run.tape.supply > 0 and run.stance == :swinging { run.step(hold) }
   var highest = run.body.at.y
@@ -37,7 +38,7 @@ test "hanging on in silence leaves no crease, stays below the hook, and can reac
 
 // The swing on the peg is a wide one by then, so any limit on leaning would show.
 test "while there's song left, the cassette leans into a swing of any size" {
-  var run = Run()
+  var run = first_trip()
   swing_until(edit run, it => it.hook == 16)
   while run.tape.supply > 0 { run.step(Controls { is_holding: true, is_braking: true }) }
   expect (run.body.at.x.to_fixed(2), run.body.at.y.to_fixed(2)) == ("10347.86", "897.11")

@@ -1,6 +1,7 @@
 import test_tabs { BrowserTab, css, open_tab, wait }
 import ./autopilot
 import ./deck { Cue }
+import ./room { Room }
 import ./run { Controls, Run }
 import ./song { Seed }
 import ./speaker { Speaker }
@@ -16,6 +17,9 @@ pub FakeSpeaker is Speaker {
 
   fn follow(self, _cue: Cue) {}
 }
+
+// A trip in song 1's room, at its start.
+pub fn first_trip() -> Run { Run(Room.first()) }
 
 // What the speaker was last told to play.
 pub fn heard() -> Cue { Speaker.follow.calls.last()?.args.cue else Cue {} }
@@ -63,7 +67,7 @@ fn rough_controls(run: Run) -> Controls {
 pub fn play_as(tab: BrowserTab, player: fn(Run) -> Controls) -> Run {
   tab.set_frame_rate(25)
   wait(40ms)
-  var run = Run(), held = Controls {}
+  var run = first_trip(), held = Controls {}
   while run.stance != :home and run.seconds < 120.0 {
     wanted = player(run)
     set_key(tab, "space", held.is_holding, wanted.is_holding)

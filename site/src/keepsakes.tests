@@ -1,7 +1,6 @@
 import test_tabs { open_tab, wait }
 import ./autopilot
-import ./helpers { FakeSpeaker, play_through, position, start_game }
-import ./run { Run }
+import ./helpers { FakeSpeaker, first_trip, play_through, position, start_game }
 import ./speaker
 
 with test_tabs, speaker.Speaker = FakeSpeaker {}
@@ -38,7 +37,7 @@ test "a trip counts as soon as it's home, however the page is left" {
 // It's home for just one step, so near the end there's a frame for each.
 test "the autopilot's trip behind the title doesn't count" {
   set_time_limit(120s)
-  var run = Run(), steps = 0
+  var run = first_trip(), steps = 0
   while run.stance != :home {
     run.step(autopilot.controls(run))
     steps += 1

@@ -1,3 +1,4 @@
+import ./helpers { first_trip }
 import ./run { Controls }
 
 // This hangs straight down, with 80 cm in the air, of which 30 are the song.
@@ -29,7 +30,7 @@ test "tape that's on a reel isn't drawn" {
 }
 
 test "in a swing, the middle of the loop lies over the hook, and its ends are at the cassette" {
-  var run = Run()
+  var run = first_trip()
   for _ in 0..400 { run.step(Controls { is_holding: true }) }
   ribbon = Ribbon.of(run)
   middle = run.tape.head() - run.tape.air / 2

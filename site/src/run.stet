@@ -3,7 +3,7 @@ import math { tau }
 import ./body { Body, grams, gravity }
 import ./point { Point, eased, point }
 import ./reel { Reel }
-import ./room
+import ./room { Room }
 import ./tape { Crease, Tape }
 import ./tuning { Tuning }
 
@@ -48,14 +48,15 @@ pub type Stance = perched | flying | throwing(Int) | swinging | winding(Winding)
 data HardCatch { worst: Int, steps_since: Int = 0 }
 
 pub type Run {
+  pub readonly room: Room,
   pub readonly tape: Tape = Tape(),
   pub readonly reel: Reel = Reel {},
   pub readonly tuning: Tuning = Tuning(),
-  pub readonly body: Body = Body { at: room.hooks[0].at },
+  pub readonly body: Body,
   pub readonly stance: Stance = :perched,
 
   // The far end of the loop.
-  pub readonly tip: Point = room.hooks[0].at,
+  pub readonly tip: Point,
 
   // In grams. The gauge shows this number, and the tape is strained by it.
   pub readonly tension: Int = 0,
@@ -95,19 +96,19 @@ pub type Run {
   }
 
   // A pencil is never swung from as if it were a lamp, and none is caught twice.
-  claim 0 <= @pencil <= @hook < room.hooks.size and is_pencil(@pencil)
-  claim if @stance == :swinging { not is_pencil(@hook) and @tip == room.hooks[@hook].at }
-  claim if @stance is :throwing(target) { @pencil < target < room.hooks.size and @hook <= target }
+  claim 0 <= @pencil <= @hook < @room.hooks.size and @is_pencil(@pencil)
+  claim if @stance == :swinging { not @is_pencil(@hook) and @tip == @room.hooks[@hook].at }
+  claim if @stance is :throwing(target) { @pencil < target < @room.hooks.size and @hook <= target }
 
   // No pencil is used up without winding the song back.
-  claim if is_pencil(@hook) { @hook == @pencil }
+  claim if @is_pencil(@hook) { @hook == @pencil }
 
   // These rule out NaN too.
   claim 0 <= @tension <= 9999 and 0.0 <= @reel.brake <= 1.0
   claim if @stance is :flying | :throwing(_) | :swinging { 0.0 <= @reel.speed <= reel.top_speed }
 
-spec fn is_pencil(hook: Int) -> Bool {
-  0 <= hook < room.hooks.size and room.hooks[hook].fixture == :pencil
+spec fn Run.is_pencil(self, hook: Int) -> Bool {
+  0 <= hook < @room.hooks.size and @room.hooks[hook].fixture == :pencil
 }
 
 spec fn Run.is_in_the_air(self) -> Bool { @stance is :flying | :throwing(_) | :swinging }
@@ -141,17 +142,18 @@ spec fn Run.has_scored_fairly(self, before: Run) -> Bool {
   }
 }
 
-pub fn Run.new() -> Run {
+pub fn Run.new(take room: Room) -> Run {
   claim result.tape.head() == 0 and result.tape.creases.is_empty()
   claim every is_marked in result.tuning.is_in_tune { not is_marked }
 
-  Run {}
+  start = room.hooks[0].at
+  Run { room, body: Body { at: start }, tip: start }
 }
 
 // The hook that the next throw would catch, if there's one in reach.
 pub fn Run.target(self) -> Int? {
   if @stance is :winding(_) | :home { return none }
-  room.aim(@body.at, @hook, @stance == :flying and @body.velocity.y > 200.0)
+  @room.aim(@body.at, @hook, @stance == :flying and @body.velocity.y > 200.0)
 }
 
 pub fn Run.was_strained_within(self, seconds: F64) -> Bool {
@@ -168,6 +170,8 @@ pub fn Run.mark(self) -> Int? {
 }
 
 pub fn Run.step(edit self, controls: Controls) {
+  claim identical(@room, old @room)
+
   // The tape only creases in a step whose tension, as the gauge is given it, is over the limit.
   claim if @tension <= tape.tension_limit { @tape.creases == old @tape.creases }
 
@@ -259,11 +263,11 @@ pub fn Run.step(edit self, controls: Controls) {
   }
 
   // A loop that reaches its hook catches it.
-  claim if @stance is :throwing(target) { @tip != room.hooks[target].at }
+  claim if @stance is :throwing(target) { @tip != @room.hooks[target].at }
 
   // A hook is used up only by a loop that has reached it. A drop gives back those since the pencil.
   claim @hook == old @hook
-    or @tip == room.hooks[@hook].at
+    or @tip == @room.hooks[@hook].at
     or (@drops > old @drops and @hook == @pencil)
 
   // Winding starts just when a pencil is caught or a drop is counted.
@@ -347,11 +351,11 @@ fn Run.loop_tension(self) -> Int {
 fn Run.fly(edit self) {
   proved require @is_in_the_air() and @is_freshly_strained()
 
-  @body.fall(@pull(), step_seconds)
+  @body.fall(@room, @pull(), step_seconds)
   @play()
   if @stance == :swinging { @hang() } else { @move_tip() }
-  @seconds_grounded = if @body.is_grounded() { @seconds_grounded + step_seconds } else { 0.0 }
-  if room.is_at_player(@body.at) {
+  @seconds_grounded = if @body.is_grounded(@room) { @seconds_grounded + step_seconds } else { 0.0 }
+  if @room.is_at_player(@body.at) {
     @stance = :home
   } else if @seconds_grounded > seconds_to_give_up {
     @drops += 1
@@ -415,7 +419,7 @@ fn Run.move_tip(edit self) {
   proved require @stance is :flying | :throwing(_) and not @tape.is_creasing
 
   if @stance is :throwing(target) {
-    hook = room.hooks[target]
+    hook = @room.hooks[target]
     @tip = toward(@tip, hook.at, throw_speed)
     if @tip == hook.at { @catch_hook(target) }
   } else {
@@ -443,10 +447,10 @@ fn Run.taut_length(self) -> Size {
 
 fn Run.catch_hook(edit self, hook: Int) {
   proved require @stance == :throwing(hook)
-    and @tip == room.hooks[hook].at
+    and @tip == @room.hooks[hook].at
     and not @tape.is_creasing
 
-  if room.hooks[hook].fixture == :pencil {
+  if @room.hooks[hook].fixture == :pencil {
     @start_winding(hook, max(@tape.head() - pencil_length, 0), is_rescue: false)
   } else {
     @hook = hook
@@ -455,7 +459,7 @@ fn Run.catch_hook(edit self, hook: Int) {
 }
 
 fn Run.start_winding(edit self, pencil: Int, to: Int, is_rescue: Bool = false) {
-  proved require is_pencil(pencil) and 0 <= to <= @tape.head()
+  proved require @is_pencil(pencil) and 0 <= to <= @tape.head()
 
   @stance = :winding(Winding { start: @body, from: @tape.head(), to, is_rescue })
   @pencil = pencil
@@ -472,7 +476,7 @@ fn Run.wind(edit self, winding: Winding) {
 
   progress = min(winding.progress + step_seconds / winding_seconds, 1.0)
   share = eased(progress)
-  pencil = room.hooks[@pencil].at
+  pencil = @room.hooks[@pencil].at
 
   // The cassette keeps a little of its speed at first, so that it curves in.
   drift = winding.start.velocity * (progress * winding_seconds * (1.0 - progress).powi(4))
@@ -495,7 +499,7 @@ fn Run.wind(edit self, winding: Winding) {
 fn Run.rest(edit self) {
   proved require @stance is :perched | :home
 
-  seat = if @stance == :home { room.player_door } else { room.hooks[@pencil].at }
+  seat = if @stance == :home { @room.player_door() } else { @room.hooks[@pencil].at }
   @body.at = @body.at.mix(seat, 6.0 * step_seconds)
   @body.lean_to(0.0, step_seconds)
   @body.tilt += @body.spin * step_seconds

@@ -1,4 +1,5 @@
 import ./autopilot
+import ./helpers { first_trip }
 
 const hold = Controls { is_holding: true }
 const hands_off = Controls {}
@@ -17,7 +18,7 @@ fn Run.fly_until(edit self, is_done: fn(Run) -> Bool, uses_brake: Bool = true) {
 }
 
 test "the cassette waits on its pencil until a loop is thrown" {
-  var run = Run()
+  var run = first_trip()
   run.keep(Controls { is_braking: true }, 2000)
   expect run.body.at == point(400.0, 560.0) and run.tape == Tape()
   run.keep(hold, 200)
@@ -25,7 +26,7 @@ test "the cassette waits on its pencil until a loop is thrown" {
 }
 
 test "a steady hand plays the whole song in tune with no creases, but only by using the brake" {
-  var braked = Run(), unbraked = Run()
+  var braked = first_trip(), unbraked = first_trip()
   braked.fly_until(run => run.stance == :home)
   unbraked.fly_until(run => run.stance == :home, uses_brake: false)
   expect braked.stance == :home and braked.drops == 0 and braked.tape.creases.is_empty()
@@ -34,7 +35,7 @@ test "a steady hand plays the whole song in tune with no creases, but only by us
 }
 
 test "a pencil winds back five seconds, and holds the cassette until the next press" {
-  var run = Run()
+  var run = first_trip()
   run.fly_until(it => it.stance is :winding(_))
   head = run.tape.head()
   run.keep(hold, 700)
@@ -47,7 +48,7 @@ test "a pencil winds back five seconds, and holds the cassette until the next pr
 }
 
 test "a throw that's let go before it reaches a pencil can be made again" {
-  var run = Run()
+  var run = first_trip()
   run.fly_until(it => it.stance == :flying and it.target() == 5)
   run.keep(hold, 60)
   run.keep(hands_off, 40)
@@ -57,7 +58,7 @@ test "a throw that's let go before it reaches a pencil can be made again" {
 }
 
 test "the cassette spins on every pencil, and not just the first" {
-  var run = Run()
+  var run = first_trip()
   pencil = each(5, 10, 15)
   run.fly_until(it => it.pencil == pencil)
   run.keep(hold, 4)
@@ -67,7 +68,7 @@ test "the cassette spins on every pencil, and not just the first" {
 }
 
 test "catching a long fall creases the moment that was playing" {
-  var run = Run()
+  var run = first_trip()
   run.keep(hold, 1000)
   run.keep(hands_off, 500)
   run.keep(Controls { is_braking: true }, 200)
@@ -78,7 +79,7 @@ test "catching a long fall creases the moment that was playing" {
 }
 
 test "a drop goes back to the last pencil, and to the place in the song that was there" {
-  var run = Run()
+  var run = first_trip()
   run.fly_until(it => it.stance == :perched and it.pencil == 5)
   head = run.tape.head()
   run.keep(hands_off, 4)
@@ -90,12 +91,12 @@ test "a drop goes back to the last pencil, and to the place in the song that was
 
 // However a person has fumbled, the rules hold at every step, and they can still get home.
 test "any play keeps the rules" (moves: List<(Controls, u8)>) {
-  var run = Run()
+  var run = first_trip()
   for (controls, length) in moves {
     for _ in 0..Int(length) * 2 {
       (head, creases) = (run.tape.head(), run.tape.creases.size)
       run.step(controls)
-      expect run.body.at.is_finite() and run.loop_reach() < room.width
+      expect run.body.at.is_finite() and run.loop_reach() < run.room.width
       expect run.tape.creases.size == creases or run.tension > 130
 
       // The song moves at the reel's speed, until it comes to its end.
@@ -132,7 +133,7 @@ fn Run.watch(edit self, controls: Controls, steps: Int, edit catches: List<Creas
 }
 
 test "however a stretch is retried, each spell over the limit is one crease" (tries: Tries) {
-  var run = Run(), catches = List<Crease>()
+  var run = first_trip(), catches = List<Crease>()
   for (held, fallen, is_braking) in tries {
     run.watch(hold, 200 + Int(held), edit catches)
     run.watch(hands_off, 70 + Int(fallen) / 2, edit catches)
@@ -148,7 +149,7 @@ type Fumbles = List<Fumble> where it.size <= 8
 
 // Plays a game with these fumbles, and shows `see` the run before and after each step.
 fn play_with(fumbles: [Fumble], see: fn(Run, Run)) {
-  var run = Run()
+  var run = first_trip()
   for fumble in fumbles {
     for step in -10 * Int(fumble.after)..4 * Int(fumble.length) {
       before = run
@@ -194,7 +195,7 @@ test "no play comes near the reel's top speed" (fumbles: Fumbles) {
 test "a drop takes 0.7 seconds on the ground, so a bounce isn't one" (fumbles: Fumbles) {
   var steps_down = 0
   play_with(fumbles, (before, run) => {
-    is_down = before.stance is :flying | :throwing(_) | :swinging and run.body.is_grounded()
+    is_down = before.stance is :flying | :throwing(_) | :swinging and run.body.is_grounded(run.room)
     steps_down = if is_down { steps_down + 1 } else { 0 }
     expect run.drops == before.drops + if steps_down == 175 { 1 } else { 0 }
   })
@@ -235,6 +236,7 @@ type Millimeters = Int where 1 <= it <= 1280
 type Degrees = Int where -70 <= it <= 70
 
 fn hanging_in_silence(hang: Hang) -> Run {
+  room = Room.first()
   hooks = List.filled_by(room.hooks.size, i => i).filter(i => room.hooks[i].fixture != :pencil)
   hook = hooks[Int(hang.hook) % hooks.size]
   tip = room.hooks[hook].at
@@ -245,7 +247,7 @@ fn hanging_in_silence(hang: Hang) -> Run {
   spent.pay_out(tape.song_length)
   spent.fit_loop(2000 * hang.length)
   at = tip + point(angle.sin(), angle.cos()) * F64(hang.length)
-  Run { tape: spent, body: Body { at }, stance: :swinging, tip, hook }
+  Run { room, tape: spent, body: Body { at }, stance: :swinging, tip, hook }
 }
 
 // A swing that runs into the furniture without any leaning isn't a gentle one. The loop stretches
@@ -253,7 +255,9 @@ fn hanging_in_silence(hang: Hang) -> Run {
 fn has_room(run: Run, degrees: Int) -> Bool {
   angles = List.filled_by(2 * degrees.abs() + 1, i => F64(i - degrees.abs()).to_radians())
   not angles.any(angle => {
-    Body { at: run.tip + point(angle.sin(), angle.cos()) * (run.loop_reach() + 20.0) }.is_grounded()
+    Body { at: run.tip + point(angle.sin(), angle.cos()) * (run.loop_reach() + 20.0) }.is_grounded(
+      run.room
+    )
   })
 }
 

@@ -2,22 +2,21 @@
 import ./decor { Decor }
 import ./fixtures { Fixture }
 import ./furniture { Bed, Desk, Dresser, Wardrobe }
-import ./room
+import ./room { Room }
 
 // The walls run on past the room's ends, to fill a window of any shape.
 const margin = 4000.0
-const span: F64 = room.width + 2.0 * margin
 
-pub view Scenery() {
+pub view Scenery(bedroom: Room) {
   <Paints/>
-  <Walls/>
+  <Walls span={bedroom.width + 2.0 * margin}/>
   <Decor/>
   <Wardrobe left={-900.0}/>
-  <Wardrobe left={room.width}/>
+  <Wardrobe left={bedroom.width}/>
   <Desk solid={room.desk}/>
   <Dresser solid={room.dresser}/>
   <Bed solid={room.bed}/>
-  for i, hook in room.hooks key i { <Fixture hook={hook}/> }
+  for i, hook in bedroom.hooks key i { <Fixture hook={hook}/> }
 }
 
 view Paints() {
@@ -47,7 +46,7 @@ view Paints() {
 }
 
 // Stripes, panels and boards are each one wide line with dashes, which is quick to draw.
-view Walls() {
+view Walls(span: F64) {
   <g transform="translate({-margin} 0)">
     <rect width={span} height={room.floor} fill="url(#wall)"/>
     <path

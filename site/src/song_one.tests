@@ -2,12 +2,13 @@
 // of their own, so their figures must never be brought up to date.
 import random
 import ./autopilot
+import ./helpers { first_trip }
 import ./run { Controls, Run }
 
 // The autopilot plays, but twelve times the controls are held at random for a while. This gives
 // where the cassette ends up, the place in the song, the score, the drops and the creases' grams.
 fn fumbled_trip(number: Int) -> Text {
-  var rng = random.new(number), run = Run()
+  var rng = random.new(number), run = first_trip()
   for _ in 0..12 {
     for _ in 0..rng.below(2500) { run.step(autopilot.controls(run)) }
     controls = Controls { is_holding: rng.below(2) == 0, is_braking: rng.below(2) == 0 }

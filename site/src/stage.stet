@@ -27,9 +27,9 @@ fn view_box(lens: Camera) -> Text {
 // The room goes on outside the view box, to fill the window.
 pub view Stage() {
   <svg class="stage" viewBox={view_box(game.lens)} role="img" aria-label="The bedroom">
-    <Scenery/>
-    <TapePlayer solid={room.player} thump={player.thump}/>
-    if game.trip.target() is some(target) { <Target hook={room.hooks[target]}/> }
+    <Scenery bedroom={game.bedroom}/>
+    <TapePlayer solid={game.bedroom.player()} thump={player.thump}/>
+    if game.trip.target() is some(target) { <Target hook={game.trip.room.hooks[target]}/> }
     for i, note in game.floating key i { <Quaver note={note}/> }
     <Loop run={game.trip}/>
     <g
