@@ -49,10 +49,10 @@ fn Body.bounce_off(edit self, solid: Solid, seconds: F64) {
   sideways = if -to_left < to_right { to_left } else { to_right }
   if sideways.abs() < depth {
     @at.x += sideways
-    @velocity.x = (@velocity.x * solid.bounce).copysign(sideways)
+    @velocity.x = (@velocity.x * solid.piece.bounce).copysign(sideways)
   } else {
     @at.y -= depth
-    @velocity.y = -@velocity.y.abs() * solid.bounce
+    @velocity.y = -@velocity.y.abs() * solid.piece.bounce
     @velocity.x *= 1.0 - 4.0 * seconds
     @lean_to(0.0, seconds)
   }

@@ -1,4 +1,6 @@
-const bedroom = Room.first()
+import ./stretches
+
+const bedroom = Room(stretches.song_one)
 
 fn after_falling(take body: Body, milliseconds: Int) -> Body {
   for _ in 0..milliseconds by 4 { body.fall(bedroom, point(0.0, 0.0), 0.004) }

@@ -1,22 +1,21 @@
 // What's on the walls and the floor, behind the route. It's all dimmer than the hooks, since a loop
 // can't catch it.
-import ./room
+import ./room { Ornament }
 
-pub view Decor() {
-  <Door x={70.0}/>
-  <Shelf x={1020.0} y={1080.0}/>
-  <Poster x={2130.0} y={700.0} tilt={-3.0}><Sunset/></Poster>
-  <Guitar x={3330.0}/>
-  <NightWindow x={3950.0}/>
-  <Beanbag x={5950.0}/>
-  <FairyLights x={6620.0}/>
-  <Poster x={6850.0} y={690.0} tilt={2.0}><Record/></Poster>
-  <Poster x={7400.0} y={720.0} tilt={-2.0}><Sunset/></Poster>
-  <Shelf x={7800.0} y={1060.0}/>
-  <Skateboard x={9000.0}/>
-  <NightWindow x={9850.0}/>
-  <Beanbag x={10_900.0}/>
-  <Poster x={11_880.0} y={560.0} tilt={3.0}><Record/></Poster>
+pub view Decor(ornament: Ornament) {
+  (x, y) = (ornament.at.x, ornament.at.y)
+
+  match ornament.decoration {
+    :door => <Door x={x}/>
+    :books => <Shelf x={x} y={y}/>
+    :sunset_poster(tilt) => <Poster x={x} y={y} tilt={tilt}><Sunset/></Poster>
+    :record_poster(tilt) => <Poster x={x} y={y} tilt={tilt}><Record/></Poster>
+    :night_window => <NightWindow x={x} y={y}/>
+    :fairy_lights => <FairyLights x={x} y={y}/>
+    :guitar => <Guitar x={x}/>
+    :beanbag => <Beanbag x={x}/>
+    :skateboard => <Skateboard x={x}/>
+  }
 }
 
 view Door(x: F64) {
@@ -68,8 +67,8 @@ view Record() {
   <circle cx="125" cy="130" r="20" fill="#1a1436" stroke="#e8915c" stroke-width="24"/>
 }
 
-view NightWindow(x: F64) {
-  <g transform="translate({x} 250)">
+view NightWindow(x: F64, y: F64) {
+  <g transform="translate({x} {y})">
     <rect width="1200" height="800" fill="url(#sky)"/>
     for star in 0..34 {
       <circle
@@ -104,9 +103,9 @@ view NightWindow(x: F64) {
   </g>
 }
 
-view FairyLights(x: F64) {
+view FairyLights(x: F64, y: F64) {
   for swag in 0..4 {
-    <g transform="translate({x + F64(swag) * 490.0} 170)">
+    <g transform="translate({x + F64(swag) * 490.0} {y})">
       <path d="M 0 0 Q 245 170 490 0" fill="none" stroke="#151029" stroke-width="4"/>
       for bulb in 1..6 {
         <circle

@@ -1,7 +1,8 @@
 // The things that a loop is thrown over. Each is drawn with its hook at the origin.
 import ./room { Hook }
 
-pub view Fixture(hook: Hook) {
+// `base` is the top of whatever is under the hook.
+pub view Fixture(hook: Hook, base: F64) {
   live to_ceiling = -hook.at.y
   live to_floor = room.floor - hook.at.y
 
@@ -15,7 +16,7 @@ pub view Fixture(hook: Hook) {
       :lantern => <Lantern/>
       :plane => <Plane/>
       :plant => <Plant/>
-      :desk_lamp => <DeskLamp height={room.desk.top - hook.at.y}/>
+      :desk_lamp => <DeskLamp height={base - hook.at.y}/>
       :floor_lamp => <FloorLamp height={@to_floor}/>
       :bedpost => <Bedpost height={@to_floor}/>
       :peg => <Peg/>

@@ -1,12 +1,22 @@
 // The furniture. What the cassette can land on is drawn from the room's own measurements, with its
 // top left corner at the origin.
-import ./room { Solid }
+import ./point { Point }
+import ./room { Solid, player_width }
 
 fn corner(solid: Solid) -> Text { "translate({solid.left} {solid.top})" }
 fn width(solid: Solid) -> F64 { solid.right - solid.left }
 fn height(solid: Solid) -> F64 { room.floor - solid.top }
 
-pub view Desk(solid: Solid) {
+pub view Furniture(solid: Solid) {
+  match solid.piece {
+    :ground => {}
+    :desk => <Desk solid={solid}/>
+    :dresser => <Dresser solid={solid}/>
+    :bed => <Bed solid={solid}/>
+  }
+}
+
+view Desk(solid: Solid) {
   <g transform={corner(solid)}>
     <g transform="translate(130 -290)">
       <path d="M 110 250 H 230 L 260 290 H 80 Z" fill="#554b82"/>
@@ -57,7 +67,7 @@ view Drawers(x: F64, width: F64, height: F64) {
   </g>
 }
 
-pub view Dresser(solid: Solid) {
+view Dresser(solid: Solid) {
   <g transform={corner(solid)}>
     <g transform="translate(130 0)">
       <circle cy="-130" r="230" fill="url(#glow)"/>
@@ -87,7 +97,7 @@ pub view Dresser(solid: Solid) {
   </g>
 }
 
-pub view Bed(solid: Solid) {
+view Bed(solid: Solid) {
   <g transform={corner(solid)}>
     <rect
       y="150"
@@ -132,30 +142,30 @@ view Cat() {
   </g>
 }
 
-// The cassette ends up behind this one's door, which is `room.player_door`.
-pub view TapePlayer(solid: Solid, thump: F64) {
-  live middle = width(solid) / 2.0
+// The cassette ends up behind this one's door, which is `Room.player_door`.
+pub view TapePlayer(at: Point, thump: F64) {
+  live middle = player_width / 2.0
 
-  <g transform={corner(solid)}>
+  <g transform="translate({at.x} {at.y})">
     <circle cx={@middle} cy="120" r="560" fill="url(#glow)"/>
     <path
-      d="M 80 10 V -70 H {width(solid) - 80.0} V 10"
+      d="M 80 10 V -70 H {player_width - 80.0} V 10"
       fill="none"
       stroke="#8c82b5"
       stroke-width="22"
       stroke-linejoin="round"
     />
     <path d="M 200 -8 h 230" stroke="#fdf0d5" stroke-width="24" stroke-dasharray="38 10"/>
-    <rect x="10" width={width(solid) - 20.0} height={height(solid)} rx="28" fill="#c9c4de"/>
-    <rect x="44" y="30" width={width(solid) - 88.0} height="62" rx="10" fill="#14303c"/>
+    <rect x="10" width={player_width - 20.0} height={room.floor - at.y} rx="28" fill="#c9c4de"/>
+    <rect x="44" y="30" width={player_width - 88.0} height="62" rx="10" fill="#14303c"/>
     <path
-      d="M 70 61 H {width(solid) - 70.0}"
+      d="M 70 61 H {player_width - 70.0}"
       stroke="#5fe3c0"
       stroke-width="26"
       stroke-dasharray="4 18"
     />
     <path d="M 400 36 v 50" stroke="#ff6b57" stroke-width="7"/>
-    for x in [122.0, width(solid) - 122.0] key x.to_fixed(0) {
+    for x in [122.0, player_width - 122.0] key x.to_fixed(0) {
       <g transform="translate({x} 226)">
         <circle r="86" fill="#2a2140" stroke="#ff6b57" stroke-width="9"/>
         <circle r={54.0 + 14.0 * thump} fill="#3a3158"/>

@@ -11,6 +11,7 @@ import ./room { Room }
 import ./run { Run, step_seconds }
 import ./song { Seed, Song }
 import ./speaker
+import ./stretches
 
 // After a longer gap than this, in seconds, the game carries on from where it was.
 const longest_frame = 0.1
@@ -19,7 +20,7 @@ pub type Phase = title | playing | paused | finished
 
 pub var phase = Phase.title
 pub var seed = seed_in_address() else random_seed()
-pub live bedroom = Room.first()
+pub live bedroom = Room(stretches.song_one)
 pub var trip = Run(@bedroom)
 pub var lens = Camera.framing(@trip)
 pub var floating: List<FloatingNote> = []

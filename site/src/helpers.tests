@@ -5,6 +5,7 @@ import ./room { Room }
 import ./run { Controls, Run }
 import ./song { Seed }
 import ./speaker { Speaker }
+import ./stretches
 
 // A song goes on loading for as long as `is_busy` is true.
 pub data FakeSpeaker { is_busy: Bool = false, can_play: Bool = true }
@@ -19,7 +20,8 @@ pub FakeSpeaker is Speaker {
 }
 
 // A trip in song 1's room, at its start.
-pub fn first_trip() -> Run { Run(Room.first()) }
+pub fn first_trip() -> Run { Run(first_room()) }
+pub fn first_room() -> Room { Room(stretches.song_one) }
 
 // What the speaker was last told to play.
 pub fn heard() -> Cue { Speaker.follow.calls.last()?.args.cue else Cue {} }

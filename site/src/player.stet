@@ -42,6 +42,6 @@ task play {
 fn show_note(from: Int, to: Int) {
   height = notes.struck(game.music, from, to) else return
   is_scarred = @cue.creases.any(crease => crease.covers(to))
-  at = point(game.bedroom.player_door().x + height * 26.0, game.bedroom.player().top - 90.0)
+  at = point(game.bedroom.player_door().x + height * 26.0, game.bedroom.player().y - 90.0)
   game.float_note(at, if is_scarred { :sharp } else { :in_tune })
 }

@@ -2,6 +2,7 @@
 import ./point { Point, point }
 
 pub const floor = 1600.0
+pub const player_width = 620.0
 
 // A loop can be thrown this far. The tape's leader has to be twice as long.
 pub const reach = 800.0
@@ -20,58 +21,80 @@ pub type Fixture =
 // Something that a loop can be thrown over.
 pub data Hook { fixture: Fixture, at: Point }
 
-fn hook(fixture: Fixture, x: F64, y: F64) -> Hook { Hook { fixture, at: point(x, y) } }
+// What the cassette can hit. Each gives back `bounce` of the speed that hits it.
+pub table Piece | bounce: F64 {
+  ground        | 0.3
+  desk          | 0.3
+  dresser       | 0.3
+  bed           | 0.72
+}
 
-// A piece of furniture that stands on the floor. It gives back `bounce` of the speed that hits it.
-pub data Solid { left: F64, right: F64, top: F64, bounce: F64 = 0.3 }
+// A piece of furniture that stands on the floor, or the floor itself.
+pub data Solid { piece: Piece, left: F64, right: F64, top: F64 }
 
-pub const desk = Solid { left: 1500.0, right: 2950.0, top: 1290.0 }
-pub const dresser = Solid { left: 3750.0, right: 4750.0, top: 1260.0 }
-pub const bed = Solid { left: 6600.0, right: 8550.0, top: 1300.0, bounce: 0.72 }
+pub type Decoration =
+  | door
+  | books
+  | sunset_poster(tilt: F64)
+  | record_poster(tilt: F64)
+  | night_window
+  | fairy_lights
+  | guitar
+  | beanbag
+  | skateboard
+
+// Something behind the route, which the cassette passes in front of.
+pub data Ornament { decoration: Decoration, at: Point }
+
+// The route from one pencil up to the next. Each x is measured from its own pencil.
+pub data Stretch {
+  pencil_y: F64 = 560.0,
+  length: F64,
+  hooks: List<Hook>,
+  solids: List<Solid> = [],
+  ornaments: List<Ornament>,
+}
 
 pub type Room {
   // These are in the order of the route. The cassette starts on the first.
   pub readonly hooks: List<Hook>,
 
   pub readonly solids: List<Solid>,
+  pub readonly ornaments: List<Ornament>,
   pub readonly width: F64,
 }
   claim @hooks.size > 0 and @hooks[0].fixture == :pencil
 
-pub fn Room.first() -> Room {
-  hooks: List<Hook> = [
-    hook(:pencil, 400.0, 560.0),
-    hook(:pendant, 800.0, 290.0),
-    hook(:plane, 1400.0, 380.0),
-    hook(:pendant, 2000.0, 470.0),
-    hook(:desk_lamp, 2600.0, 600.0),
-    hook(:pencil, 3250.0, 560.0),
-    hook(:plant, 3660.0, 280.0),
-    hook(:lantern, 4280.0, 370.0),
-    hook(:lantern, 4900.0, 470.0),
-    hook(:floor_lamp, 5520.0, 590.0),
-    hook(:pencil, 6170.0, 560.0),
-    hook(:bedpost, 6600.0, 300.0),
-    hook(:lantern, 7250.0, 370.0),
-    hook(:plane, 7900.0, 460.0),
-    hook(:bedpost, 8550.0, 560.0),
-    hook(:pencil, 9200.0, 560.0),
-    hook(:peg, 9630.0, 320.0),
-    hook(:plant, 10_280.0, 400.0),
-    hook(:pendant, 10_930.0, 500.0),
-    hook(:floor_lamp, 11_550.0, 620.0),
-  ]
-  width = 12_300.0
-  ground = Solid { left: -1000.0, right: width + 1000.0, top: floor }
-  Room { hooks, solids: [desk, dresser, bed, ground], width }
+// Lays the stretches end to end. The tape player takes the place of a pencil after the last.
+pub fn Room.new(stretches: [Stretch; 4]) -> Room {
+  var hooks = List<Hook>(), solids = List<Solid>(), ornaments = List<Ornament>(), x = 400.0
+  for stretch in stretches {
+    start = point(x, 0.0)
+    hooks.push(Hook { fixture: :pencil, at: point(x, stretch.pencil_y) })
+    hooks += stretch.hooks.map(it => Hook { ..it, at: start + it.at })
+    solids += stretch.solids.map(it => Solid { ..it, left: x + it.left, right: x + it.right })
+    ornaments += stretch.ornaments.map(it => Ornament { ..it, at: start + it.at })
+    x += stretch.length
+  }
+
+  width = hooks[hooks.size - 1].at.x + 750.0
+  solids.push(Solid { piece: :ground, left: -1000.0, right: width + 1000.0, top: floor })
+  ornaments.push(Ornament { decoration: :record_poster(3.0), at: point(width - 420.0, 560.0) })
+  Room { hooks, solids, ornaments, width }
 }
 
-// The tape player stands against the far wall, so it can't be overshot.
-pub fn Room.player(self) -> Solid { Solid { left: @width - 620.0, right: @width, top: 1230.0 } }
-pub fn Room.player_door(self) -> Point { point(@width - 310.0, 1440.0) }
+// The tape player stands against the far wall, so it can't be overshot. This is its top left
+// corner.
+pub fn Room.player(self) -> Point { point(@width - player_width, 1230.0) }
+pub fn Room.player_door(self) -> Point { point(@width - player_width / 2.0, 1440.0) }
 
 pub fn Room.is_at_player(self, at: Point) -> Bool {
-  at.x > @player().left - 60.0 and at.y > @player().top - 120.0
+  at.x > @player().x - 60.0 and at.y > @player().y - 120.0
+}
+
+// What something that stands here would stand on.
+pub fn Room.top_at(self, x: F64) -> F64 {
+  @solids.filter(it => it.left <= x <= it.right).map(it => it.top).min() else floor
 }
 
 // The hook that a throw from `at` would catch, as a position in `hooks`. That's the next one ahead

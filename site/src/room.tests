@@ -1,6 +1,7 @@
+import ./stretches
 import ./tape
 
-const first = Room.first()
+const first = Room(stretches.song_one)
 
 // The loop has two strands, and the tape is in micrometers.
 expect reach * 2000.0 <= F64(tape.leader_length)

@@ -1,5 +1,5 @@
 import ./autopilot
-import ./helpers { first_trip }
+import ./helpers { first_room, first_trip }
 
 const hold = Controls { is_holding: true }
 const hands_off = Controls {}
@@ -236,7 +236,7 @@ type Millimeters = Int where 1 <= it <= 1280
 type Degrees = Int where -70 <= it <= 70
 
 fn hanging_in_silence(hang: Hang) -> Run {
-  room = Room.first()
+  room = first_room()
   hooks = List.filled_by(room.hooks.size, i => i).filter(i => room.hooks[i].fixture != :pencil)
   hook = hooks[Int(hang.hook) % hooks.size]
   tip = room.hooks[hook].at

@@ -1,7 +1,7 @@
 // Everything in the room that stays still.
 import ./decor { Decor }
 import ./fixtures { Fixture }
-import ./furniture { Bed, Desk, Dresser, Wardrobe }
+import ./furniture { Furniture, Wardrobe }
 import ./room { Room }
 
 // The walls run on past the room's ends, to fill a window of any shape.
@@ -10,13 +10,11 @@ const margin = 4000.0
 pub view Scenery(bedroom: Room) {
   <Paints/>
   <Walls span={bedroom.width + 2.0 * margin}/>
-  <Decor/>
+  for i, ornament in bedroom.ornaments key i { <Decor ornament={ornament}/> }
   <Wardrobe left={-900.0}/>
   <Wardrobe left={bedroom.width}/>
-  <Desk solid={room.desk}/>
-  <Dresser solid={room.dresser}/>
-  <Bed solid={room.bed}/>
-  for i, hook in bedroom.hooks key i { <Fixture hook={hook}/> }
+  for i, solid in bedroom.solids key i { <Furniture solid={solid}/> }
+  for i, hook in bedroom.hooks key i { <Fixture hook={hook} base={bedroom.top_at(hook.at.x)}/> }
 }
 
 view Paints() {

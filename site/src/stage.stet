@@ -28,7 +28,7 @@ fn view_box(lens: Camera) -> Text {
 pub view Stage() {
   <svg class="stage" viewBox={view_box(game.lens)} role="img" aria-label="The bedroom">
     <Scenery bedroom={game.bedroom}/>
-    <TapePlayer solid={game.bedroom.player()} thump={player.thump}/>
+    <TapePlayer at={game.bedroom.player()} thump={player.thump}/>
     if game.trip.target() is some(target) { <Target hook={game.trip.room.hooks[target]}/> }
     for i, note in game.floating key i { <Quaver note={note}/> }
     <Loop run={game.trip}/>
