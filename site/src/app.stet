@@ -15,7 +15,10 @@ const config = site.Config { base: "./" }
 fn key_down(event: KeyEvent) {
   speaker.wake()
   if event.ctrl or event.meta or event.alt { return }
-  if event.key == "Escape" { game.pause() }
+  if event.key == "Escape" and not event.repeat {
+    if game.phase == :paused { game.carry_on() } else { game.pause() }
+  }
+
   control = hands.control_of(event.code) else return
   if not game.is_under_way { return }
   event.prevent_default()

@@ -10,6 +10,7 @@ dd { margin: 0; }
 .hurt { background: #ff9db0; }
 
 .row { flex-wrap: nowrap; gap: 14px; }
+.insert button.carry-on { background: var(--amber); }
 .track { margin: 0; }
 cite { font-weight: 700; }
 

@@ -31,7 +31,12 @@ pub view TitleCard() {
 
 pub view PauseCard() {
   <section class="insert pause light">
-    <h2>"Paused"</h2>
+    <div class="row">
+      <h2>"Paused"</h2>
+      if game.can_carry_on {
+        <button class="small end carry-on" on.click={game.carry_on()}>"Carry on"</button>
+      }
+    </div>
     <p>"Hold Throw to carry on from just where you were."</p>
     <Restarts again="Start over"/>
   </section>

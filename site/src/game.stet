@@ -75,6 +75,13 @@ pub fn pause() {
   if @phase == :playing { @phase = :paused }
 }
 
+// With a loop out, going on with nothing held would drop it.
+pub live can_carry_on = @phase == :paused and @trip.stance is not :throwing(_) | :swinging
+
+pub fn carry_on() {
+  if @can_carry_on { @phase = :playing }
+}
+
 pub fn float_note(at: Point, pitch: Pitch) { @floating.push(FloatingNote { at, pitch }) }
 
 // A key that's let go in another window is never reported.

@@ -73,8 +73,11 @@ test "no panel hides the cassette or its hooks, and the gauge is whole, in any w
 test "nor does the pause card" {
   set_time_limit(120s)
   tab = start_in(windows[0])
-  tab.key_down("space")
-  wait(each(300ms, 1900ms))
+
+  // On the pencil, the card has Carry on too.
+  swing = each(0ms, 300ms, 1900ms)
+  if swing > 0ms { tab.key_down("space") }
+  wait(swing)
   tab.press("escape")
   expect_good_windows(tab)
 }
