@@ -64,13 +64,17 @@ fn rough_controls(run: Run) -> Controls {
   Controls { is_holding: autopilot.controls(run).is_holding and not is_waiting, is_braking: true }
 }
 
-// Plays from the first pencil to the end by the keys. Each frame is ten steps of the game, and the
-// run that's returned has been given the same keys, so it says what the page should show.
 pub fn play_as(tab: BrowserTab, player: fn(Run) -> Controls) -> Run {
+  play_until(tab, player, run => run.stance == :home)
+}
+
+// Plays from the first pencil by the keys, and then lifts them. Each frame is ten steps of the game,
+// and the run that's returned has been given the same keys, so it says what the page should show.
+pub fn play_until(tab: BrowserTab, player: fn(Run) -> Controls, is_done: fn(Run) -> Bool) -> Run {
   tab.set_frame_rate(25)
   wait(40ms)
   var run = first_trip(), held = Controls {}
-  while run.stance != :home and run.seconds < 120.0 {
+  while not is_done(run) and run.seconds < 120.0 {
     wanted = player(run)
     set_key(tab, "space", held.is_holding, wanted.is_holding)
     set_key(tab, "s", held.is_braking, wanted.is_braking)

@@ -6,10 +6,11 @@ header, footer { width: min(100% - 2 * var(--space), 900px); margin-block: var(-
 header { grid-row: header; align-self: start; margin-bottom: 0; }
 footer { grid-row: footer; align-self: end; }
 
-header { display: grid; grid-template-columns: 1fr auto auto; align-items: center; gap: 0 16px; padding: 4px 12px 12px; }
+header { display: grid; grid-template-columns: 1fr auto auto; align-items: center; gap: 0 16px; padding: 4px 12px 6px; }
 h1 { margin: 0; font: italic 700 1.2rem var(--font-heading); white-space: nowrap; overflow: hidden; text-overflow: ellipsis; }
 nav { display: flex; align-items: center; }
-.song { grid-column: 1 / -1; }
+.song, .route { grid-column: 1 / -1; }
+.route { margin-top: 5px; }
 
 #progress { display: flex; gap: 16px; margin: 0; font-weight: 600; font-variant-numeric: tabular-nums; }
 .in-tune { color: var(--tuned); }
@@ -55,7 +56,7 @@ footer { display: grid; grid-template-columns: 140px minmax(0, 1fr) 140px; gap: 
 
 @media (max-width: 700px) {
   header { grid-template-columns: 1fr auto; }
-  #progress { grid-area: 3 / 1 / auto / -1; justify-content: space-between; margin-top: 6px; }
+  #progress { grid-area: 4 / 1 / auto / -1; justify-content: space-between; margin-top: 2px; }
   footer { grid-template-columns: 1fr 1fr; font-size: 0.8rem; }
   .middle { grid-area: 1 / 1 / auto / -1; }
   .pad { min-height: 84px; }
@@ -66,7 +67,8 @@ footer { display: grid; grid-template-columns: 140px minmax(0, 1fr) 140px; gap: 
 
 @media (max-height: 700px) {
   .hud { --space: 6px; --strip-height: 18px; }
-  header { padding: 0 10px 6px; }
+  header { padding: 0 10px 2px; }
+  .route { margin-top: 2px; }
   #progress { margin-top: 0; }
   #advice { font-size: 0.9rem; }
   .pad { min-height: 60px; }
@@ -77,6 +79,7 @@ footer { display: grid; grid-template-columns: 140px minmax(0, 1fr) 140px; gap: 
   header { grid-template-columns: auto 1fr auto auto; padding: 0 10px; }
   h1 { font-size: 0.9rem; }
   .song { grid-area: 1 / 2; }
+  .route { margin-block: -6px 2px; }
   #progress { grid-area: 1 / 3; margin: 0; }
   footer { grid-template-columns: 104px minmax(0, 420px) 104px; justify-content: space-between; }
   .middle { grid-area: 1 / 2; }

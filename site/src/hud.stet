@@ -5,6 +5,7 @@ import ./game
 import ./gauges { Gauges }
 import ./hands { Control }
 import ./listening { SoundButton }
+import ./route_line { RouteLine }
 import ./strip { Strip, time_at }
 
 pub view Hud() {
@@ -30,6 +31,7 @@ pub view Hud() {
           head={game.trip.tape.head()}
         />
       </div>
+      <div class="route"><RouteLine bedroom={game.bedroom} x={game.trip.body.at.x}/></div>
     </header>
     <p id="advice" role="status">
       if coach.advice(game.trip, is_threading: game.is_threading) is some(line) {
