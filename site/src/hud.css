@@ -52,7 +52,8 @@ footer { display: grid; grid-template-columns: 140px minmax(0, 1fr) 140px; gap: 
 .pad small, .pad kbd { color: inherit; }
 .pad.held { background: var(--color); color: var(--night); }
 
-@media (hover: none) { .pad small { display: none; } }
+/* Some phones say that they can hover, so this goes by the pointer too. */
+@media (hover: none), (pointer: coarse) { .pad small { display: none; } }
 
 @media (max-width: 700px) {
   header { grid-template-columns: 1fr auto; }

@@ -1,4 +1,4 @@
-import test_tabs { BrowserTab, becomes_true, css, wait }
+import test_tabs { BrowserTab, becomes_true, css, open_blank_tab, wait }
 import ./helpers { FakeSpeaker, catch_hard, heard, start_game }
 import ./speaker
 
@@ -117,4 +117,14 @@ test "a hard catch and a drop are each explained" {
   expect becomes_true(9s, () => tab.is_visible("Dropped! Back to the last pencil."))
   wait(500ms)
   expect heard().speed < 0.0 and tab.has_text(css("#pitch"), "Rewinding")
+}
+
+test "the pads name their keys, except on a touch screen" {
+  is_touch = each(false, true)
+  tab = open_blank_tab()
+  if is_touch { tab.add_touch_screen() }
+  tab.visit("/?song=1")
+  tab.click("Play")
+  expect tab.texts(css(".pad b")) == ["Brake", "Throw"]
+  expect tab.texts(css(".pad kbd")) == if is_touch { [] } else { ["S", "↓", "Space"] }
 }
