@@ -23,6 +23,7 @@ pub view FinishCard() {
       <div><dt>"Creases"</dt><dd>{@creases.size}</dd></div>
       <div><dt>"Drops"</dt><dd>{game.trip.drops}</dd></div>
     </dl>
+    <BestTrip/>
     <Controls/>
     if @creases.is_empty() {
       <p>"No catch went over the limit, so this is the song just as it was recorded."</p>
@@ -31,7 +32,6 @@ pub view FinishCard() {
     }
     <Restarts again="Swing again"/>
     <Keepsakes/>
-    <BestTrip/>
   </section>
 }
 

@@ -1,4 +1,4 @@
-// What a player can take away: the scarred song, a link to it, and their best trip.
+// What a player can take away: the scarred song, a link to it, and their best trip in each song.
 import browser
 import icons { Icon }
 import json { Json }
@@ -6,46 +6,46 @@ import storage
 import worker
 import ./game
 import ./recording
+import ./shelf { Best, Shelf }
 import ./song { Song }
 import ./synth
 
-data Best { percent: Int, creases: Int }
-Best is Json
-
-// More of the song in tune is better, and fewer creases break a tie.
-fn Best.beats(self, other: Best) -> Bool { (@percent, -@creases) > (other.percent, -other.creases) }
-
+// What the game saved when it had one room. It's only read now, and has a key of its own, so that a
+// tab that still has that game open can't erase the shelf.
 data Records { best: Best? = none }
 Records is Json
 
-// Storage can be edited by hand, so a best that no trip could have made counts as unreadable.
-fn read_records(text: Str) -> Records? {
-  found = try json.try_decode<Records>(text)
-  if found.best is some(best) and not (0 <= best.percent <= 100 and best.creases >= 0) {
-    return none
-  }
+live records = storage.slot("side-a", Records {}, shows_notice: false)
+live saved = storage.slot("side-a-shelf", Shelf(), from_text: shelf.read, shows_notice: false)
 
-  found
+pub live bests = inheriting(@saved.value, @records.value.best)
+var is_new_best = false
+
+fn inheriting(take kept: Shelf, single_best: Best?) -> Shelf {
+  kept.inherit(single_best)
+  kept
 }
-
-live records = storage.slot("side-a", Records {}, from_text: read_records, shows_notice: false)
 
 // A trip counts as soon as it's home, since a pause can hold up the finish card for good.
 task keep_best {
   run while game.phase != :title and game.trip.stance == :home
 
   trip = Best { percent: game.trip.tuning.percent(), creases: game.trip.tape.creases.size }
-  @records.change(it => {
-    if it.best is some(best) and not trip.beats(best) { return }
-    it.best = trip
+  (seed, single_best) = (game.seed, @records.value.best)
+  @is_new_best = @saved.change(it => {
+    it.inherit(single_best)
+    it.bring_home(seed, trip)
   })
 }
 
 pub view BestTrip() {
-  if @records.value.best is some(best) {
-    <small id="best">
-      "Your best: {best.percent}% in tune, with {best.creases.with_noun("crease", "creases")}."
-    </small>
+  if @bests.best_of(game.seed) is some(best) {
+    <p class="best">
+      if @is_new_best { <strong>"A new best!"</strong> " " }
+      <span id="best">
+        "Your best: {best.percent}% in tune, with {best.creases.with_noun("crease", "creases")}."
+      </span>
+    </p>
   }
 }
 

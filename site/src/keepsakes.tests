@@ -1,13 +1,9 @@
-import test_tabs { open_tab, wait }
+import test_tabs { css, open_tab, wait }
 import ./autopilot
 import ./helpers { FakeSpeaker, first_trip, play_through, position, start_game }
 import ./speaker
 
 with test_tabs, speaker.Speaker = FakeSpeaker {}
-
-expect Best { percent: 80, creases: 5 }.beats(Best { percent: 79, creases: 0 })
-expect Best { percent: 80, creases: 1 }.beats(Best { percent: 80, creases: 2 })
-expect not Best { percent: 80, creases: 2 }.beats(Best { percent: 80, creases: 1 })
 
 type Exit = start_over | new_song | hide | reload
 
@@ -31,7 +27,8 @@ test "a trip counts as soon as it's home, however the page is left" {
   }
 
   wait(2s)
-  expect tab.stored(:local, "side-a") == `{"best":{"percent":98,"creases":0}}`
+  expect tab.stored(:local, "side-a-shelf")
+    == `{"entries":[{"song":1,"best":{"percent":98,"creases":0}}]}`
 }
 
 // It's home for just one step, so near the end there's a frame for each.
@@ -49,7 +46,7 @@ test "the autopilot's trip behind the title doesn't count" {
   expect position(tab).0 > 11_000.0
   tab.set_frame_rate(250)
   wait(1s)
-  expect position(tab).0 < 1000.0 and tab.stored(:local, "side-a") is none
+  expect position(tab).0 < 1000.0 and tab.stored(:local, "side-a-shelf") is none
 }
 
 test "a saved best that no trip could have made gives way to a real one" {
@@ -60,14 +57,30 @@ test "a saved best that no trip could have made gives way to a real one" {
   _ = play_through(tab)
   wait(1s)
   expect tab.is_visible("Your best: 98% in tune, with 0 creases.")
+  expect not tab.is_visible("A new best!")
 }
 
-test "a saved best is read just if a trip could have made it" (percent: i8, creases: Int) {
-  text = "\{\"best\":\{\"percent\":{percent},\"creases\":{creases}}}"
-  if read_records(text)?.best is some(best) {
-    expect 0 <= percent <= 100 and creases >= 0
-    expect best.percent == percent and best.creases == creases and not best.beats(best)
-  } else {
-    expect not (0 <= percent <= 100 and creases >= 0)
-  }
+test "the finish says that it's a new best just when the trip beat an earlier one" {
+  set_time_limit(120s)
+  tab = start_game()
+  (percent, creases, is_beaten) = each((98, 1, true), (98, 0, false), (100, 3, false))
+  tab.store(:local, "side-a", json.encode(Records { best: Best { percent, creases } }))
+  _ = play_through(tab)
+  wait(1s)
+  expect tab.is_visible("A new best!") == is_beaten
+  expect tab.has_text(
+    css("#best"),
+    "{percent}% in tune, with {if is_beaten { 0 } else { creases }} ",
+  )
+}
+
+test "a browser that can't save still plays, and shows the best" {
+  set_time_limit(120s)
+  tab = start_game()
+  tab.set_storage_full(true)
+  _ = play_through(tab)
+  wait(1s)
+  expect tab.is_visible("Your best: 98% in tune, with 0 creases.")
+  tab.click("Swing again")
+  expect tab.is_visible("0% in tune") and tab.stored(:local, "side-a-shelf") is none
 }
