@@ -10,6 +10,7 @@
   --tuned: #5fe3c0;
   --flat: #8fb4ff;
   --hurt: #ff5c7a;
+  --insert: linear-gradient(var(--amber) 10px, #ff6b57 0 20px, #2fb5a8 0 30px, transparent 0) local, var(--cream);
   --radius: 10px;
   --font-heading: Georgia, "Times New Roman", serif;
 }
@@ -54,9 +55,7 @@ main {
   padding: 52px 28px 26px;
   border-radius: 10px;
   color: #2a2140;
-  background:
-    linear-gradient(var(--amber) 10px, #ff6b57 0 20px, #2fb5a8 0 30px, transparent 0) local,
-    var(--cream);
+  background: var(--insert);
   box-shadow: 0 20px 60px #0009;
 }
 

@@ -1,5 +1,6 @@
 // The title and the pause, which look like a cassette's paper insert.
 import ./game
+import ./shelf_card { ShelfButton }
 import ./tape { tension_limit }
 
 pub view TitleCard() {
@@ -24,6 +25,7 @@ pub view TitleCard() {
     </dl>
     <div class="row">
       <button class="primary" autofocus on.click={game.start()}>"Play"</button>
+      <ShelfButton/>
       <p class="track">"Sound on, for " <cite>{game.music.title}</cite></p>
     </div>
   </section>

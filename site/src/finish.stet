@@ -6,6 +6,7 @@ import ./keepsakes { BestTrip, Keepsakes }
 import ./listening { SoundButton }
 import ./playback
 import ./player
+import ./shelf_card { ShelfButton }
 import ./strip { Strip, time_at }
 import ./tape { Crease }
 
@@ -30,8 +31,8 @@ pub view FinishCard() {
     } else {
       <Scars creases={@creases}/>
     }
-    <Restarts again="Swing again"/>
     <Keepsakes/>
+    <footer class="row"><Restarts again="Swing again"/><ShelfButton/></footer>
   </section>
 }
 

@@ -52,10 +52,12 @@ pub fn start() {
   router.replace(router.with_current_query("?song={@seed}"))
 }
 
-pub fn start_new_song() {
-  @seed = random_seed()
+pub fn start_song(chosen: Seed) {
+  @seed = chosen
   start()
 }
+
+pub fn start_new_song() { start_song(random_seed()) }
 
 fn reset() {
   @trip = Run(@bedroom)

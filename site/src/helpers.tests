@@ -34,8 +34,8 @@ pub fn position(tab: BrowserTab) -> (F64, F64) {
   (x.to_float() else panic("x is a number"), y.to_float() else panic("y is a number"))
 }
 
-pub fn start_game() -> BrowserTab {
-  tab = open_tab("/?song=1")
+pub fn start_game(song: Seed = 1) -> BrowserTab {
+  tab = open_tab("/?song={song}")
   tab.click("Play")
   tab
 }
@@ -68,8 +68,9 @@ pub fn play_as(tab: BrowserTab, player: fn(Run) -> Controls) -> Run {
   play_until(tab, player, run => run.stance == :home)
 }
 
-// Plays from the first pencil by the keys, and then lifts them. Each frame is ten steps of the game,
-// and the run that's returned has been given the same keys, so it says what the page should show.
+// Plays from the first pencil by the keys, and then lifts them. Each frame is ten steps of the
+// game, and the run that's returned has been given the same keys, so it says what the page should
+// show.
 pub fn play_until(tab: BrowserTab, player: fn(Run) -> Controls, is_done: fn(Run) -> Bool) -> Run {
   tab.set_frame_rate(25)
   wait(40ms)

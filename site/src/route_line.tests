@@ -1,7 +1,6 @@
 import test_tabs { BrowserTab, css, wait }
 import ./autopilot
 import ./helpers { FakeSpeaker, play_until, start_game }
-import ./run { Controls }
 import ./speaker
 
 with test_tabs, speaker.Speaker = FakeSpeaker {}
