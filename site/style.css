@@ -68,6 +68,11 @@ main {
 
 /* An insert that's `beside` the room takes one side of the window, and the room moves over. */
 .beside { top: 50%; left: max(12px, 50% - 580px); translate: 0 -50%; width: min(470px, 56%); }
+
+/* Its buttons stay in sight, and the rest scrolls behind them. */
+.insert.beside { padding-bottom: 0; scroll-padding-bottom: 6em; }
+.beside > footer { position: sticky; bottom: 0; gap: 4px var(--button-gap, 14px); margin-top: -10px; padding-block: 10px 26px; background: var(--cream); }
+
 .stage { transition: translate 0.8s; }
 main:has(.beside) .stage { translate: min(280px, 29vw) 0; }
 
@@ -78,6 +83,8 @@ main:has(.beside) .stage { translate: min(280px, 29vw) 0; }
 
 @media (max-width: 700px), (max-height: 520px) {
   .insert { gap: 10px; padding: 42px 16px 14px; font-size: 0.875rem; }
+  .beside > footer { margin: 0 -16px; padding: 8px 16px; box-shadow: 0 -4px 8px #2a214026; --button-gap: 6px; }
+  .insert.beside > footer > button, .insert.beside > footer > div > button { padding-inline: 0.75em; }
 }
 
 /* The pause card takes the coach's row in a tall window. In a wide one it's beside the picture, which

@@ -9,9 +9,9 @@ dd { margin: 0; }
 .brake { background: var(--tuned); }
 .hurt { background: #ff9db0; }
 
-.row { flex-wrap: nowrap; gap: 14px; }
+div.row { flex-wrap: nowrap; gap: var(--button-gap, 14px); }
 .insert button.carry-on { background: var(--amber); }
-.track { margin: 0; }
+.track { flex: 1 1 12em; margin: 0; }
 cite { font-weight: 700; }
 
 @media (max-height: 700px) {

@@ -23,11 +23,11 @@ pub view TitleCard() {
         "A catch of over {tension_limit} g creases the song for good. You'll hear it at the tape player."
       </dd>
     </dl>
-    <div class="row">
+    <footer class="row">
       <button class="primary" autofocus on.click={game.start()}>"Play"</button>
       <ShelfButton/>
       <p class="track">"Sound on, for " <cite>{game.music.title}</cite></p>
-    </div>
+    </footer>
   </section>
 }
 

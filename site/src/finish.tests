@@ -1,7 +1,9 @@
 import test_tabs { css, wait }
+import ./autopilot
 import ./deck
-import ./helpers { FakeSpeaker, heard, play_through, start_game }
+import ./helpers { FakeSpeaker, heard, play_as, play_through, start_game }
 import ./recording
+import ./run { Controls, Run }
 import ./song
 import ./speaker
 import ./synth
@@ -68,4 +70,35 @@ test "a rough trip is played with every scar in its place, and each can be picke
 
   tab.click("Swing again")
   expect heard() == deck.Cue {} and tab.is_visible("0 creases")
+}
+
+// Catches late, with the brake on, until the tape has eight creases.
+fn creasing_eight_times(run: Run) -> Controls {
+  steady = autopilot.controls(run)
+  if run.tape.creases.size >= 8 { return steady }
+  is_waiting = run.stance == :flying and run.body.velocity.y < 230.0
+  Controls { is_holding: steady.is_holding and not is_waiting, is_braking: true }
+}
+
+test "on a phone, the finish's buttons are whole without scrolling" {
+  set_time_limit(300s)
+  tab = start_game()
+  tab.store(:local, "side-a", `{"best":{"percent":0,"creases":0}}`)
+  tab.resize(320, 568)
+  _ = play_as(tab, creasing_eight_times, steps_a_frame: 25)
+  tab.set_frame_rate(4)
+  wait(2s)
+  expect tab.texts(css("dd"))[1] == "8" and tab.is_visible("A new best!")
+  for (width, height) in [(844, 390), (320, 568), (568, 320), (390, 844), (701, 521), (1280, 800)] {
+    tab.resize(width, height)
+    card = tab.bounding_box(css(".insert"))
+    expect card.y >= 0.0 and card.y + card.height <= F64(height)
+    for target in ["Swing again", "New song", "Shelf", css(".best")] {
+      box = tab.bounding_box(target)
+      expect card.x <= box.x and box.x + box.width <= card.x + card.width
+      expect card.y <= box.y and box.y + box.height <= card.y + card.height
+    }
+
+    expect not tab.bounding_box(css(".best")).overlaps(tab.bounding_box(css(".insert > footer")))
+  }
 }

@@ -64,26 +64,36 @@ fn rough_controls(run: Run) -> Controls {
   Controls { is_holding: autopilot.controls(run).is_holding and not is_waiting, is_braking: true }
 }
 
-pub fn play_as(tab: BrowserTab, player: fn(Run) -> Controls) -> Run {
-  play_until(tab, player, run => run.stance == :home)
+pub fn play_as(tab: BrowserTab, player: fn(Run) -> Controls, steps_a_frame: Int = 10) -> Run {
+  play_until(tab, player, run => run.stance == :home, steps_a_frame: steps_a_frame)
 }
 
-// Plays from the first pencil by the keys, and then lifts them. Each frame is ten steps of the
-// game, and the run that's returned has been given the same keys, so it says what the page should
-// show.
-pub fn play_until(tab: BrowserTab, player: fn(Run) -> Controls, is_done: fn(Run) -> Bool) -> Run {
-  tab.set_frame_rate(25)
-  wait(40ms)
-  var run = first_trip(), held = Controls {}
+// Plays from the first pencil by the keys, and then lifts them. The run that's returned has been
+// given the same keys, so it says what the page should show.
+pub fn play_until(
+  tab: BrowserTab,
+  player: fn(Run) -> Controls,
+  is_done: fn(Run) -> Bool,
+  steps_a_frame: Int = 10,
+) -> Run {
+  frame = 4ms * steps_a_frame
+  tab.set_frame_rate(250 / steps_a_frame)
+  wait(frame)
+  var run = first_trip(), held = Controls {}, owed = 0ms
   while not is_done(run) and run.seconds < 120.0 {
     wanted = player(run)
-    set_key(tab, "space", held.is_holding, wanted.is_holding)
-    set_key(tab, "s", held.is_braking, wanted.is_braking)
-    held = wanted
-    wait(40ms)
-    for _ in 0..10 { run.step(held) }
+    if wanted != held {
+      wait(replace(edit owed, 0ms))
+      set_key(tab, "space", held.is_holding, wanted.is_holding)
+      set_key(tab, "s", held.is_braking, wanted.is_braking)
+      held = wanted
+    }
+
+    owed += frame
+    for _ in 0..steps_a_frame { run.step(held) }
   }
 
+  wait(owed)
   set_key(tab, "space", held.is_holding, false)
   set_key(tab, "s", held.is_braking, false)
   run
