@@ -46,8 +46,11 @@ pub type Decoration =
 // Something behind the route, which the cassette passes in front of.
 pub data Ornament { decoration: Decoration, at: Point }
 
+pub type Kind = descent | climb | wide_gap | quick_run
+
 // The route from one pencil up to the next. Each x is measured from its own pencil.
 pub data Stretch {
+  kind: Kind,
   pencil_y: F64 = 560.0,
   length: F64,
   hooks: List<Hook>,
@@ -62,6 +65,7 @@ pub type Room {
   pub readonly solids: List<Solid>,
   pub readonly ornaments: List<Ornament>,
   pub readonly width: F64,
+  pub readonly kinds: List<Kind>,
 }
   claim @hooks.size > 0 and @hooks[0].fixture == :pencil
 
@@ -80,7 +84,7 @@ pub fn Room.new(stretches: [Stretch; 4]) -> Room {
   width = hooks[hooks.size - 1].at.x + 750.0
   solids.push(Solid { piece: :ground, left: -1000.0, right: width + 1000.0, top: floor })
   ornaments.push(Ornament { decoration: :record_poster(3.0), at: point(width - 420.0, 560.0) })
-  Room { hooks, solids, ornaments, width }
+  Room { hooks, solids, ornaments, width, kinds: stretches.map(it => it.kind) }
 }
 
 // The tape player stands against the far wall, so it can't be overshot. This is its top left
@@ -90,6 +94,11 @@ pub fn Room.player_door(self) -> Point { point(@width - player_width / 2.0, 1440
 
 pub fn Room.is_at_player(self, at: Point) -> Bool {
   at.x > @player().x - 60.0 and at.y > @player().y - 120.0
+}
+
+// The kind of stretch that a position in `hooks` is in.
+pub fn Room.kind_at(self, hook: Int) -> Kind {
+  @kinds[@hooks[..hook + 1].count(it => it.fixture == :pencil) - 1]
 }
 
 // What something that stands here would stand on.

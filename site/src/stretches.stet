@@ -1,4 +1,6 @@
-// The stretches that rooms are made of.
+// The stretches that rooms are made of. Each takes the autopilot ten seconds, since four of those,
+// less what the pencils wind back, just cover the song. Moving a hook by a centimeter can spoil
+// that, and moving one changes a room that people have a best in.
 import ./point { point }
 import ./room { Decoration, Fixture, Hook, Ornament, Piece, Solid, Stretch, floor }
 
@@ -14,6 +16,7 @@ fn ornament(decoration: Decoration, x: F64, y: F64 = floor) -> Ornament {
 
 pub const song_one: [Stretch; 4] = [
   Stretch {
+    kind: :descent,
     length: 2850.0,
     hooks: [
       hook(:pendant, 400.0, 290.0),
@@ -29,6 +32,7 @@ pub const song_one: [Stretch; 4] = [
     ],
   },
   Stretch {
+    kind: :descent,
     length: 2920.0,
     hooks: [
       hook(:plant, 410.0, 280.0),
@@ -44,6 +48,7 @@ pub const song_one: [Stretch; 4] = [
     ],
   },
   Stretch {
+    kind: :descent,
     length: 3030.0,
     hooks: [
       hook(:bedpost, 430.0, 300.0),
@@ -61,6 +66,7 @@ pub const song_one: [Stretch; 4] = [
     ],
   },
   Stretch {
+    kind: :descent,
     length: 3000.0,
     hooks: [
       hook(:peg, 430.0, 320.0),
@@ -69,5 +75,166 @@ pub const song_one: [Stretch; 4] = [
       hook(:floor_lamp, 2350.0, 620.0),
     ],
     ornaments: [ornament(:night_window, 650.0, 250.0), ornament(:beanbag, 1700.0)],
+  },
+]
+
+// From a low pencil, each hook is higher than the last. Letting go early leaves the next out of
+// reach.
+pub const climbs: [Stretch; 3] = [
+  Stretch {
+    kind: :climb,
+    pencil_y: 860.0,
+    length: 2490.0,
+    hooks: [
+      hook(:floor_lamp, 360.0, 760.0),
+      hook(:peg, 910.0, 620.0),
+      hook(:plant, 1520.0, 520.0),
+      hook(:pendant, 2010.0, 400.0),
+    ],
+    ornaments: [
+      ornament(:sunset_poster(2.0), 480.0, 230.0),
+      ornament(:books, 1100.0, 1080.0),
+      ornament(:beanbag, 1650.0),
+      ornament(:fairy_lights, 60.0, 110.0),
+    ],
+  },
+  Stretch {
+    kind: :climb,
+    pencil_y: 860.0,
+    length: 2570.0,
+    hooks: [
+      hook(:peg, 310.0, 750.0),
+      hook(:floor_lamp, 920.0, 650.0),
+      hook(:lantern, 1300.0, 590.0),
+      hook(:lantern, 1690.0, 480.0),
+      hook(:plane, 2070.0, 410.0),
+    ],
+    ornaments: [
+      ornament(:books, 180.0, 480.0),
+      ornament(:skateboard, 280.0),
+      ornament(:record_poster(-2.0), 1750.0, 790.0),
+      ornament(:guitar, 1400.0),
+    ],
+  },
+  Stretch {
+    kind: :climb,
+    pencil_y: 860.0,
+    length: 2580.0,
+    hooks: [
+      hook(:floor_lamp, 340.0, 760.0),
+      hook(:plane, 880.0, 690.0),
+      hook(:pendant, 1540.0, 620.0),
+      hook(:plant, 2100.0, 440.0),
+    ],
+    ornaments: [
+      ornament(:night_window, 620.0, 250.0),
+      ornament(:beanbag, 950.0),
+      ornament(:skateboard, 1500.0),
+    ],
+  },
+]
+
+// One hook is so far from the last that it's ringed only in flight, and then takes a long loop.
+pub const wide_gaps: [Stretch; 3] = [
+  Stretch {
+    kind: :wide_gap,
+    length: 3410.0,
+    hooks: [
+      hook(:peg, 320.0, 350.0),
+      hook(:pendant, 1040.0, 280.0),
+      hook(:plane, 2180.0, 320.0),
+      hook(:floor_lamp, 2780.0, 710.0),
+    ],
+    solids: [solid(:dresser, 100.0, 1100.0, 1260.0)],
+    ornaments: [
+      ornament(:night_window, 1190.0, 250.0),
+      ornament(:skateboard, 1750.0),
+    ],
+  },
+  Stretch {
+    kind: :wide_gap,
+    length: 3310.0,
+    hooks: [
+      hook(:plant, 310.0, 260.0),
+      hook(:pendant, 1430.0, 290.0),
+      hook(:plane, 2080.0, 390.0),
+      hook(:floor_lamp, 2660.0, 560.0),
+    ],
+    ornaments: [
+      ornament(:sunset_poster(-2.0), 740.0, 480.0),
+      ornament(:beanbag, 850.0),
+      ornament(:books, 1750.0, 1060.0),
+      ornament(:guitar, 2330.0),
+    ],
+  },
+  Stretch {
+    kind: :wide_gap,
+    length: 2860.0,
+    hooks: [
+      hook(:lantern, 380.0, 260.0),
+      hook(:plane, 1230.0, 270.0),
+      hook(:lantern, 2360.0, 260.0),
+    ],
+    solids: [solid(:dresser, 0.0, 1000.0, 1260.0)],
+    ornaments: [
+      ornament(:fairy_lights, 400.0, 110.0),
+      ornament(:record_poster(3.0), 1670.0, 480.0),
+      ornament(:beanbag, 1900.0),
+    ],
+  },
+]
+
+// The hooks are close together, so a swing is short, and one that's held too long misses the next.
+pub const quick_runs: [Stretch; 3] = [
+  Stretch {
+    kind: :quick_run,
+    length: 2840.0,
+    hooks: [
+      hook(:lantern, 420.0, 270.0),
+      hook(:lantern, 710.0, 280.0),
+      hook(:lantern, 980.0, 360.0),
+      hook(:lantern, 1250.0, 450.0),
+      hook(:plane, 1640.0, 540.0),
+      hook(:plant, 1930.0, 630.0),
+      hook(:floor_lamp, 2220.0, 710.0),
+    ],
+    solids: [solid(:desk, 620.0, 2070.0, 1290.0)],
+    ornaments: [
+      ornament(:guitar, 260.0),
+      ornament(:books, 1500.0, 330.0),
+    ],
+  },
+  Stretch {
+    kind: :quick_run,
+    length: 2680.0,
+    hooks: [
+      hook(:plant, 430.0, 350.0),
+      hook(:pendant, 780.0, 270.0),
+      hook(:plant, 1170.0, 400.0),
+      hook(:pendant, 1490.0, 390.0),
+      hook(:plant, 1770.0, 550.0),
+      hook(:pendant, 2150.0, 540.0),
+    ],
+    solids: [solid(:desk, 780.0, 2230.0, 1290.0)],
+    ornaments: [ornament(:beanbag, 380.0), ornament(:sunset_poster(3.0), 560.0, 740.0)],
+  },
+  Stretch {
+    kind: :quick_run,
+    length: 2960.0,
+    hooks: [
+      hook(:peg, 460.0, 420.0),
+      hook(:lantern, 740.0, 420.0),
+      hook(:plant, 990.0, 530.0),
+      hook(:lantern, 1280.0, 530.0),
+      hook(:pendant, 1580.0, 560.0),
+      hook(:desk_lamp, 1850.0, 640.0),
+      hook(:plane, 2210.0, 680.0),
+      hook(:floor_lamp, 2480.0, 740.0),
+    ],
+    solids: [solid(:desk, 740.0, 2190.0, 1290.0)],
+    ornaments: [
+      ornament(:fairy_lights, 400.0, 130.0),
+      ornament(:skateboard, 180.0),
+    ],
   },
 ]

@@ -1,0 +1,71 @@
+// Each stretch by itself, from its pencil to whatever can come next.
+import ./autopilot
+import ./room { Room }
+import ./run { Controls, Run }
+
+const all_new: List<Stretch> = climbs[..] + wide_gaps + quick_runs
+
+// A room that starts with the stretch, and goes on to an ordinary pencil.
+fn starting_with(stretch: Stretch) -> Run {
+  Run(Room([stretch, song_one[1], song_one[2], song_one[3]]))
+}
+
+// Plays as far as the next pencil, or a drop.
+fn cross(stretch: Stretch, player: fn(Run) -> Controls) -> Run {
+  var run = starting_with(stretch)
+  while run.stance is not :winding(_) and run.seconds < 60.0 { run.step(player(run)) }
+  run
+}
+
+test "the autopilot crosses each in ten seconds of song, all in tune" {
+  run = cross(each(all_new), autopilot.controls)
+  expect run.pencil > 0 and run.drops == 0 and run.tape.creases.is_empty()
+  expect 980_000 < run.tape.head() < 1_020_000
+  expect run.tuning.is_in_tune[..39].all(it => it)
+}
+
+// Lets go this far past each hook, as a share of the loop's length.
+fn letting_go_at(share: F64, run: Run) -> Controls {
+  is_past = run.stance == :swinging and run.body.at.x - run.tip.x > share * run.loop_reach()
+  steady = autopilot.controls(run)
+  Controls { ..steady, is_holding: steady.is_holding and not is_past }
+}
+
+test "letting go early gets through a descent or a quick run, but not a climb or a wide gap" {
+  stretch = each(all_new + [song_one[0]])
+  run = cross(stretch, it => letting_go_at(0.25, it))
+  expect (run.drops == 1) == (stretch.kind is :climb | :wide_gap)
+}
+
+test "a climb's hooks each rise, by a third of a meter in all" {
+  hooks = each(climbs).hooks
+  expect every i in 1..hooks.size { hooks[i].at.y < hooks[i - 1].at.y }
+  expect hooks[0].at.y - hooks[hooks.size - 1].at.y >= 320.0
+}
+
+test "only a wide gap has to be leapt with no hook ringed" {
+  stretch = each(all_new + [song_one[0]])
+  var is_blind = false
+  _ = cross(stretch, run => {
+    if run.stance == :flying and run.target() is none { is_blind = true }
+    autopilot.controls(run)
+  })
+
+  expect is_blind == (stretch.kind == :wide_gap)
+}
+
+fn hooks_held(stretch: Stretch) -> Int {
+  var held = Set<Int>()
+  _ = cross(stretch, run => {
+    if run.stance == :swinging { _ = held.add(run.hook) }
+    autopilot.controls(run)
+  })
+
+  held.size
+}
+
+test "a quick run has six hooks or more, and swinging as in a descent misses some" {
+  stretch = each(quick_runs)
+  expect hooks_held(stretch) == stretch.hooks.size >= 6
+  expect hooks_held(Stretch { ..stretch, kind: :descent }) < stretch.hooks.size
+}
