@@ -11,6 +11,7 @@ table knack_for(kind: Kind) -> Knack {
   :descent   => Knack { release_at: 0.63, throw_at: 0.0 }
   :climb     => Knack { release_at: 0.76, throw_at: 0.0 }
   :wide_gap  => Knack { release_at: 0.7, throw_at: -200.0 }
+  :low_pass  => Knack { release_at: 0.66, throw_at: -100.0 }
   :quick_run => Knack { release_at: 0.5, throw_at: -400.0 }
 }
 

@@ -13,6 +13,8 @@ pub view Furniture(solid: Solid) {
     :desk => <Desk solid={solid}/>
     :dresser => <Dresser solid={solid}/>
     :bed => <Bed solid={solid}/>
+    :bookcase => <Bookcase solid={solid}/>
+    :cupboard => <Cupboard solid={solid}/>
   }
 }
 
@@ -93,6 +95,64 @@ view Dresser(solid: Solid) {
     </g>
     <Drawers x={10.0} width={width(solid) / 2.0 - 10.0} height={height(solid)}/>
     <Drawers x={width(solid) / 2.0} width={width(solid) / 2.0 - 10.0} height={height(solid)}/>
+    <rect width={width(solid)} height="32" rx="8" fill="#a5694b"/>
+  </g>
+}
+
+// Nothing stands on this or the cupboard, since the cassette skims their tops.
+view Bookcase(solid: Solid) {
+  live (columns, rows) = ((width(solid) / 400.0).round(), (height(solid) / 190.0).round())
+  live (across, down) = ((width(solid) - 24.0) / @columns, (height(solid) - 50.0) / @rows)
+
+  <g transform={corner(solid)}>
+    <rect width={width(solid)} height={height(solid)} fill="#7a4c3c"/>
+    for column in 0..@columns.to_int_clamped(1, 9) {
+      for row in 0..@rows.to_int_clamped(1, 9) {
+        <g transform="translate({24.0 + F64(column) * @across} {42.0 + F64(row) * @down})">
+          <Cubby width={@across - 24.0} height={@down - 20.0} number={column * 4 + row}/>
+        </g>
+      }
+    }
+    <rect width={width(solid)} height="32" rx="8" fill="#a5694b"/>
+  </g>
+}
+
+// Its number decides what's in it.
+view Cubby(width: F64, height: F64, number: Int) {
+  <rect width={width} height={height} fill="#33212f"/>
+  if number % 5 == 1 {
+    <rect x="40" y={height - 104.0} width={width - 80.0} height="104" rx="8" fill="#3f8f9e"/>
+    <path d="M {width / 2.0 - 34.0} {height - 62.0} h 68" stroke="#d8cff0" stroke-width="30"/>
+  } else {
+    for book in 0..6 + number * 7 % 4 {
+      <path
+        d="M {26 + book * 36} {height} v {-86 - (book + number) * 37 % 44}"
+        stroke="hsl({book * 67 + number * 110} 36% 50%)"
+        stroke-width="32"
+      />
+    }
+  }
+}
+
+view Cupboard(solid: Solid) {
+  live door = width(solid) / 2.0 - 33.0
+
+  <g transform={corner(solid)}>
+    <rect width={width(solid)} height={height(solid)} fill="#5e3d33"/>
+    for x in [28.0, 38.0 + @door] key x.to_fixed(0) {
+      <g transform="translate({x} 52)">
+        <rect width={@door} height={height(solid) - 240.0} rx="6" fill="#7a4c3c"/>
+        <rect x="44" y="44" width={@door - 88.0} height={height(solid) - 328.0} fill="#6c4437"/>
+        <rect y={height(solid) - 226.0} width={@door} height="140" rx="6" fill="#7a4c3c"/>
+        <circle cx={@door / 2.0} cy={height(solid) - 156.0} r="9" fill="#c9964f"/>
+      </g>
+    }
+    <path d="M {@door + 7.0} 250 v 80 m 52 0 v -80" stroke="#c9964f" stroke-width="12"/>
+    <path
+      d="M 150 150 l 14 34 l 37 3 l -28 24 l 9 36 l -32 -19 l -32 19 l 9 -36 l -28 -24 l 37 -3 Z"
+      fill="#ffe28a"
+      opacity="0.8"
+    />
     <rect width={width(solid)} height="32" rx="8" fill="#a5694b"/>
   </g>
 }

@@ -27,6 +27,8 @@ pub table Piece | bounce: F64 {
   desk          | 0.3
   dresser       | 0.3
   bed           | 0.72
+  bookcase      | 0.3
+  cupboard      | 0.3
 }
 
 // A piece of furniture that stands on the floor, or the floor itself.
@@ -46,7 +48,7 @@ pub type Decoration =
 // Something behind the route, which the cassette passes in front of.
 pub data Ornament { decoration: Decoration, at: Point }
 
-pub type Kind = descent | climb | wide_gap | quick_run
+pub type Kind = descent | climb | wide_gap | low_pass | quick_run
 
 // The route from one pencil up to the next. Each x is measured from its own pencil.
 pub data Stretch {

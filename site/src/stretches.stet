@@ -184,6 +184,54 @@ pub const wide_gaps: [Stretch; 3] = [
   },
 ]
 
+// Each dip only just clears the furniture, so the brake has to keep the loop short.
+pub const low_passes: [Stretch; 3] = [
+  Stretch {
+    kind: :low_pass,
+    length: 2740.0,
+    hooks: [
+      hook(:pendant, 470.0, 390.0),
+      hook(:lantern, 1010.0, 350.0),
+      hook(:plane, 1530.0, 340.0),
+      hook(:floor_lamp, 2220.0, 470.0),
+    ],
+    solids: [solid(:bookcase, 660.0, 1880.0, 970.0)],
+    ornaments: [
+      ornament(:skateboard, 120.0),
+      ornament(:fairy_lights, 300.0, 110.0),
+      ornament(:sunset_poster(2.0), 1760.0, 480.0),
+    ],
+  },
+  Stretch {
+    kind: :low_pass,
+    length: 2710.0,
+    hooks: [
+      hook(:lantern, 310.0, 380.0),
+      hook(:plane, 840.0, 460.0),
+      hook(:pendant, 1360.0, 440.0),
+      hook(:peg, 2050.0, 470.0),
+    ],
+    solids: [solid(:cupboard, 160.0, 800.0, 840.0), solid(:bookcase, 960.0, 1760.0, 970.0)],
+    ornaments: [ornament(:record_poster(-3.0), 1560.0, 200.0), ornament(:guitar, 1920.0)],
+  },
+  Stretch {
+    kind: :low_pass,
+    length: 2560.0,
+    hooks: [
+      hook(:plane, 310.0, 370.0),
+      hook(:pendant, 880.0, 440.0),
+      hook(:plant, 1430.0, 460.0),
+      hook(:lantern, 2060.0, 480.0),
+    ],
+    solids: [solid(:cupboard, 480.0, 1280.0, 900.0), solid(:bookcase, 1280.0, 2110.0, 1090.0)],
+    ornaments: [
+      ornament(:beanbag, 170.0),
+      ornament(:sunset_poster(-2.0), 1620.0, 560.0),
+      ornament(:books, 980.0, 290.0),
+    ],
+  },
+]
+
 // The hooks are close together, so a swing is short, and one that's held too long misses the next.
 pub const quick_runs: [Stretch; 3] = [
   Stretch {

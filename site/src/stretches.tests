@@ -3,7 +3,7 @@ import ./autopilot
 import ./room { Room }
 import ./run { Controls, Run }
 
-const all_new: List<Stretch> = climbs[..] + wide_gaps + quick_runs
+const all_new: List<Stretch> = climbs[..] + wide_gaps + low_passes + quick_runs
 
 // A room that starts with the stretch, and goes on to an ordinary pencil.
 fn starting_with(stretch: Stretch) -> Run {
@@ -31,10 +31,10 @@ fn letting_go_at(share: F64, run: Run) -> Controls {
   Controls { ..steady, is_holding: steady.is_holding and not is_past }
 }
 
-test "letting go early gets through a descent or a quick run, but not a climb or a wide gap" {
+test "letting go early gets through only a descent or a quick run" {
   stretch = each(all_new + [song_one[0]])
   run = cross(stretch, it => letting_go_at(0.25, it))
-  expect (run.drops == 1) == (stretch.kind is :climb | :wide_gap)
+  expect (run.drops == 0) == (stretch.kind is :descent | :quick_run)
 }
 
 test "a climb's hooks each rise, by a third of a meter in all" {
@@ -68,4 +68,15 @@ test "a quick run has six hooks or more, and swinging as in a descent misses som
   stretch = each(quick_runs)
   expect hooks_held(stretch) == stretch.hooks.size >= 6
   expect hooks_held(Stretch { ..stretch, kind: :descent }) < stretch.hooks.size
+}
+
+test "only a low pass hits the furniture if the brake is left off" {
+  stretch = each(all_new + [song_one[0]])
+  var has_hit = false
+  _ = cross(stretch, run => {
+    if run.body.is_grounded(run.room) and run.body.at.y < 1500.0 { has_hit = true }
+    Controls { ..autopilot.controls(run), is_braking: false }
+  })
+
+  expect has_hit == (stretch.kind == :low_pass)
 }
