@@ -1,5 +1,7 @@
 import ./autopilot
 import ./helpers { first_room, first_trip }
+import ./routes
+import ./song { Seed }
 
 const hold = Controls { is_holding: true }
 const hands_off = Controls {}
@@ -275,4 +277,57 @@ test "in silence, leaning builds a gentle swing enough to go on, and no further"
   }
 
   expect farthest > 0.7 * run.loop_reach() or not has_room_to_grow
+}
+
+// Sitting on one of the four pencils, with this much of the song left.
+fn perched(song: Seed, number: Int, left: Size) -> Run {
+  room = routes.room_for(song)
+  pencil =
+    List.filled_by(room.hooks.size, i => i).filter(i => room.hooks[i].fixture == :pencil)[number]
+  at = room.hooks[pencil].at
+  var spent = Tape()
+  spent.pay_out(tape.song_length - left)
+  spent.fit_loop(0)
+  Run {
+    room,
+    tape: spent,
+    body: Body { at },
+    tip: at,
+    hook: pencil,
+    pencil,
+    head_at_pencil: spent.head(),
+  }
+}
+
+// A pencil leaves at least five seconds.
+test "in every room, each stretch can be crossed with five seconds of song" {
+  set_time_limit(120s)
+  for song in 1..routes.route_count + 2 {
+    for number in 1..4 {
+      var run = perched(song, number, 500_000)
+      run.fly_until(it => it.stance is :winding(_) | :home)
+      expect run.stance is :winding(_) | :home and run.drops == 0 and run.tape.supply == 0
+    }
+  }
+}
+
+test "a drop with five seconds left goes back to its pencil at 0:19.0" {
+  var run = perched(each(2..6), each(1..4), 500_000)
+  pencil = run.pencil
+  run.keep(hold, 1000)
+  run.keep(hands_off, 12_000)
+  expect run.drops == 1 and run.stance == :perched and run.pencil == pencil
+  expect run.tape.head() == 1_900_000 and (run.body.at - run.room.hooks[pencil].at).length() < 1.0
+}
+
+type SongLeft = Int where 0 <= it <= 2_400_000
+
+test "from any pencil, with any song left, the tape player can be reached" (
+  song: Seed,
+  number: u8,
+  left: SongLeft,
+) {
+  var run = perched(song, number % 4, left)
+  run.fly_until(it => it.stance == :home)
+  expect run.stance == :home
 }

@@ -78,6 +78,31 @@ pub const song_one: [Stretch; 4] = [
   },
 ]
 
+// Any other song starts over the bed, with its hooks just where song 1 has them.
+fn bedside(second: Fixture, third: Fixture, ornaments: [Ornament]) -> Stretch {
+  fixtures = [Fixture.bedpost, second, third, :bedpost]
+  Stretch {
+    ..song_one[0],
+    hooks: List.filled_by(4, i => Hook { ..song_one[0].hooks[i], fixture: fixtures[i] }),
+    solids: [solid(:bed, 400.0, 2200.0, 1300.0)],
+    ornaments: [ornament(:door, -330.0)] + ornaments,
+  }
+}
+
+pub const openings: [Stretch; 3] = [
+  bedside(:lantern, :plane, [
+    ornament(:fairy_lights, 400.0, 130.0),
+    ornament(:sunset_poster(2.0), 580.0, 720.0),
+    ornament(:books, 1080.0, 1040.0),
+  ]),
+  bedside(:plane, :pendant, [ornament(:night_window, 680.0, 250.0)]),
+  bedside(:pendant, :plant, [
+    ornament(:books, 560.0, 1020.0),
+    ornament(:record_poster(-2.0), 1190.0, 690.0),
+    ornament(:sunset_poster(3.0), 1800.0, 740.0),
+  ]),
+]
+
 // From a low pencil, each hook is higher than the last. Letting go early leaves the next out of
 // reach.
 pub const climbs: [Stretch; 3] = [

@@ -1,0 +1,81 @@
+import ./autopilot
+import ./run { Controls, Run }
+
+// These have every route but song 1's, once each.
+const one_of_each: List<Seed> = List.filled_by(route_count, i => i + 2)
+
+fn places(song: Seed) -> Text {
+  room_for(song).hooks.map(it => "{it.at.x},{it.at.y}").join(" ")
+}
+
+// So the tests of these songs cover them all.
+test "every song has the hooks and furniture of one that's tried here" (song: Seed) {
+  if song == 1 { return }
+  expect room_for(song) == room_for(2 + (song - 2).floor_mod(route_count))
+}
+
+test "there are 649 routes, and no two have their hooks in the same places" {
+  expect Set.of(one_of_each.map(places) + [places(1)]).size == 649
+}
+
+test "the song after another has another route" (played: Seed, laps: u8) {
+  same = Seed.of(played + route_count * Int(laps)) else played
+  expect places(song_after(played, same)) != places(played)
+}
+
+test "a room has four pencils, song 1's first stretch, and then three different kinds" {
+  room = room_for(each(one_of_each))
+  expect room.hooks.count(hook => hook.fixture == :pencil) == 4
+  expect room.hooks[..5].map(it => it.at) == room_for(1).hooks[..5].map(it => it.at)
+  expect room.kinds[0] == :descent and Set.of(room.kinds).size == 4
+  expect room.solids.count(solid => solid.piece == :bed) == 1
+  for i, hook in room.hooks {
+    if i > 0 { expect room.hooks[i - 1].at.x < hook.at.x }
+    if hook.fixture == :pencil { expect room.aim(hook.at, i, false) == i + 1 }
+  }
+}
+
+// Plays to the end, with each press coming this many steps after the autopilot would make it.
+fn trip(song: Seed, steps_late: Int = 0) -> Run {
+  var run = Run(room_for(song)), presses = List.filled(steps_late, Controls {})
+  while run.stance != :home and run.seconds < 120.0 {
+    presses.push(autopilot.controls(run))
+    run.step(presses[presses.size - 1 - steps_late])
+  }
+
+  run
+}
+
+fn is_perfect(run: Run) -> Bool {
+  run.stance == :home
+    and run.tuning.percent() == 100
+    and run.tape.creases.is_empty()
+    and run.drops == 0
+}
+
+test "every room can be crossed with the whole song in tune, and no crease or drop" {
+  set_time_limit(120s)
+  expect (one_of_each + [0, 1, 999_999]).filter(song => not is_perfect(trip(song))) == []
+}
+
+test "in every room, someone who's a quarter of a second late gets home without a drop" {
+  set_time_limit(120s)
+  stranded = (one_of_each + [0, 1, 999_999]).filter(song => {
+    run = trip(song, steps_late: 63)
+    run.stance != :home or run.drops > 0
+  })
+
+  expect stranded == []
+}
+
+test "the presses of a perfect trip in song 1 make a perfect trip in none of songs 2 to 21" {
+  var model = Run(room_for(1)), copied = Run(room_for(each(2..=21)))
+  while model.stance != :home {
+    controls = autopilot.controls(model)
+    model.step(controls)
+    copied.step(controls)
+  }
+
+  for _ in 0..2500 { copied.step(Controls {}) }
+  expect is_perfect(model) and not is_perfect(copied)
+}
