@@ -1,6 +1,7 @@
 // The part of the room that has to show. The page fits it between the panels, so a window of
 // another shape sees more.
 import ./point { Point, point }
+import ./room
 import ./run { Run }
 
 // The view is this wide and this tall, unless it has to open up to keep something in sight.
@@ -68,6 +69,12 @@ pub fn Camera.follow(edit self, run: Run, seconds: F64) {
 // Going by the far end of the loop opens the view gradually, as a throw flies to its hook.
 fn Camera.open_up_for(edit self, run: Run) {
   claim @keeps_in_sight(run)
+
+  // A hook may be ringed at the very end of a loop's reach, so room is made for it as it nears.
+  for hook in run.room.hooks {
+    beyond_reach = max((hook.at - run.body.at).length() - room.reach, 0.0)
+    @right = max(@right, hook.at.x + hook_margin - 2.0 * beyond_reach)
+  }
 
   @include(run.body.at, cassette_margin)
   @include(run.tip, hook_margin)

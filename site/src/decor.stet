@@ -1,16 +1,17 @@
 // What's on the walls and the floor, behind the route. It's all dimmer than the hooks, since a loop
 // can't catch it.
+import ./paints { Paint }
 import ./room { Ornament }
 
-pub view Decor(ornament: Ornament) {
+pub view Decor(ornament: Ornament, paint: Paint) {
   (x, y) = (ornament.at.x, ornament.at.y)
 
   match ornament.decoration {
-    :door => <Door x={x}/>
+    :door => <Door x={x} paint={paint}/>
     :books => <Shelf x={x} y={y}/>
     :sunset_poster(tilt) => <Poster x={x} y={y} tilt={tilt}><Sunset/></Poster>
     :record_poster(tilt) => <Poster x={x} y={y} tilt={tilt}><Record/></Poster>
-    :night_window => <NightWindow x={x} y={y}/>
+    :night_window => <NightWindow x={x} y={y} paint={paint}/>
     :fairy_lights => <FairyLights x={x} y={y}/>
     :guitar => <Guitar x={x}/>
     :beanbag => <Beanbag x={x}/>
@@ -18,10 +19,10 @@ pub view Decor(ornament: Ornament) {
   }
 }
 
-view Door(x: F64) {
+view Door(x: F64, paint: Paint) {
   <g transform="translate({x} {room.floor})">
-    <path d="M 0 0 V -1400 H 640 V 0 Z" fill="#2f255a" stroke="#40326e" stroke-width="36"/>
-    <path d="M 90 -100 v -470 h 460 v 470 Z M 90 -700 v -600 h 460 v 600 Z" fill="#29204f"/>
+    <path d="M 0 0 V -1400 H 640 V 0 Z" fill={paint.door} stroke={paint.trim} stroke-width="36"/>
+    <path d="M 90 -100 v -470 h 460 v 470 Z M 90 -700 v -600 h 460 v 600 Z" fill={paint.door_panel}/>
     <circle cx="580" cy="-636" r="20" fill="#8a6a4a"/>
     <path d="M 20 4 H 620" stroke="#ffd98a" stroke-width="10"/>
   </g>
@@ -67,7 +68,7 @@ view Record() {
   <circle cx="125" cy="130" r="20" fill="#1a1436" stroke="#e8915c" stroke-width="24"/>
 }
 
-view NightWindow(x: F64, y: F64) {
+view NightWindow(x: F64, y: F64, paint: Paint) {
   <g transform="translate({x} {y})">
     <rect width="1200" height="800" fill="url(#sky)"/>
     for star in 0..34 {
@@ -92,12 +93,12 @@ view NightWindow(x: F64, y: F64) {
     <path
       d="M 0 0 H 1200 V 800 H 0 Z M 600 0 V 800 M 0 400 H 1200 M -50 812 H 1250"
       fill="none"
-      stroke="#52438a"
+      stroke={paint.frame}
       stroke-width="24"
     />
     <path
       d="M -90 -50 H 150 Q 130 400 10 560 L 50 880 H -90 Z M 1290 -50 H 1050 Q 1070 400 1190 560 L 1150 880 H 1290 Z"
-      fill="#5c2f5e"
+      fill={paint.curtain}
     />
     <path d="M -130 -50 H 1330" stroke="#6b5040" stroke-width="16" stroke-linecap="round"/>
   </g>

@@ -1,49 +1,49 @@
 // The furniture. What the cassette can land on is drawn from the room's own measurements, with its
 // top left corner at the origin.
+import ./paints { Paint }
 import ./point { Point }
 import ./room { Solid, player_width }
 
-fn corner(solid: Solid) -> Text { "translate({solid.left} {solid.top})" }
 fn width(solid: Solid) -> F64 { solid.right - solid.left }
 fn height(solid: Solid) -> F64 { room.floor - solid.top }
 
-pub view Furniture(solid: Solid) {
-  match solid.piece {
-    :ground => {}
-    :desk => <Desk solid={solid}/>
-    :dresser => <Dresser solid={solid}/>
-    :bed => <Bed solid={solid}/>
-    :bookcase => <Bookcase solid={solid}/>
-    :cupboard => <Cupboard solid={solid}/>
-  }
+pub view Furniture(solid: Solid, paint: Paint) {
+  <g class="solid {solid.piece.name}" transform="translate({solid.left} {solid.top})">
+    match solid.piece {
+      :ground => {}
+      :desk => <Desk solid={solid}/>
+      :dresser => <Dresser solid={solid}/>
+      :bed => <Bed solid={solid} quilt={paint.quilt}/>
+      :bookcase => <Bookcase solid={solid}/>
+      :cupboard => <Cupboard solid={solid}/>
+    }
+  </g>
 }
 
 view Desk(solid: Solid) {
-  <g transform={corner(solid)}>
-    <g transform="translate(130 -290)">
-      <path d="M 110 250 H 230 L 260 290 H 80 Z" fill="#554b82"/>
-      <rect width="340" height="260" rx="22" fill="#6a609c"/>
-      <rect x="28" y="26" width="284" height="196" rx="20" fill="#14303c"/>
-      <path
-        d="M 58 66 h 120 M 58 100 h 190 M 58 134 h 80 M 58 180 h 22"
-        stroke="#3fb8ad"
-        stroke-width="12"
-      />
-    </g>
-    <path d="M 560 -16 h 220 M 590 -78 h 170" stroke="#a8483f" stroke-width="32"/>
-    <path d="M 574 -47 h 200" stroke="#48709e" stroke-width="30"/>
+  <g transform="translate(130 -290)">
+    <path d="M 110 250 H 230 L 260 290 H 80 Z" fill="#554b82"/>
+    <rect width="340" height="260" rx="22" fill="#6a609c"/>
+    <rect x="28" y="26" width="284" height="196" rx="20" fill="#14303c"/>
     <path
-      d="M 880 -76 h 64 v 76 h -64 Z M 944 -60 q 40 20 0 42"
-      fill="#8c82b5"
-      stroke="#8c82b5"
-      stroke-width="8"
+      d="M 58 66 h 120 M 58 100 h 190 M 58 134 h 80 M 58 180 h 22"
+      stroke="#3fb8ad"
+      stroke-width="12"
     />
-    <rect x="20" width={width(solid) - 40.0} height={height(solid)} fill="#33212f"/>
-    for x in [20.0, width(solid) - 400.0] key x.to_fixed(0) {
-      <Drawers x={x} width={380.0} height={height(solid)}/>
-    }
-    <rect width={width(solid)} height="36" rx="8" fill="#a5694b"/>
   </g>
+  <path d="M 560 -16 h 220 M 590 -78 h 170" stroke="#a8483f" stroke-width="32"/>
+  <path d="M 574 -47 h 200" stroke="#48709e" stroke-width="30"/>
+  <path
+    d="M 880 -76 h 64 v 76 h -64 Z M 944 -60 q 40 20 0 42"
+    fill="#8c82b5"
+    stroke="#8c82b5"
+    stroke-width="8"
+  />
+  <rect x="20" width={width(solid) - 40.0} height={height(solid)} fill="#33212f"/>
+  for x in [20.0, width(solid) - 400.0] key x.to_fixed(0) {
+    <Drawers x={x} width={380.0} height={height(solid)}/>
+  }
+  <rect width={width(solid)} height="36" rx="8" fill="#a5694b"/>
 }
 
 // One of these stands at each end of the route.
@@ -70,33 +70,31 @@ view Drawers(x: F64, width: F64, height: F64) {
 }
 
 view Dresser(solid: Solid) {
-  <g transform={corner(solid)}>
-    <g transform="translate(130 0)">
-      <circle cy="-130" r="230" fill="url(#glow)"/>
-      <path d="M -18 -220 H 18 L 40 -70 H -40 Z" fill="#b8437c"/>
-      <path
-        d="M 4 -172 v 10 M -6 -112 v 14"
-        stroke="#ffb23f"
-        stroke-width="28"
-        stroke-linecap="round"
-      />
-      <path
-        d="M -40 -70 H 40 L 20 -36 L 42 0 H -42 L -20 -36 Z M -18 -220 l 5 -30 h 26 l 5 30 Z"
-        fill="#8c82b5"
-      />
-    </g>
-    <g transform="translate(790 -76)">
-      <path
-        d="M -52 -68 A 86 86 0 0 0 -40 76 H 40 A 86 86 0 0 0 52 -68 Z"
-        fill="#5a9ad0"
-        fill-opacity="0.45"
-      />
-      <path d="M -30 10 q 24 -28 48 0 l 18 -14 v 28 l -18 -14 q -24 28 -48 0" fill="#ff8a3d"/>
-    </g>
-    <Drawers x={10.0} width={width(solid) / 2.0 - 10.0} height={height(solid)}/>
-    <Drawers x={width(solid) / 2.0} width={width(solid) / 2.0 - 10.0} height={height(solid)}/>
-    <rect width={width(solid)} height="32" rx="8" fill="#a5694b"/>
+  <g transform="translate(130 0)">
+    <circle cy="-130" r="230" fill="url(#glow)"/>
+    <path d="M -18 -220 H 18 L 40 -70 H -40 Z" fill="#b8437c"/>
+    <path
+      d="M 4 -172 v 10 M -6 -112 v 14"
+      stroke="#ffb23f"
+      stroke-width="28"
+      stroke-linecap="round"
+    />
+    <path
+      d="M -40 -70 H 40 L 20 -36 L 42 0 H -42 L -20 -36 Z M -18 -220 l 5 -30 h 26 l 5 30 Z"
+      fill="#8c82b5"
+    />
   </g>
+  <g transform="translate(790 -76)">
+    <path
+      d="M -52 -68 A 86 86 0 0 0 -40 76 H 40 A 86 86 0 0 0 52 -68 Z"
+      fill="#5a9ad0"
+      fill-opacity="0.45"
+    />
+    <path d="M -30 10 q 24 -28 48 0 l 18 -14 v 28 l -18 -14 q -24 28 -48 0" fill="#ff8a3d"/>
+  </g>
+  <Drawers x={10.0} width={width(solid) / 2.0 - 10.0} height={height(solid)}/>
+  <Drawers x={width(solid) / 2.0} width={width(solid) / 2.0 - 10.0} height={height(solid)}/>
+  <rect width={width(solid)} height="32" rx="8" fill="#a5694b"/>
 }
 
 // Nothing stands on this or the cupboard, since the cassette skims their tops.
@@ -104,17 +102,15 @@ view Bookcase(solid: Solid) {
   live (columns, rows) = ((width(solid) / 400.0).round(), (height(solid) / 190.0).round())
   live (across, down) = ((width(solid) - 24.0) / @columns, (height(solid) - 50.0) / @rows)
 
-  <g transform={corner(solid)}>
-    <rect width={width(solid)} height={height(solid)} fill="#7a4c3c"/>
-    for column in 0..@columns.to_int_clamped(1, 9) {
-      for row in 0..@rows.to_int_clamped(1, 9) {
-        <g transform="translate({24.0 + F64(column) * @across} {42.0 + F64(row) * @down})">
-          <Cubby width={@across - 24.0} height={@down - 20.0} number={column * 4 + row}/>
-        </g>
-      }
+  <rect width={width(solid)} height={height(solid)} fill="#7a4c3c"/>
+  for column in 0..@columns.to_int_clamped(1, 9) {
+    for row in 0..@rows.to_int_clamped(1, 9) {
+      <g transform="translate({24.0 + F64(column) * @across} {42.0 + F64(row) * @down})">
+        <Cubby width={@across - 24.0} height={@down - 20.0} number={column * 4 + row}/>
+      </g>
     }
-    <rect width={width(solid)} height="32" rx="8" fill="#a5694b"/>
-  </g>
+  }
+  <rect width={width(solid)} height="32" rx="8" fill="#a5694b"/>
 }
 
 // Its number decides what's in it.
@@ -137,58 +133,54 @@ view Cubby(width: F64, height: F64, number: Int) {
 view Cupboard(solid: Solid) {
   live door = width(solid) / 2.0 - 33.0
 
-  <g transform={corner(solid)}>
-    <rect width={width(solid)} height={height(solid)} fill="#5e3d33"/>
-    for x in [28.0, 38.0 + @door] key x.to_fixed(0) {
-      <g transform="translate({x} 52)">
-        <rect width={@door} height={height(solid) - 240.0} rx="6" fill="#7a4c3c"/>
-        <rect x="44" y="44" width={@door - 88.0} height={height(solid) - 328.0} fill="#6c4437"/>
-        <rect y={height(solid) - 226.0} width={@door} height="140" rx="6" fill="#7a4c3c"/>
-        <circle cx={@door / 2.0} cy={height(solid) - 156.0} r="9" fill="#c9964f"/>
-      </g>
-    }
-    <path d="M {@door + 7.0} 250 v 80 m 52 0 v -80" stroke="#c9964f" stroke-width="12"/>
-    <path
-      d="M 150 150 l 14 34 l 37 3 l -28 24 l 9 36 l -32 -19 l -32 19 l 9 -36 l -28 -24 l 37 -3 Z"
-      fill="#ffe28a"
-      opacity="0.8"
-    />
-    <rect width={width(solid)} height="32" rx="8" fill="#a5694b"/>
-  </g>
+  <rect width={width(solid)} height={height(solid)} fill="#5e3d33"/>
+  for x in [28.0, 38.0 + @door] key x.to_fixed(0) {
+    <g transform="translate({x} 52)">
+      <rect width={@door} height={height(solid) - 240.0} rx="6" fill="#7a4c3c"/>
+      <rect x="44" y="44" width={@door - 88.0} height={height(solid) - 328.0} fill="#6c4437"/>
+      <rect y={height(solid) - 226.0} width={@door} height="140" rx="6" fill="#7a4c3c"/>
+      <circle cx={@door / 2.0} cy={height(solid) - 156.0} r="9" fill="#c9964f"/>
+    </g>
+  }
+  <path d="M {@door + 7.0} 250 v 80 m 52 0 v -80" stroke="#c9964f" stroke-width="12"/>
+  <path
+    d="M 150 150 l 14 34 l 37 3 l -28 24 l 9 36 l -32 -19 l -32 19 l 9 -36 l -28 -24 l 37 -3 Z"
+    fill="#ffe28a"
+    opacity="0.8"
+  />
+  <rect width={width(solid)} height="32" rx="8" fill="#a5694b"/>
 }
 
-view Bed(solid: Solid) {
-  <g transform={corner(solid)}>
-    <rect
-      y="150"
-      width={width(solid)}
-      height={height(solid) - 150.0}
-      fill="#151029"
-      fill-opacity="0.7"
+view Bed(solid: Solid, quilt: Literal) {
+  <rect
+    y="150"
+    width={width(solid)}
+    height={height(solid) - 150.0}
+    fill="#151029"
+    fill-opacity="0.7"
+  />
+  <rect y="130" width={width(solid)} height="90" fill="#7a4c3c"/>
+  <rect
+    x="50"
+    y="-84"
+    width="380"
+    height="110"
+    rx="52"
+    fill="#b9aedb"
+    transform="rotate(6 50 0)"
+  />
+  <rect x="20" width={width(solid) - 40.0} height="140" rx="40" fill="#d8cff0"/>
+  <rect x="480" y="-10" width={width(solid) - 500.0} height="210" rx="40" fill={quilt}/>
+  for row in 0..3 {
+    <path
+      d="M {640 + row % 2 * 70} {28 + row * 66} H {width(solid) - 60.0}"
+      stroke={if row == 1 { "#e8915c" } else { "#3f8f9e" }}
+      stroke-width="60"
+      stroke-dasharray="70 70"
     />
-    <rect y="130" width={width(solid)} height="90" fill="#7a4c3c"/>
-    <rect
-      x="50"
-      y="-84"
-      width="380"
-      height="110"
-      rx="52"
-      fill="#b9aedb"
-      transform="rotate(6 50 0)"
-    />
-    <rect x="20" width={width(solid) - 40.0} height="140" rx="40" fill="#d8cff0"/>
-    <rect x="480" y="-10" width={width(solid) - 500.0} height="210" rx="40" fill="#c2506a"/>
-    for row in 0..3 {
-      <path
-        d="M {640 + row % 2 * 70} {28 + row * 66} H {width(solid) - 60.0}"
-        stroke={if row == 1 { "#e8915c" } else { "#3f8f9e" }}
-        stroke-width="60"
-        stroke-dasharray="70 70"
-      />
-    }
-    <rect x="470" y="-14" width="130" height="220" rx="30" fill="#efe6ff"/>
-    <g transform="translate({width(solid) - 420.0} -8)"><Cat/></g>
-  </g>
+  }
+  <rect x="470" y="-14" width="130" height="220" rx="30" fill="#efe6ff"/>
+  <g transform="translate({width(solid) - 420.0} -8)"><Cat/></g>
 }
 
 view Cat() {

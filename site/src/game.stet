@@ -7,11 +7,10 @@ import ./hands { Control, Press }
 import ./notes { FloatingNote }
 import ./point { Point, point }
 import ./reel { Pitch }
-import ./room { Room }
+import ./routes
 import ./run { Run, step_seconds }
 import ./song { Seed, Song }
 import ./speaker
-import ./stretches
 
 // After a longer gap than this, in seconds, the game carries on from where it was.
 const longest_frame = 0.1
@@ -20,7 +19,7 @@ pub type Phase = title | playing | paused | finished
 
 pub var phase = Phase.title
 pub var seed = seed_in_address() else random_seed()
-pub live bedroom = Room(stretches.song_one)
+pub live bedroom = routes.room_for(@seed)
 pub var trip = Run(@bedroom)
 pub var lens = Camera.framing(@trip)
 pub var floating: List<FloatingNote> = []
@@ -57,7 +56,7 @@ pub fn start_song(chosen: Seed) {
   start()
 }
 
-pub fn start_new_song() { start_song(random_seed()) }
+pub fn start_new_song() { start_song(routes.song_after(@seed, random_seed())) }
 
 fn reset() {
   @trip = Run(@bedroom)

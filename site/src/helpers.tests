@@ -2,10 +2,10 @@ import test_tabs { BrowserTab, css, open_tab, wait }
 import ./autopilot
 import ./deck { Cue }
 import ./room { Room }
+import ./routes
 import ./run { Controls, Run }
 import ./song { Seed }
 import ./speaker { Speaker }
-import ./stretches
 
 // A song goes on loading for as long as `is_busy` is true.
 pub data FakeSpeaker { is_busy: Bool = false, can_play: Bool = true }
@@ -21,7 +21,7 @@ pub FakeSpeaker is Speaker {
 
 // A trip in song 1's room, at its start.
 pub fn first_trip() -> Run { Run(first_room()) }
-pub fn first_room() -> Room { Room(stretches.song_one) }
+pub fn first_room() -> Room { routes.room_for(1) }
 
 // What the speaker was last told to play.
 pub fn heard() -> Cue { Speaker.follow.calls.last()?.args.cue else Cue {} }
@@ -79,7 +79,7 @@ pub fn play_until(
   frame = 4ms * steps_a_frame
   tab.set_frame_rate(250 / steps_a_frame)
   wait(frame)
-  var run = first_trip(), held = Controls {}, owed = 0ms
+  var run = Run(routes.room_for(song_in_address(tab))), held = Controls {}, owed = 0ms
   while not is_done(run) and run.seconds < 120.0 {
     wanted = player(run)
     if wanted != held {
@@ -97,6 +97,11 @@ pub fn play_until(
   set_key(tab, "space", held.is_holding, false)
   set_key(tab, "s", held.is_braking, false)
   run
+}
+
+fn song_in_address(tab: BrowserTab) -> Seed {
+  address = tab.address()
+  Seed(address.cut('=').1?.to_int() else panic("the address names no song"))
 }
 
 fn set_key(tab: BrowserTab, key: Str, was_down: Bool, is_down: Bool) {

@@ -40,7 +40,7 @@ test "the autopilot's trip behind the title doesn't count" {
     steps += 1
   }
 
-  tab = open_tab("/")
+  tab = open_tab("/?song=1")
   tab.set_frame_rate(20)
   wait(4ms * steps - 500ms)
   expect position(tab).0 > 11_000.0

@@ -79,3 +79,24 @@ test "the presses of a perfect trip in song 1 make a perfect trip in none of son
   for _ in 0..2500 { copied.step(Controls {}) }
   expect is_perfect(model) and not is_perfect(copied)
 }
+
+// A lamp's base is 200 wide, and a desk lamp's is off to the right. The rest hang or are on the
+// wall.
+test "every hook that stands has something to stand on, and the way to the tape player is clear" {
+  room = room_for(each(one_of_each + [1]))
+  for hook in room.hooks {
+    x = hook.at.x
+    under = room.solids.filter(it => it.piece != :ground and it.left - 100.0 < x < it.right + 100.0)
+
+    // A plant trails 330 below its hook.
+    expect under.all(it => it.top > hook.at.y + 330.0)
+    match hook.fixture {
+      :floor_lamp => expect under.is_empty()
+      :desk_lamp => expect under.any(it => it.piece == :desk and it.left < x < it.right - 270.0)
+      :bedpost => expect under.any(it => it.piece == :bed and (x == it.left or x == it.right))
+      else => {}
+    }
+  }
+
+  expect room.solids.all(it => it.piece == :ground or it.right < room.player().x)
+}

@@ -5,6 +5,7 @@ import ./furniture { TapePlayer }
 import ./game
 import ./gauges { TensionBar }
 import ./notes { FloatingNote }
+import ./paints
 import ./player
 import ./point { Point }
 import ./ribbon { Ribbon }
@@ -27,7 +28,7 @@ fn view_box(lens: Camera) -> Text {
 // The room goes on outside the view box, to fill the window.
 pub view Stage() {
   <svg class="stage" viewBox={view_box(game.lens)} role="img" aria-label="The bedroom">
-    <Scenery bedroom={game.bedroom}/>
+    <Scenery bedroom={game.bedroom} paint={paints.paint_for(game.seed)}/>
     <TapePlayer at={game.bedroom.player()} thump={player.thump}/>
     if game.trip.target() is some(target) { <Target hook={game.trip.room.hooks[target]}/> }
     for i, note in game.floating key i { <Quaver note={note}/> }

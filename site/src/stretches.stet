@@ -243,10 +243,10 @@ pub const low_passes: [Stretch; 3] = [
     kind: :low_pass,
     length: 2560.0,
     hooks: [
-      hook(:plane, 310.0, 370.0),
+      hook(:lantern, 310.0, 370.0),
       hook(:pendant, 880.0, 440.0),
       hook(:plant, 1430.0, 460.0),
-      hook(:lantern, 2060.0, 480.0),
+      hook(:plane, 2060.0, 480.0),
     ],
     solids: [solid(:cupboard, 480.0, 1280.0, 900.0), solid(:bookcase, 1280.0, 2110.0, 1090.0)],
     ornaments: [
