@@ -1,7 +1,6 @@
 import test_tabs { BrowserTab, css, open_tab, wait }
 import ./autopilot
 import ./deck { Cue }
-import ./room { Room }
 import ./routes
 import ./run { Controls, Run }
 import ./song { Seed }
@@ -20,8 +19,7 @@ pub FakeSpeaker is Speaker {
 }
 
 // A trip in song 1's room, at its start.
-pub fn first_trip() -> Run { Run(first_room()) }
-pub fn first_room() -> Room { routes.room_for(1) }
+pub fn first_trip() -> Run { Run(routes.room_for(1)) }
 
 // What the speaker was last told to play.
 pub fn heard() -> Cue { Speaker.follow.calls.last()?.args.cue else Cue {} }

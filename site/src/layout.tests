@@ -1,6 +1,7 @@
 // What the panels leave in sight, in windows of many sizes.
 import test_tabs { BoundingBox, BrowserTab, css, wait }
-import ./helpers { FakeSpeaker, position, start_game }
+import ./autopilot
+import ./helpers { FakeSpeaker, play_until, position, start_game }
 import ./speaker { Speaker }
 
 with test_tabs, Speaker = FakeSpeaker {}
@@ -79,6 +80,17 @@ test "nor does the pause card" {
   if swing > 0ms { tab.key_down("space") }
   wait(swing)
   tab.press("escape")
+  expect_good_windows(tab)
+}
+
+// Song 3's second stretch is a wide gap, and hook 8 is on the far side.
+test "nor do they on the longest loop, across a wide gap" {
+  set_time_limit(120s)
+  tab = start_game(3)
+  tab.resize(320, 568)
+  run = play_until(tab, autopilot.controls, it => it.hook == 8, steps_a_frame: 25)
+  expect run.stance == :swinging and run.loop_reach() > 700.0
+  tab.key_down("space")
   expect_good_windows(tab)
 }
 

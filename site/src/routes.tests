@@ -100,3 +100,18 @@ test "every hook that stands has something to stand on, and the way to the tape 
 
   expect room.solids.all(it => it.piece == :ground or it.right < room.player().x)
 }
+
+// People have bests in these rooms, so this figure must never be brought up to date.
+test "no hook or furniture has moved since the rooms were first made" {
+  var digest = 0
+  for song in one_of_each {
+    room = room_for(song)
+    hooks = room.hooks.flat_map(it => [it.at.x, it.at.y])
+    for length in hooks + room.solids.flat_map(it => [it.left, it.right, it.top]) {
+      whole = length.to_int() else panic("lengths are whole millimeters")
+      digest = (digest * 31 + whole).floor_mod(1_000_000_007)
+    }
+  }
+
+  expect digest == 870_818_867
+}

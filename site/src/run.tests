@@ -1,5 +1,5 @@
 import ./autopilot
-import ./helpers { first_room, first_trip }
+import ./helpers { first_trip }
 import ./routes
 import ./song { Seed }
 
@@ -92,8 +92,8 @@ test "a drop goes back to the last pencil, and to the place in the song that was
 }
 
 // However a person has fumbled, the rules hold at every step, and they can still get home.
-test "any play keeps the rules" (moves: List<(Controls, u8)>) {
-  var run = first_trip()
+test "any play keeps the rules" (song: Seed, moves: List<(Controls, u8)>) {
+  var run = Run(routes.room_for(each(1, song)))
   for (controls, length) in moves {
     for _ in 0..Int(length) * 2 {
       (head, creases) = (run.tape.head(), run.tape.creases.size)
@@ -149,9 +149,9 @@ test "however a stretch is retried, each spell over the limit is one crease" (tr
 data Fumble { after: u8, controls: Controls, length: u8 }
 type Fumbles = List<Fumble> where it.size <= 8
 
-// Plays a game with these fumbles, and shows `see` the run before and after each step.
-fn play_with(fumbles: [Fumble], see: fn(Run, Run)) {
-  var run = first_trip()
+// Plays song 1 and another with these fumbles, and shows `see` the run before and after each step.
+fn play_with(song: Seed, fumbles: [Fumble], see: fn(Run, Run)) {
+  var run = Run(routes.room_for(each(1, song)))
   for fumble in fumbles {
     for step in -10 * Int(fumble.after)..4 * Int(fumble.length) {
       before = run
@@ -161,9 +161,12 @@ fn play_with(fumbles: [Fumble], see: fn(Run, Run)) {
   }
 }
 
-test "the cassette sits five seconds before where it caught its pencil" (fumbles: Fumbles) {
+test "the cassette sits five seconds before where it caught its pencil" (
+  song: Seed,
+  fumbles: Fumbles,
+) {
   var place = 0
-  play_with(fumbles, (before, run) => {
+  play_with(song, fumbles, (before, run) => {
     if before.stance is not :winding(_) and run.stance is :winding(winding) {
       expect winding.is_rescue == (run.drops == before.drops + 1)
       if not winding.is_rescue { place = max(run.tape.head() - 500_000, 0) }
@@ -174,9 +177,12 @@ test "the cassette sits five seconds before where it caught its pencil" (fumbles
 }
 
 // The tape counter alone can't judge a step of just 388 or 412 micrometers, which may be rounded.
-test "the score agrees with how fast the tape counter passed each part" (fumbles: Fumbles) {
+test "the score agrees with how fast the tape counter passed each part" (
+  song: Seed,
+  fumbles: Fumbles,
+) {
   var surely = Set<Int>(), perhaps = Set<Int>()
-  play_with(fumbles, (before, run) => {
+  play_with(song, fumbles, (before, run) => {
     (from, to) = (before.tape.head(), run.tape.head())
     part = from / 25_000
     if from <= part * 25_000 + 12_500 < to {
@@ -190,13 +196,16 @@ test "the score agrees with how fast the tape counter passed each part" (fumbles
 }
 
 // The top speed is only there as a limit, and shouldn't change how the game feels.
-test "no play comes near the reel's top speed" (fumbles: Fumbles) {
-  play_with(fumbles, (_, run) => { expect run.reel.speed < reel.top_speed / 2.0 })
+test "no play comes near the reel's top speed" (song: Seed, fumbles: Fumbles) {
+  play_with(song, fumbles, (_, run) => { expect run.reel.speed < reel.top_speed / 2.0 })
 }
 
-test "a drop takes 0.7 seconds on the ground, so a bounce isn't one" (fumbles: Fumbles) {
+test "a drop takes 0.7 seconds on the ground, so a bounce isn't one" (
+  song: Seed,
+  fumbles: Fumbles,
+) {
   var steps_down = 0
-  play_with(fumbles, (before, run) => {
+  play_with(song, fumbles, (before, run) => {
     is_down = before.stance is :flying | :throwing(_) | :swinging and run.body.is_grounded(run.room)
     steps_down = if is_down { steps_down + 1 } else { 0 }
     expect run.drops == before.drops + if steps_down == 175 { 1 } else { 0 }
@@ -204,8 +213,12 @@ test "a drop takes 0.7 seconds on the ground, so a bounce isn't one" (fumbles: F
 }
 
 // Each time that a hook is let go, this compares a tap of Throw with keeping both hands off.
-test "a throw that never lands changes nothing about the next" (fumbles: Fumbles, length: u8) {
-  play_with(fumbles, (before, run) => {
+test "a throw that never lands changes nothing about the next" (
+  song: Seed,
+  fumbles: Fumbles,
+  length: u8,
+) {
+  play_with(song, fumbles, (before, run) => {
     if before.stance != :swinging or run.stance != :flying { return }
     var tapped = run, untouched = run
     for step in 0..200 {
@@ -220,9 +233,10 @@ test "a throw that never lands changes nothing about the next" (fumbles: Fumbles
 
 // The claims add up three figures. This ties the one for the air to the loop that's drawn.
 test "the tape in the air is as long as the loop, which stretches only on a hook" (
+  song: Seed,
   fumbles: Fumbles,
 ) {
-  play_with(fumbles, (before, run) => {
+  play_with(song, fumbles, (before, run) => {
     stretch = 2.0 * (run.tip - run.body.at).length() - F64(run.tape.air) / 1000.0
     if before.stance == :swinging and run.stance != :flying {
       expect stretch > -0.01 or run.tape.is_creasing
@@ -233,12 +247,12 @@ test "the tape in the air is as long as the loop, which stretches only on a hook
 }
 
 // A loop of any length, in millimeters, that's let go from rest at up to 70 degrees to either side.
-data Hang { hook: u8, length: Millimeters, degrees: Degrees, is_braking: Bool }
+data Hang { song: Seed, hook: u8, length: Millimeters, degrees: Degrees, is_braking: Bool }
 type Millimeters = Int where 1 <= it <= 1280
 type Degrees = Int where -70 <= it <= 70
 
 fn hanging_in_silence(hang: Hang) -> Run {
-  room = first_room()
+  room = routes.room_for(each(1, hang.song))
   hooks = List.filled_by(room.hooks.size, i => i).filter(i => room.hooks[i].fixture != :pencil)
   hook = hooks[Int(hang.hook) % hooks.size]
   tip = room.hooks[hook].at

@@ -1,6 +1,10 @@
 import json
 import test_tabs { BrowserTab, css, open_tab, wait }
-import ./helpers { FakeSpeaker, heard, play_through, position, start_game }
+import ./autopilot
+import ./helpers { FakeSpeaker, heard, play_as, play_through, position, start_game }
+import ./routes
+import ./run { Controls, Run }
+import ./shelf
 import ./speaker { Speaker }
 
 with test_tabs, Speaker = FakeSpeaker {}
@@ -82,4 +86,87 @@ test "a full shelf fits a small phone, with its way out in sight" {
   }
 
   expect not tab.overflows_horizontally(css("#shelf, #shelf ol, #shelf li button"))
+}
+
+// Plays at ten frames a second, which is quick, and gives the result as the shelf would list it.
+fn bring_home(tab: BrowserTab, player: fn(Run) -> Controls) -> Text {
+  run = play_as(tab, player, steps_a_frame: 25)
+  wait(1s)
+  expect run.stance == :home
+  "{run.tuning.percent()}%, {run.tape.creases.size.with_noun("crease", "creases")}"
+}
+
+fn always_braking(run: Run) -> Controls { Controls { ..autopilot.controls(run), is_braking: true } }
+
+fn pick(tab: BrowserTab, place: Int) {
+  tab.click("Shelf")
+  tab.click(css("#shelf li:nth-child({place}) button"))
+}
+
+test "a trip is judged against its own song's best, and puts that song first" {
+  set_time_limit(120s)
+  tab = open_tab("/?song=1")
+  save(tab, [entry(7, 100, 0), entry(9, 10, 1)])
+  pick(tab, 2)
+  nine = bring_home(tab, autopilot.controls)
+  expect tab.is_visible("A new best!") and listed(tab) == [row(9, nine), row(7, "100%, 0 creases")]
+  pick(tab, 2)
+  expect bring_home(tab, always_braking) != "100%, 0 creases"
+  expect not tab.is_visible("A new best!")
+  expect tab.is_visible("Your best: 100% in tune, with 0 creases.")
+  tab.reload()
+  expect listed(tab) == [row(7, "100%, 0 creases"), row(9, nine)]
+}
+
+test "only a song that's brought home pushes the last one off, which then stays off" {
+  set_time_limit(120s)
+  var full = shelf.Shelf()
+  full.inherit(shelf.Best { percent: 56, creases: 8 })
+  for song in 2..=20 {
+    _ = full.bring_home(song, shelf.Best { percent: 50, creases: 0 })
+  }
+
+  tab = start_game(21)
+  tab.store(:local, "side-a", `{"best":{"percent":56,"creases":8}}`)
+  tab.store(:local, "side-a-shelf", json.encode(full))
+  tab.key_down("space")
+  wait(1s)
+  tab.key_up("space")
+
+  // The fake speaker can't be called by a page that's unloading, so the song is stopped first.
+  tab.click("Pause")
+  tab.reload()
+  others = List.filled_by(19, i => row(20 - i, "50%, 0 creases"))
+  expect listed(tab) == others + [row(1, "56%, 8 creases")]
+  tab.click("Play")
+  best = bring_home(tab, autopilot.controls)
+  tab.reload()
+  expect listed(tab) == [row(21, best)] + others
+}
+
+// Songs 2 and 650 have the same route, so the same keys bring both home in the same frame.
+test "two tabs that get home at once keep both bests" {
+  set_time_limit(120s)
+  tabs = [start_game(2), start_game(650)]
+  for tab in tabs { tab.set_frame_rate(10) }
+  wait(100ms)
+  var run = Run(routes.room_for(2)), is_holding = false
+  for tab in tabs { tab.key_down("s") }
+  while run.stance != :home and run.seconds < 120.0 {
+    controls = always_braking(run)
+    for tab in tabs {
+      if controls.is_holding and not is_holding { tab.key_down("space") }
+      if is_holding and not controls.is_holding { tab.key_up("space") }
+    }
+
+    is_holding = controls.is_holding
+    wait(100ms)
+    for _ in 0..25 { run.step(controls) }
+  }
+
+  wait(2s)
+  for tab in tabs {
+    tab.click("Shelf")
+    expect tab.texts(css("#shelf small")).sorted() == ["Song 2", "Song 650"]
+  }
 }
