@@ -85,17 +85,18 @@ pub fn Shelf.inherit(edit self, single_best: Best?) {
   }
 }
 
-// Reads a saved shelf an entry at a time, so that a bad one doesn't take the rest with it.
+// A saved shelf whose parts haven't been read yet, so that a bad one doesn't take the rest with it.
+data Unread { entries: List<json.RawJson> = [], inherited: json.RawJson? = none }
+Unread is Json
+
 pub fn read(text: Str) -> Shelf? {
-  saved = json.parse_with(text, json.Options { allow_duplicates: true }) catch _ { return none }
-  items = saved.at("entries").items() catch _ { return none }
-  var entries = List<Entry>()
-  for item in items {
-    entry = item.decode<Entry>() catch _ { continue }
-    if entry.best.is_possible() { entries.push(entry) }
+  saved = try json.try_decode<Unread>(text)
+  var shelf = Shelf {}
+  if saved.inherited is some(raw) { shelf.inherited = json.try_decode<Best>(raw.text()) }
+  for raw in reverse saved.entries {
+    entry = json.try_decode<Entry>(raw.text()) else continue
+    if entry.best.is_possible() { _ = shelf.bring_home(entry.song, entry.best) }
   }
 
-  var shelf = Shelf { inherited: json.try_decode<Best>(saved.at("inherited").json()) }
-  for entry in reverse entries { _ = shelf.bring_home(entry.song, entry.best) }
   shelf
 }
