@@ -22,7 +22,10 @@ pub view Decor(ornament: Ornament, paint: Paint) {
 view Door(x: F64, paint: Paint) {
   <g transform="translate({x} {room.floor})">
     <path d="M 0 0 V -1400 H 640 V 0 Z" fill={paint.door} stroke={paint.trim} stroke-width="36"/>
-    <path d="M 90 -100 v -470 h 460 v 470 Z M 90 -700 v -600 h 460 v 600 Z" fill={paint.door_panel}/>
+    <path
+      d="M 90 -100 v -470 h 460 v 470 Z M 90 -700 v -600 h 460 v 600 Z"
+      fill={paint.door_panel}
+    />
     <circle cx="580" cy="-636" r="20" fill="#8a6a4a"/>
     <path d="M 20 4 H 620" stroke="#ffd98a" stroke-width="10"/>
   </g>

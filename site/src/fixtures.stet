@@ -6,7 +6,12 @@ pub view Fixture(hook: Hook, base: F64) {
   live to_ceiling = -hook.at.y
   live to_floor = room.floor - hook.at.y
 
-  <g class="hook" transform="translate({hook.at.x} {hook.at.y})" stroke-linecap="round" stroke-linejoin="round">
+  <g
+    class="hook"
+    transform="translate({hook.at.x} {hook.at.y})"
+    stroke-linecap="round"
+    stroke-linejoin="round"
+  >
     if hook.fixture is :pendant | :lantern | :plane | :plant {
       <path d="M 0 0 V {@to_ceiling}" stroke="#8c82b5" stroke-width="4"/>
     }

@@ -160,15 +160,7 @@ view Bed(solid: Solid, quilt: Literal) {
     fill-opacity="0.7"
   />
   <rect y="130" width={width(solid)} height="90" fill="#7a4c3c"/>
-  <rect
-    x="50"
-    y="-84"
-    width="380"
-    height="110"
-    rx="52"
-    fill="#b9aedb"
-    transform="rotate(6 50 0)"
-  />
+  <rect x="50" y="-84" width="380" height="110" rx="52" fill="#b9aedb" transform="rotate(6 50 0)"/>
   <rect x="20" width={width(solid) - 40.0} height="140" rx="40" fill="#d8cff0"/>
   <rect x="480" y="-10" width={width(solid) - 500.0} height="210" rx="40" fill={quilt}/>
   for row in 0..3 {

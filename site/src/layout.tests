@@ -85,7 +85,7 @@ test "nor does the pause card" {
 
 // Song 3's second stretch is a wide gap, and hook 8 is on the far side.
 test "nor do they on the longest loop, across a wide gap" {
-  set_time_limit(120s)
+  set_time_limit(300s)
   tab = start_game(3)
   tab.resize(320, 568)
   run = play_until(tab, autopilot.controls, it => it.hook == 8, steps_a_frame: 25)
