@@ -1,7 +1,6 @@
 // A steady hand on both controls. It plays behind the title, and in tests.
 import ./room { Kind }
 import ./run { Controls, Run }
-import ./tape
 
 // It lets go `release_at` past a hook, as a share of the loop's length, and throws again once it's
 // falling at `throw_at`, which is negative while it's still rising.
@@ -41,5 +40,5 @@ fn is_bound_for_player(run: Run) -> Bool {
 // It keeps the tension in the middle of the brake's band, but eases off short of the limit.
 fn wants_brake(run: Run) -> Bool {
   band = run.reel.band()
-  (band.low + band.high) / 2.0 < F64(run.tension) < F64(tape.tension_limit - 8)
+  (band.low + band.high) / 2.0 < F64(run.tension) < F64(run.tape.limit() - 8)
 }

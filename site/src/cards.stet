@@ -1,7 +1,7 @@
 // The title and the pause, which look like a cassette's paper insert.
 import ./game
 import ./shelf_card { ShelfButton }
-import ./tape { tension_limit }
+import ./tape { Stock }
 
 pub view TitleCard() {
   <section class="insert beside light">
@@ -20,7 +20,7 @@ pub view TitleCard() {
       </dd>
       <dt class="hurt">"Careful"</dt>
       <dd>
-        "A catch of over {tension_limit} g creases the song for good. You'll hear it at the tape player."
+        "A catch of over {Stock.standard.limit} g creases the song for good. You'll hear it at the tape player."
       </dd>
     </dl>
     <footer class="row">

@@ -18,13 +18,13 @@ fn damage_from(crease: Crease, place: Int) -> F64 {
   // Every crease that a Tape can hold does plain damage, once the head is 4 mm into it.
   claim if 0 <= crease.from
       and crease.to <= tape.song_length
-      and crease.tension > tape.tension_limit {
+      and crease.tension > crease.stock.limit {
     if crease.from + 4000 <= place <= crease.to - 4000 { 0.65 <= result <= 1.0 }
   }
 
   edge = F64(min(place - crease.from, crease.to - place)) / 4000.0
-  depth = 0.65 + F64(crease.tension - tape.tension_limit) / 150.0
-  prove if crease.tension > tape.tension_limit { depth >= 0.655 }
+  depth = 0.65 + F64(crease.tension - crease.stock.limit) / 150.0
+  prove if crease.tension > crease.stock.limit { depth >= 0.655 }
   min(edge, 1.0) * min(depth, 1.0)
 }
 

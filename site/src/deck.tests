@@ -1,5 +1,6 @@
 import ./playback { Playback }
 import ./synth { strength }
+import ./tape { Stock }
 
 // Four seconds of the A above middle C, and then four of the E above that.
 fn two_notes() -> List<F32> {
@@ -55,7 +56,8 @@ test "a deck that has fallen behind the tape catches up" {
 
 test "a crease changes the sound at its own place, and nowhere else" {
   samples = two_notes()
-  creases = [Crease { from: 100_000, to: 140_000, tension: 131 }]
+  (stock, tension) = each((Stock.standard, 131), (Stock.thin, 111))
+  creases = [Crease { from: 100_000, to: 140_000, tension, stock }]
   var change = 0.0
   for i in 0..64_000 {
     seconds = F64(i) / 32_000.0
@@ -161,6 +163,15 @@ test "a harder catch never does less damage" (scar: Scar, more: u8, offset: u16)
   place = light.from + Int(offset) % (light.to - light.from)
   hard = Crease { ..light, tension: light.tension + more }
   expect damage_from(hard, place) >= damage_from(light, place)
+}
+
+test "a crease on thin tape sounds like one that's as far over the limit on standard" (scar: Scar) {
+  standard = scar.crease()
+  thin = Crease { ..standard, tension: standard.tension - 20, stock: :thin }
+  samples = List.filled_by(43_000, i => F32(noise(i)))
+  for seconds in List.filled_by(130, i => F64(i) / 100.0) {
+    expect sound_at(samples, [thin], seconds) == sound_at(samples, [standard], seconds)
+  }
 }
 
 test "between two samples, the level goes in a straight line" {

@@ -1,7 +1,7 @@
 // The instruments: the tension and the brake, the pitch, and where the tape is.
 import ./reel { Band, Pitch }
 import ./run { Run }
-import ./tape { Tape, tension_limit }
+import ./tape { Tape }
 
 // The gauge's own units are grams, and it ends here.
 const full_scale = 170
@@ -22,13 +22,13 @@ fn percent_from_end(tension: Int) -> F64 {
 pub view Gauges(run: Run) {
   <section class="gauges panel" aria-label="Gauges">
     <p class="readings">
-      <span id="tension" class.over={run.tension > tension_limit}>
+      <span id="tension" class.over={run.tension > run.tape.limit()}>
         "Tension " <b>"{run.tension} g"</b>
       </span>
       <span id="pitch" class="pitch-{run.reel.pitch().name}">
         "{word_for(run.reel.pitch())} " <b>"{run.reel.speed.abs().to_fixed(2)}×"</b>
       </span>
-      <span id="limit">"Creases over " <b>"{tension_limit} g"</b></span>
+      <span id="limit">"Creases over " <b>"{run.tape.limit()} g"</b></span>
     </p>
     <p class="flag">
       if run.mark() is some(worst) {
@@ -41,14 +41,19 @@ pub view Gauges(run: Run) {
       preserveAspectRatio="none"
       aria-hidden="true"
     >
-      <TensionBar tension={run.tension} band={run.reel.band()} mark={run.mark()}/>
+      <TensionBar
+        tension={run.tension}
+        band={run.green()}
+        limit={run.tape.limit()}
+        mark={run.mark()}
+      />
     </svg>
     <Lengths reels={run.tape}/>
   </section>
 }
 
 // The song comes into tune, and stays there, while the needle is in the green band.
-pub view TensionBar(tension: Int, band: Band, mark: Int? = none) {
+pub view TensionBar(tension: Int, band: Band, limit: Int, mark: Int? = none) {
   <rect class="track" width={full_scale} y="1.5" height="7"/>
   <rect
     class="band"
@@ -57,7 +62,7 @@ pub view TensionBar(tension: Int, band: Band, mark: Int? = none) {
     y="1.5"
     height="7"
   />
-  <rect class="too-hard" x={tension_limit} width={full_scale - tension_limit} y="1.5" height="7"/>
+  <rect class="too-hard" x={limit} width={full_scale - limit} y="1.5" height="7"/>
   if mark is some(worst) { <path class="mark" d="M {min(worst, full_scale)} -1 v 12"/> }
   <path class="needle" d="M {min(tension, full_scale)} -1 v 12"/>
 }

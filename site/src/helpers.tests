@@ -5,6 +5,7 @@ import ./routes
 import ./run { Controls, Run }
 import ./song { Seed }
 import ./speaker { Speaker }
+import ./tape { Stock }
 
 // A song goes on loading for as long as `is_busy` is true.
 pub data FakeSpeaker { is_busy: Bool = false, can_play: Bool = true }
@@ -19,7 +20,7 @@ pub FakeSpeaker is Speaker {
 }
 
 // A trip in song 1's room, at its start.
-pub fn first_trip() -> Run { Run(routes.room_for(1)) }
+pub fn first_trip(stock: Stock = :standard) -> Run { Run(routes.room_for(1), stock: stock) }
 
 // What the speaker was last told to play.
 pub fn heard() -> Cue { Speaker.follow.calls.last()?.args.cue else Cue {} }

@@ -1,6 +1,6 @@
 // The supply reel and its brake. The brake is a slipping clutch: while the tension is inside its
 // band, the tape settles at the song's own speed. Squeezing moves the band up.
-import ./tape
+import ./tape { Stock }
 
 // The brake takes this long to close or to open.
 const squeeze_seconds = 0.25
@@ -31,9 +31,9 @@ pub spec fn is_settling(before: F64, after: F64) -> Bool {
 pub type Pitch = rewinding | stopped | flat | in_tune | sharp
 
 pub fn Reel.band(self) -> Band {
-  // There's always some green to aim for, and none of it is over the limit.
+  // It's always wide enough to aim for, and none of it is over standard tape's limit.
   claim if 0.0 <= @brake <= 1.0 {
-    0.0 < result.low and result.low + 40.0 <= result.high < F64(tape.tension_limit)
+    0.0 < result.low and result.low + 40.0 <= result.high < F64(Stock.standard.limit)
   }
 
   Band { low: 10.0 + 40.0 * @brake, high: 52.0 + 63.0 * @brake }

@@ -35,6 +35,17 @@ test "a room has four pencils, song 1's first stretch, and then three different 
   }
 }
 
+// Slack isn't gathered from the stretch that's being creased, so a bump in mid-catch could change
+// the swing if it left the cassette within 18 mm of its hook. Thin tape has more such catches.
+test "no hook is so near a wall or furniture that the kind of tape could change a swing" {
+  room = room_for(each(one_of_each + [1]))
+  for hook in room.hooks.filter(it => it.fixture != :pencil) {
+    (x, y) = (hook.at.x, hook.at.y)
+    expect 100.0 < x < room.width - 100.0 and y > 100.0
+    expect room.solids.all(it => x < it.left - 100.0 or x > it.right + 100.0 or y < it.top - 100.0)
+  }
+}
+
 // Plays to the end, with each press coming this many steps after the autopilot would make it.
 fn trip(song: Seed, steps_late: Int = 0) -> Run {
   var run = Run(room_for(song)), presses = List.filled(steps_late, Controls {})

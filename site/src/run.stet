@@ -2,9 +2,9 @@
 import math { tau }
 import ./body { Body, grams, gravity }
 import ./point { Point, eased, point }
-import ./reel { Reel }
+import ./reel { Band, Reel }
 import ./room { Room }
-import ./tape { Crease, Tape }
+import ./tape { Crease, Stock, Tape }
 import ./tuning { Tuning }
 
 // Steps all have this length, so that the game is the same on every screen.
@@ -49,7 +49,7 @@ data HardCatch { worst: Int, steps_since: Int = 0 }
 
 pub type Run {
   pub readonly room: Room,
-  pub readonly tape: Tape = Tape(),
+  pub readonly tape: Tape,
   pub readonly reel: Reel = Reel {},
   pub readonly tuning: Tuning = Tuning(),
   pub readonly body: Body,
@@ -78,11 +78,11 @@ pub type Run {
   // The press that caught a pencil mustn't also leap off it.
   pub readonly must_let_go: Bool = false,
 }
-  claim if @tape.is_creasing { @tension > tape.tension_limit }
+  claim if @tape.is_creasing { @tension > @tape.limit() }
 
   // The gauge has a mark all through a hard catch, and a mark is always over the limit.
-  claim if @tension > tape.tension_limit { @mark() is some(worst) and worst >= @tension }
-  claim if @latest_catch is some(latest) { latest.worst > tape.tension_limit }
+  claim if @tension > @tape.limit() { @mark() is some(worst) and worst >= @tension }
+  claim if @latest_catch is some(latest) { latest.worst > @tape.limit() }
 
   // The tape never jumps away from its crease in the middle of a catch.
   claim if @tape.is_creasing and @stance == :swinging { @tape.adjoins_last_crease() }
@@ -142,12 +142,13 @@ spec fn Run.has_scored_fairly(self, before: Run) -> Bool {
   }
 }
 
-pub fn Run.new(take room: Room) -> Run {
+pub fn Run.new(take room: Room, stock: Stock = :standard) -> Run {
+  claim result.tape.stock == stock
   claim result.tape.head() == 0 and result.tape.creases.is_empty()
   claim every is_marked in result.tuning.is_in_tune { not is_marked }
 
   start = room.hooks[0].at
-  Run { room, body: Body { at: start }, tip: start }
+  Run { room, tape: Tape(stock), body: Body { at: start }, tip: start }
 }
 
 // The hook that the next throw would catch, if there's one in reach.
@@ -160,6 +161,20 @@ pub fn Run.was_strained_within(self, seconds: F64) -> Bool {
   @latest_catch is some(latest) and F64(latest.steps_since) * step_seconds < seconds
 }
 
+// The tensions that the gauge shows in green. The reel works the same on any tape, but on thin tape
+// the top of its band would crease, so that part is left out.
+pub fn Run.green(self) -> Band {
+  // There's always some green to aim for, and none of it is over the limit.
+  claim 0.0 < result.low and result.low + 40.0 <= result.high < F64(@tape.limit())
+
+  // It's all within the reel's band, so it plays in tune. On standard tape it's the whole band.
+  claim result.low == @reel.band().low and result.high <= @reel.band().high
+  claim if @tape.stock == :standard { result == @reel.band() }
+
+  band = @reel.band()
+  Band { ..band, high: min(band.high, F64(@tape.limit() - 1)) }
+}
+
 // The tension that the gauge marks, if any.
 pub fn Run.mark(self) -> Int? {
   claim (result is not none) == (@latest_catch is some(latest) and latest.steps_since * 4 <= 1500)
@@ -170,14 +185,14 @@ pub fn Run.mark(self) -> Int? {
 }
 
 pub fn Run.step(edit self, controls: Controls) {
-  claim identical(@room, old @room)
+  claim identical(@room, old @room) and @tape.stock == old @tape.stock
 
   // The tape only creases in a step whose tension, as the gauge is given it, is over the limit.
-  claim if @tension <= tape.tension_limit { @tape.creases == old @tape.creases }
+  claim if @tension <= @tape.limit() { @tape.creases == old @tape.creases }
 
   // In such a step, the song that's in the air beside the brake does crease, and nothing else does.
   claim every place in 0..tape.song_length {
-    is_pulled = @tension > tape.tension_limit and (old @tape).is_beside_brake(place)
+    is_pulled = @tension > @tape.limit() and (old @tape).is_beside_brake(place)
     @tape.is_creased_at(place) == ((old @tape).is_creased_at(place) or is_pulled)
   }
 
@@ -188,7 +203,7 @@ pub fn Run.step(edit self, controls: Controls) {
   }
 
   // A hard catch is one unbroken spell over the limit. Once it's over, its crease never changes.
-  spec was_in_catch = old @tension > tape.tension_limit
+  spec was_in_catch = old @tension > (old @tape).limit()
   claim every i, before in old @tape.creases {
     @tape.creases[i] == before or (was_in_catch and i == old @tape.creases.size - 1)
   }
@@ -201,7 +216,7 @@ pub fn Run.step(edit self, controls: Controls) {
   // While the catch goes on, it makes no second crease. Its one crease follows the head, and keeps
   // the worst tension.
   claim @tape.is_creasing == (old @tape).is_creased_by(@tension)
-  claim if old @tape.is_creasing and @tension > tape.tension_limit {
+  claim if old @tape.is_creasing and @tension > @tape.limit() {
     last = old @tape.creases.size - 1
     before = old @tape.creases[last]
     grown = Crease { ..before, to: old @tape.head(), tension: max(before.tension, @tension) }
@@ -212,12 +227,10 @@ pub fn Run.step(edit self, controls: Controls) {
     == old @tape.creases.size + if @tape.is_creasing and not old @tape.is_creasing { 1 } else { 0 }
 
   // The tape never creases without the gauge showing the limit passed.
-  claim if @tape.creases != old @tape.creases {
-    @mark() is some(worst) and worst > tape.tension_limit
-  }
+  claim if @tape.creases != old @tape.creases { @mark() is some(worst) and worst > @tape.limit() }
 
   // The mark is the worst of this catch alone. Once that's over, it only gets older.
-  claim if @tension > tape.tension_limit {
+  claim if @tension > @tape.limit() {
     so_far = if was_in_catch { (old self).mark() else 0 } else { 0 }
     @latest_catch == HardCatch { worst: max(so_far, @tension), steps_since: 0 }
   } else if old @latest_catch is some(before) {
@@ -244,7 +257,7 @@ pub fn Run.step(edit self, controls: Controls) {
   }
 
   // Keeping the needle in the green never creases the tape.
-  claim if @reel.band().has(F64(@tension)) { @tape.creases == old @tape.creases }
+  claim if @green().has(F64(@tension)) { @tape.creases == old @tape.creases }
 
   // A part of the song counts as in tune just when it has been played in tune. So whatever the
   // gauge says, none is won unless the tape really moves within 3% of 400 micrometers.
@@ -306,11 +319,11 @@ pub fn Run.stand_by(edit self, controls: Controls) {
 
 // What the latest hard catch will be after a step at this tension.
 fn Run.catch_after(self, tension: Int) -> HardCatch? {
-  if tension <= tape.tension_limit {
+  if tension <= @tape.limit() {
     return @latest_catch.map(latest => HardCatch { ..latest, steps_since: latest.steps_since + 1 })
   }
 
-  if @tension > tape.tension_limit and @latest_catch is some(latest) {
+  if @tension > @tape.limit() and @latest_catch is some(latest) {
     return HardCatch { worst: max(latest.worst, tension) }
   }
 

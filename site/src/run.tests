@@ -117,12 +117,13 @@ type Tries = List<(u8, u8, Bool)> where it.size <= 6
 
 // Steps the game, and keeps its own record of the catches from the gauge and the tape counter.
 fn Run.watch(edit self, controls: Controls, steps: Int, edit catches: List<Crease>) {
+  limit = if @tape.stock == :thin { 110 } else { 130 }
   for _ in 0..steps {
-    (was_hard, head) = (@tension > 130, @tape.head())
+    (was_hard, head) = (@tension > limit, @tape.head())
     @step(controls)
-    if @tension > 130 {
+    if @tension > limit {
       if not was_hard {
-        catches.push(Crease { from: head - 35_000, to: head, tension: 0 })
+        catches.push(Crease { from: head - 35_000, to: head, tension: 0, stock: @tape.stock })
       }
 
       edit latest = catches[catches.size - 1]
@@ -135,7 +136,7 @@ fn Run.watch(edit self, controls: Controls, steps: Int, edit catches: List<Creas
 }
 
 test "however a stretch is retried, each spell over the limit is one crease" (tries: Tries) {
-  var run = first_trip(), catches = List<Crease>()
+  var run = first_trip(stock: each(Stock.all)), catches = List<Crease>()
   for (held, fallen, is_braking) in tries {
     run.watch(hold, 200 + Int(held), edit catches)
     run.watch(hands_off, 70 + Int(fallen) / 2, edit catches)
@@ -246,6 +247,25 @@ test "the tape in the air is as long as the loop, which stretches only on a hook
   })
 }
 
+// Leaves out the creases and the mark, which are all that the kind of tape should change.
+fn Run.has_same_swing(self, other: Run) -> Bool {
+  Run { ..self, tape: other.tape, latest_catch: other.latest_catch } == other
+    and (@tape.supply, @tape.air) == (other.tape.supply, other.tape.air)
+}
+
+test "the same presses swing thin tape just as they do standard" (song: Seed, fumbles: Fumbles) {
+  room = routes.room_for(each(1, song))
+  var standard = Run(room), thin = Run(room, stock: :thin)
+  for fumble in fumbles {
+    for step in -10 * Int(fumble.after)..4 * Int(fumble.length) {
+      controls = if step < 0 { autopilot.controls(standard) } else { fumble.controls }
+      standard.step(controls)
+      thin.step(controls)
+      expect thin.has_same_swing(standard)
+    }
+  }
+}
+
 // A loop of any length, in millimeters, that's let go from rest at up to 70 degrees to either side.
 data Hang { song: Seed, hook: u8, length: Millimeters, degrees: Degrees, is_braking: Bool }
 type Millimeters = Int where 1 <= it <= 1280
@@ -259,7 +279,7 @@ fn hanging_in_silence(hang: Hang) -> Run {
 
   // Nothing that has been swung ever hangs dead straight.
   angle = (F64(hang.degrees) + 0.1).to_radians()
-  var spent = Tape()
+  var spent = Tape(stock: each(Stock.all))
   spent.pay_out(tape.song_length)
   spent.fit_loop(2000 * hang.length)
   at = tip + point(angle.sin(), angle.cos()) * F64(hang.length)

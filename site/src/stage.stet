@@ -51,7 +51,7 @@ view Target(hook: room.Hook) {
 view NearGauge(run: Run) {
   <g transform="{translation(run.body.at)} translate(-93 92) scale(1.1 2.4)">
     <rect x="-6" y="-2" width="182" height="14" rx="9" ry="4" fill="#120e26"/>
-    <TensionBar tension={run.tension} band={run.reel.band()}/>
+    <TensionBar tension={run.tension} band={run.green()} limit={run.tape.limit()}/>
   </g>
 }
 

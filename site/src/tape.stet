@@ -13,21 +13,26 @@ pub const song_length = song_seconds * per_second
 pub const leader_length = 1_700_000
 pub const total_length = leader_length + song_length
 
-// Tension is in grams. The gauge shows this same limit.
-pub const tension_limit = 130
+// The kinds of tape. Each creases when its tension is over its limit, in grams, which is the one
+// that the gauge shows.
+pub table Stock | limit: Int {
+  standard      | 130
+  thin          | 110
+}
 
 // A hard catch creases this much of the tape that has just come through the brake.
 const crease_length = 35_000
 
 // What one hard catch did. It damaged the places `from..to`, and `tension` was its worst. Creases
 // may overlap.
-pub data Crease { from: Int, to: Int, tension: Int }
+pub data Crease { from: Int, to: Int, tension: Int, stock: Stock = :standard }
 
 pub fn Crease.covers(self, place: Int) -> Bool { @from <= place < @to }
 
 // Tape leaves the supply reel, passes the brake and the head, goes round the loop in the air, and
 // ends on the take-up reel.
 pub type Tape {
+  pub readonly stock: Stock,
   pub readonly supply: Int,
   pub readonly air: Int,
   pub readonly take_up: Int,
@@ -41,13 +46,20 @@ pub type Tape {
   claim @supply + @air + @take_up == total_length
   claim 0 <= @supply <= song_length and @air >= 0 and @take_up >= 0
   claim every crease in @creases { 0 <= crease.from < crease.to <= song_length }
-  claim every crease in @creases { crease.tension > tension_limit }
+  claim every crease in @creases { crease.stock == @stock and crease.tension > @limit() }
   claim if @is_creasing { not @creases.is_empty() }
 
-pub fn Tape.new() -> Tape {
+pub fn Tape.new(stock: Stock = :standard) -> Tape {
   claim result.head() == 0 and result.air == 0 and result.creases.is_empty()
+  claim result.stock == stock
 
-  Tape { supply: song_length, air: 0, take_up: leader_length, creases: [] }
+  Tape { stock, supply: song_length, air: 0, take_up: leader_length, creases: [] }
+}
+
+pub fn Tape.limit(self) -> Int {
+  claim result == if @stock == :thin { 110 } else { 130 }
+
+  @stock.limit
 }
 
 // The place that's being heard.
@@ -65,12 +77,17 @@ pub spec fn Tape.is_beside_brake(self, place: Int) -> Bool {
 
 // It takes a tension over the limit, and some song in the air.
 pub spec fn Tape.is_creased_by(self, tension: Int) -> Bool {
-  tension > tension_limit and @air > 0 and @head() > 0
+  tension > @limit() and @air > 0 and @head() > 0
 }
 
 // What a single step at this tension would leave on smooth tape.
 pub spec fn Tape.fresh_crease(self, tension: Int) -> Crease {
-  Crease { from: @head() - min(min(@air, @head()), crease_length), to: @head(), tension }
+  Crease {
+    from: @head() - min(min(@air, @head()), crease_length),
+    to: @head(),
+    tension,
+    stock: @stock,
+  }
 }
 
 // The song beside the brake joins on to the last crease, so another hard step would only grow that.
@@ -127,14 +144,14 @@ pub fn Tape.wind_back(edit self, length: Size) {
 // Puts the loop under tension for one step. A hard catch is an unbroken run of steps over the
 // limit. This is the only function that changes the creases.
 pub fn Tape.strain(edit self, tension: Int) {
-  claim @supply == old @supply and @air == old @air
-  claim if tension <= tension_limit { identical(self, Tape { ..old self, is_creasing: false }) }
+  claim @supply == old @supply and @air == old @air and @stock == old @stock
+  claim if tension <= @limit() { identical(self, Tape { ..old self, is_creasing: false }) }
   claim @is_creasing == @is_creased_by(tension)
 
   // A place is creased afterward just if it was already, or if it's in the air beside the brake and
   // the tension has passed the limit.
   claim every place in 0..song_length {
-    is_pulled = tension > tension_limit and @is_beside_brake(place)
+    is_pulled = tension > @limit() and @is_beside_brake(place)
     @is_creased_at(place) == ((old self).is_creased_at(place) or is_pulled)
   }
 
@@ -154,16 +171,16 @@ pub fn Tape.strain(edit self, tension: Int) {
   to = @head()
   from = max(to - min(@air, crease_length), 0)
   is_same_catch = @is_creasing
-  @is_creasing = tension > tension_limit and from < to
+  @is_creasing = tension > @limit() and from < to
   if not @is_creasing { return }
 
   // One catch lasts for many steps, and should leave one crease. No step of the game moves the tape
   // far enough to leave a gap, but a crease must never be stretched across one.
   if is_same_catch and @creases.last() is some(last) and last.from <= from <= last.to {
-    grown = Crease { from: last.from, to: max(last.to, to), tension: max(last.tension, tension) }
+    grown = Crease { ..last, to: max(last.to, to), tension: max(last.tension, tension) }
     @creases[@creases.size - 1] = grown
   } else {
-    @creases.push(Crease { from, to, tension })
+    @creases.push(Crease { from, to, tension, stock: @stock })
   }
 }
 

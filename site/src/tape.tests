@@ -1,5 +1,5 @@
-fn swinging_at(place: Size) -> Tape {
-  var tape = Tape()
+fn swinging_at(place: Size, stock: Stock = :standard) -> Tape {
+  var tape = Tape(stock: stock)
   tape.fit_loop(800_000)
   tape.pay_out(place)
   tape
@@ -21,11 +21,12 @@ test "the song can't be played past its end, or wound back past its start" {
 }
 
 test "the limit itself is safe, and one gram more creases" {
-  var tape = swinging_at(500_000)
-  tape.strain(130)
+  (stock, limit) = each((Stock.standard, 130), (Stock.thin, 110))
+  var tape = swinging_at(500_000, stock: stock)
+  tape.strain(limit)
   expect tape.creases.is_empty()
-  tape.strain(131)
-  expect tape.creases == [Crease { from: 465_000, to: 500_000, tension: 131 }]
+  tape.strain(limit + 1)
+  expect tape.creases == [Crease { from: 465_000, to: 500_000, tension: limit + 1, stock }]
 }
 
 test "one long catch leaves one crease, which remembers its worst tension" {
