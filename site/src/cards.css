@@ -13,6 +13,7 @@ div.row { flex-wrap: nowrap; gap: var(--button-gap, 14px); }
 .insert button.carry-on { background: var(--amber); }
 .track { flex: 1 1 12em; margin: 0; }
 cite { font-weight: 700; }
+.tape-switch { justify-self: start; font-weight: 700; }
 
 @media (max-height: 700px) {
   .insert.pause { gap: 4px; padding: 36px 16px 10px; font-size: 0.875rem; }

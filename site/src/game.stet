@@ -1,5 +1,6 @@
 // The state of the game, and the loop that moves it on.
 import router
+import storage
 import ./autopilot
 import ./camera { Camera }
 import ./deck { Cue }
@@ -11,6 +12,7 @@ import ./routes
 import ./run { Run, step_seconds }
 import ./song { Seed, Song }
 import ./speaker
+import ./tape { Stock }
 
 // After a longer gap than this, in seconds, the game carries on from where it was.
 const longest_frame = 0.1
@@ -25,6 +27,13 @@ pub var lens = Camera.framing(@trip)
 pub var floating: List<FloatingNote> = []
 
 var prefers_stillness = Window.matches_media("(prefers-reduced-motion: reduce)")
+
+live wants_thin = storage.slot("side-a-thin-tape", false, shows_notice: false)
+
+// The tape that the next game starts with. A trip has its own.
+pub live next_stock: Stock = if @wants_thin.value { :thin } else { :standard }
+
+pub fn set_thin_tape(is_on: Bool) { @wants_thin.set(is_on) }
 
 pub live music = Song(@seed)
 
@@ -46,7 +55,7 @@ pub live is_threading = @is_under_way and speaker.is_preparing(@seed)
 
 // Starts from the first pencil, with a fresh copy of the song. A reload comes back to that song.
 pub fn start() {
-  reset()
+  reset(@next_stock)
   @phase = :playing
   router.replace(router.with_current_query("?song={@seed}"))
 }
@@ -58,8 +67,8 @@ pub fn start_song(chosen: Seed) {
 
 pub fn start_new_song() { start_song(routes.song_after(@seed, random_seed())) }
 
-fn reset() {
-  @trip = Run(@bedroom)
+fn reset(stock: Stock) {
+  @trip = Run(@bedroom, stock: stock)
   @floating = []
   @lens = Camera.framing(@trip)
   hands.lift_all()
@@ -134,7 +143,7 @@ fn step() {
   } else if @phase != :title {
     @trip.step(hands.controls)
   } else if @trip.stance == :home {
-    reset()
+    reset(:standard)
   } else if not @prefers_stillness {
     @trip.step(autopilot.controls(@trip))
   }

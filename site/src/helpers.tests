@@ -33,8 +33,9 @@ pub fn position(tab: BrowserTab) -> (F64, F64) {
   (x.to_float() else panic("x is a number"), y.to_float() else panic("y is a number"))
 }
 
-pub fn start_game(song: Seed = 1) -> BrowserTab {
+pub fn start_game(song: Seed = 1, stock: Stock = :standard) -> BrowserTab {
   tab = open_tab("/?song={song}")
+  if stock == :thin { tab.click("Thin tape") }
   tab.click("Play")
   tab
 }
