@@ -2,6 +2,7 @@ section { outline: none; animation: arrive 0.6s ease-out; }
 @keyframes arrive { from { opacity: 0; } }
 
 #condition { font-weight: 800; letter-spacing: 0.1em; text-transform: uppercase; color: #c2331f; }
+#stock { font-weight: 700; color: inherit; }
 
 dl { display: flex; gap: 8px 32px; margin: 0; }
 dl div { display: flex; flex-direction: column-reverse; }

@@ -1,6 +1,6 @@
 // The card beside the tape player: how the trip went, and the controls for hearing its scars.
 import icons { Icon }
-import ./cards { Restarts }
+import ./cards { Restarts, TapeSwitch }
 import ./game
 import ./keepsakes { BestTrip, Keepsakes }
 import ./listening { SoundButton }
@@ -18,6 +18,7 @@ pub view FinishCard() {
     <hgroup>
       <p id="condition">{playback.condition(@creases.size)}</p>
       <h2>{game.music.title}</h2>
+      if game.trip.tape.stock == :thin { <p id="stock">"On thin tape"</p> }
     </hgroup>
     <dl>
       <div><dt>"Heard in tune"</dt><dd>"{game.trip.tuning.percent()}%"</dd></div>
@@ -32,6 +33,7 @@ pub view FinishCard() {
       <Scars creases={@creases}/>
     }
     <Keepsakes/>
+    <TapeSwitch/>
     <footer class="row"><Restarts again="Swing again"/><ShelfButton/></footer>
   </section>
 }

@@ -79,7 +79,8 @@ pub fn play_until(
   frame = 4ms * steps_a_frame
   tab.set_frame_rate(250 / steps_a_frame)
   wait(frame)
-  var run = Run(routes.room_for(song_in_address(tab))), held = Controls {}, owed = 0ms
+  stock: Stock = if tab.has_text(css("#limit"), "110 g") { :thin } else { :standard }
+  var run = Run(routes.room_for(song_in_address(tab)), stock: stock), held = Controls {}, owed = 0ms
   while not is_done(run) and run.seconds < 120.0 {
     wanted = player(run)
     if wanted != held {

@@ -1,8 +1,13 @@
 // Choosing thin tape, and what a player at the page sees and hears of it.
-import test_tabs { BrowserTab, css, open_tab, wait }
+import test_tabs { BrowserTab, css, open_blank_tab, open_tab, wait }
 import ./autopilot
-import ./helpers { FakeSpeaker, first_trip, heard, position, start_game }
+import ./helpers { FakeSpeaker, first_trip, heard, play_as, position, start_game }
+import ./recording
+import ./run { Controls, Run }
+import ./song { Song }
 import ./speaker
+import ./strip { time_at }
+import ./synth
 import ./tape { Stock }
 
 with test_tabs, speaker.Speaker = FakeSpeaker {}
@@ -183,4 +188,107 @@ test "thin tape stands a catch of 109 g, and after Start over is creased by one 
   restart(tab, "Start over")
   _ = catch_after(tab, 1s, 200ms)
   expect creases_heard() == [(101, 182, 137)]
+}
+
+// Plays at ten frames a second, which is quick, and waits for the finish.
+fn bring_home(tab: BrowserTab, player: fn(Run) -> Controls) -> Run {
+  run = play_as(tab, player, steps_a_frame: 25)
+  tab.set_frame_rate(4)
+  wait(2s)
+  run
+}
+
+fn always_braking(run: Run) -> Controls { Controls { ..autopilot.controls(run), is_braking: true } }
+
+test "a trip on thin tape counts for the best, and the finish names the trip's tape" {
+  set_time_limit(120s)
+  tab = start_game(7, stock: :thin)
+  tab.store(:local, "side-a-shelf", `{"entries":[{"song":7,"best":{"percent":80,"creases":2}}]}`)
+  run = bring_home(tab, autopilot.controls)
+  (percent, creases) = (run.tuning.percent(), run.tape.creases.size)
+  expect percent > 80 and tab.is_visible("On thin tape") and tab.is_visible("A new best!")
+  tab.click("Shelf")
+  expect tab.texts(css("#shelf li"))
+    == ["{Song(7).title} Song 7 {percent}%, {creases.with_noun("crease", "creases")}"]
+  tab.click("Close the shelf")
+
+  // The link is to the song alone.
+  tab.click("Copy a link")
+  expect tab.copied()?.ends_with("/?song=7") == true
+  fresh = open_tab("/?song=7", browser: "a friend's")
+  expect fresh.texts(css("cite")) == [Song(7).title] and not fresh.is_checked("Thin tape")
+  fresh.close()
+
+  tab.click("Thin tape")
+  expect not tab.is_checked("Thin tape") and tab.is_visible("On thin tape")
+  tab.click("Swing again")
+  expect is_game_at(tab, 130)
+  _ = bring_home(tab, autopilot.controls)
+  tab.click("Thin tape")
+  expect tab.is_checked("Thin tape") and not tab.is_visible("On thin tape")
+  tab.click("New song")
+  expect is_game_at(tab, 110)
+}
+
+test "a scar that only thin tape would have can be picked, heard and saved" {
+  set_time_limit(120s)
+  tab = start_game(stock: :thin)
+  creases = bring_home(tab, always_braking).tape.creases
+  light = creases.first_where(it => it.tension <= 130 and it.from > 100_000)
+    else panic("the trip should have a light scar")
+
+  // The switch is for the next game, and leaves this tape as it is.
+  tab.click("Thin tape")
+  tab.click("{time_at(light.from)} · {light.tension} g")
+  expect heard().place == light.from - 100_000 and heard().creases == creases
+  tab.click("Save your tape")
+  wait(1s)
+  [file] = tab.downloads()[..] else panic("there should be one download")
+  samples = synth.record(Song(1))
+  expect file.body == recording.wav(samples, creases)
+  expect file.body != recording.wav(samples, creases.filter(it => it != light))
+}
+
+// Whether it's whole in the card, and not behind the buttons that stay in sight.
+fn is_in_sight(tab: BrowserTab, target: Str) -> Bool {
+  (box, card) = (tab.bounding_box(target), tab.bounding_box(css(".insert")))
+  is_behind = target == "Thin tape" and box.overlaps(tab.bounding_box(css(".insert > footer")))
+  card.x <= box.x <= card.x + card.width - box.width
+    and card.y <= box.y <= card.y + card.height - box.height
+    and not is_behind
+}
+
+// The first of `buttons` comes just after the switch. This leaves the switch as it was.
+fn expect_switch_works(tab: BrowserTab, buttons: [Str]) {
+  was_on = tab.is_checked("Thin tape")
+  for (width, height) in [(320, 568), (568, 320)] {
+    tab.resize(width, height)
+    tab.scroll_by(css(".insert"), 0.0, -1000.0)
+    expect buttons.all(button => is_in_sight(tab, button))
+    tab.focus(buttons[0])
+    tab.press("shift+tab")
+    expect tab.is_focused("Thin tape") and is_in_sight(tab, "Thin tape")
+    tab.press("space")
+    expect tab.is_checked("Thin tape") != was_on
+
+    tab.scroll_by(css(".insert"), 0.0, -1000.0)
+    tab.scroll_by(css(".insert"), 0.0, 1000.0)
+    expect is_in_sight(tab, "Thin tape")
+    tab.tap("Thin tape")
+    expect tab.is_checked("Thin tape") == was_on
+  }
+}
+
+test "on a small phone, the switch works by touch or by the keys, and the buttons stay whole" {
+  set_time_limit(300s)
+  tab = open_blank_tab()
+  tab.add_touch_screen()
+  tab.visit("/?song=1")
+  tab.set_frame_rate(4)
+  expect_switch_works(tab, ["Play"])
+  tab.tap("Thin tape")
+  tab.tap("Play")
+  _ = bring_home(tab, always_braking)
+  expect tab.is_visible("On thin tape") and tab.count(css(".scars button")) > 0
+  expect_switch_works(tab, ["Swing again", "New song"])
 }
