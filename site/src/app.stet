@@ -7,6 +7,7 @@ import ./hands
 import ./hud { Hud, Pad }
 import ./speaker { BrowserSpeaker }
 import ./stage { Stage }
+import ./taps
 
 with speaker.Speaker = BrowserSpeaker {}
 
@@ -38,6 +39,8 @@ view Page() {
     on.keyup={key_up(event)}
     on.pointerdown={speaker.wake()}
     on.pointerup={speaker.wake()}
+    on.touchstart={taps.begin(event.handle)}
+    on.touchend={taps.end(event.handle)}
   >
     <Pad control={:throw} class="room"><Stage/></Pad>
     if game.is_under_way { <Hud/> }
