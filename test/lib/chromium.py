@@ -60,7 +60,7 @@ class Tab:
         self.send("Target.closeTarget", targetId=target)
 
     def value(self, expression):
-        found = self.send("Runtime.evaluate", expression=expression, returnByValue=True)
+        found = self.send("Runtime.evaluate", expression=expression, returnByValue=True, awaitPromise=True)
         assert "exceptionDetails" not in found, found
         return found["result"].get("value")
 
@@ -85,6 +85,16 @@ class Tab:
         x, y = box["x"] + box["width"] / 2, box["y"] + box["height"] / 2
         for kind in ["mousePressed", "mouseReleased"]:
             self.send("Input.dispatchMouseEvent", type=kind, x=x, y=y, button="left", clickCount=1)
+
+    def resize(self, width, height):
+        self.send("Emulation.setDeviceMetricsOverride", width=width, height=height, deviceScaleFactor=1, mobile=False)
+        self.wait_until("the window would resize", lambda: self.value("[innerWidth, innerHeight]") == [width, height])
+
+    def set_font_size(self, pixels):
+        """Changes the size in the browser's settings, which is usually 16."""
+        self.send("Page.setFontSizes", fontSizes={"standard": pixels})
+        size = "getComputedStyle(document.documentElement).fontSize"
+        self.wait_until("the font would change", lambda: self.value(size) == f"{pixels}px")
 
     def space(self, is_down):
         kind = "keyDown" if is_down else "keyUp"

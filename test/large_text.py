@@ -1,0 +1,100 @@
+#!/usr/bin/env python3
+"""Looks at the built page with a larger font in the browser's settings, which a page test can't set."""
+import sys
+
+sys.dont_write_bytecode = True
+from lib.chromium import browser
+
+# The page only gets a frame from `play`, at 50 to the second, so that every run is the same.
+FRAMES = """
+const waiting = new Map()
+let requests = 0, now = 0
+window.requestAnimationFrame = callback => (waiting.set(++requests, callback), requests)
+window.cancelAnimationFrame = request => waiting.delete(request)
+window.play = async (seconds, after_each = () => []) => {
+  const found = []
+  for (let frame = 0; frame < Math.round(seconds * 50); frame++) {
+    const due = [...waiting.values()]
+    waiting.clear()
+    now += 20
+    for (const callback of due) callback(now)
+    await scheduler.postTask(() => {})
+    found.push(...after_each())
+  }
+  return found
+}
+"""
+
+# `faults()` lists whatever should be in sight during a game, and isn't.
+FAULTS = """
+const all = selector =>
+  [...document.querySelectorAll(selector)].filter(it => it.checkVisibility({ visibilityProperty: true }))
+const name = it => it.id || it.getAttribute("class") || it.tagName
+const box = it => it.getBoundingClientRect()
+const overlap = (a, b) => a.left < b.right && b.left < a.right && a.top < b.bottom && b.top < a.bottom
+const inside = (a, b) => b.left <= a.left && a.right <= b.right && b.top <= a.top && a.bottom <= b.bottom
+
+// Words can spill out of their element's own box.
+function extent(it) {
+  if (it instanceof SVGElement) return box(it)
+  const words = new Range()
+  words.selectNodeContents(it)
+  return box(words)
+}
+
+window.faults = () => {
+  const found = [], panels = all(".panel, .pad, .insert"), [gauges] = all(".gauges")
+  const readings = all(".readings > span, #worst, #gauge, #lengths")
+  for (const it of [...readings, ...all("#hero, .target, .loop polyline:not([points=''])")]) {
+    if (!inside(extent(it), new DOMRect(0, 0, innerWidth, innerHeight))) found.push(`${name(it)} is cut off`)
+    for (const other of [...panels, ...readings]) {
+      if (!other.contains(it) && overlap(extent(it), box(other))) found.push(`${name(other)} covers ${name(it)}`)
+    }
+  }
+  for (const it of readings) if (!inside(extent(it), box(gauges))) found.push(`${name(it)} spills out`)
+  return found
+}
+"""
+
+
+def start_game(tab):
+    tab.click("Play")
+    tab.wait_for_text("Hold Throw to loop the ringed hook.")
+    tab.wait_until("the room would settle", lambda: not tab.value("all('.stage')[0].getAnimations().length"))
+    tab.value("play(0.02)")
+
+
+def catch_hard(tab, after_each="undefined"):
+    """Gives the faults that `after_each` finds. The catch reaches 157 g."""
+    found = []
+    for is_down, seconds in [(True, 0.8), (False, 0.3), (True, 0.6)]:
+        tab.space(is_down)
+        found += tab.value(f"play({seconds}, {after_each})")
+    assert tab.value("all('#worst')[0].innerText") == "157 g", tab.text()
+    return sorted(set(found))
+
+
+def test_the_gauges_are_whole_all_through_a_hard_catch_on_a_phone(tab):
+    for limit in [130, 110]:
+        with tab.open("/game/?song=1", FRAMES + FAULTS):
+            tab.wait_for_text("Thin tape")
+            tab.value(f"all('input').filter(it => it.checked != {int(limit == 110)})[0]?.click()")
+            start_game(tab)
+            for font in [24, 20]:
+                for window in [(320, 568), (360, 640), (390, 844), (568, 320)]:
+                    tab.resize(*window)
+                    tab.set_font_size(font)
+                    found = catch_hard(tab, "faults")
+                    assert not found, (font, window, found)
+                    assert f"Creases over {limit} g" in tab.text() and "= 410 cm" in tab.text()
+                    tab.space(False)
+                    tab.click("Pause")
+                    tab.click("Start over")
+                    tab.value("play(0.02)")
+
+
+with browser() as tab:
+    for name, test in list(globals().items()):
+        if name.startswith("test_"):
+            print(name, flush=True)
+            test(tab)
