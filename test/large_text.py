@@ -1,9 +1,17 @@
 #!/usr/bin/env python3
 """Looks at the built page with a larger font in the browser's settings, which a page test can't set."""
+import itertools
 import sys
 
 sys.dont_write_bytecode = True
 from lib.chromium import browser
+
+# These are on both sides of each size at which the styles change.
+WINDOWS = [
+    (320, 568), (568, 320), (320, 701), (390, 844), (844, 390), (460, 700), (461, 701), (568, 521), (568, 568),
+    (700, 520), (701, 320), (701, 521), (701, 701), (800, 600), (801, 320), (801, 521), (801, 701), (801, 1024),
+    (1280, 800),
+]
 
 # The page only gets a frame from `play`, at 50 to the second, so that every run is the same.
 FRAMES = """
@@ -91,6 +99,47 @@ def test_the_gauges_are_whole_all_through_a_hard_catch_on_a_phone(tab):
                     tab.click("Pause")
                     tab.click("Start over")
                     tab.value("play(0.02)")
+
+
+def usual_sizes(window, is_touch):
+    """The sizes of the tension, the pitch, the limit and the lengths, with the font at 16 px."""
+    width, height = window
+    size = 12 if width <= 800 else 12.48 if height <= 520 else 16 if is_touch else 14
+    return [size, size if width <= 800 else 1.2 * size, size, 0.85 * size]
+
+
+def expect_good_windows(tab, is_touch):
+    for window in WINDOWS:
+        tab.resize(*window)
+        for font in [16, 20, 24]:
+            tab.set_font_size(font)
+            found = tab.value("faults()")
+            assert not found, (font, window, found, tab.text())
+            sizes = tab.value("all('.readings > span, #lengths').map(it => getComputedStyle(it).fontSize)")
+            for size, usual in zip(sizes, usual_sizes(window, is_touch), strict=True):
+                assert float(size.removesuffix("px")) >= round(usual, 3), (font, window, sizes)
+
+
+# A touch screen has larger buttons, and a browser with no sound has a notice in the top panel.
+def test_the_gauges_and_the_cassette_are_in_sight_with_any_font_in_any_window(tab):
+    for is_touch, breakage in itertools.product([False, True], ["", "delete window.AudioContext"]):
+        print(f"  touch: {is_touch}", breakage, flush=True)
+        with tab.open("/game/?song=1", FRAMES + FAULTS + breakage):
+            tab.send("Emulation.setTouchEmulationEnabled", enabled=is_touch)
+            start_game(tab)
+            catch_hard(tab)
+            expect_good_windows(tab, is_touch)
+
+            # With no loop out, the pause card has all of its buttons.
+            tab.space(False)
+            tab.value("play(0.02)")
+            tab.click("Pause")
+            expect_good_windows(tab, is_touch)
+
+            # The readings are at their longest while a pencil winds.
+            tab.click("Carry on")
+            tab.wait_until("it would be wound in", lambda: tab.value("play(0.2)") or "Rewinding" in tab.text())
+            expect_good_windows(tab, is_touch)
 
 
 with browser() as tab:
