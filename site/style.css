@@ -12,6 +12,10 @@
   --hurt: #ff5c7a;
   --insert: linear-gradient(var(--amber) 10px, #ff6b57 0 20px, #2fb5a8 0 30px, transparent 0) local, var(--cream);
   --radius: 10px;
+
+  /* A rem that grows with large text only as far as the window can spare. The pause card and the
+     buttons above it go by this, or they'd cover the gauges and squeeze out the picture. */
+  --snug-rem: min(1rem, max(16px, min(4.6vw, 2.6vh)));
   --font-heading: Georgia, "Times New Roman", serif;
 }
 
@@ -89,7 +93,8 @@ main:has(.beside) .stage { translate: min(280px, 29vw) 0; }
 
 /* The pause card takes the coach's row in a tall window. In a wide one it's beside the picture, which
    stays in the middle if there's room. */
-.insert.pause { position: relative; width: min(320px, 100% - 24px); max-height: none; box-shadow: none; }
+main { --pause-width: max(320px, 20 * var(--snug-rem)); }
+.insert.pause { position: relative; width: min(var(--pause-width), 100% - 24px); max-height: none; box-shadow: none; }
 
 @media (orientation: portrait) {
   .pause { grid-area: advice / 1; place-self: end center; margin-block: 6px; }
@@ -98,7 +103,7 @@ main:has(.beside) .stage { translate: min(280px, 29vw) 0; }
 
 @media (orientation: landscape) {
   .pause { grid-area: picture / 1; place-self: center end; margin-right: max(12px, 50% - 50vh - 240px); }
-  main:has(.pause) .stage { padding-inline: clamp(0px, 100vw - 70vh - 340px, 340px) 340px; }
+  main:has(.pause) .stage { --aside: calc(var(--pause-width) + 20px); padding-inline: clamp(0px, 100vw - 70vh - var(--aside), var(--aside)) var(--aside); }
 }
 
 @media (prefers-reduced-motion: reduce) { .stage { transition: none; } }

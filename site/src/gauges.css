@@ -1,4 +1,6 @@
-.gauges { display: grid; gap: 4px; padding: 10px 16px; }
+/* Large text grows only as far as the longest readings still fit on one line. */
+.gauges { display: grid; gap: 4px; padding: 10px 16px; --largest: max(12px, 3.6cqw); font-size: min(1em, var(--largest)); }
+
 p { margin: 0; white-space: nowrap; font-variant-numeric: tabular-nums; }
 svg { width: 100%; height: 26px; }
 
@@ -18,7 +20,7 @@ svg { width: 100%; height: 26px; }
 /* The mark is a flagpole. Its flag has a row of its own, so that it covers nothing. */
 .mark { stroke: #ffe14d; stroke-width: 4px; vector-effect: non-scaling-stroke; }
 .flag { position: relative; height: 1.25em; margin-block: -4px; line-height: 1.25; }
-#worst { position: absolute; margin-right: -2px; padding-inline: 4px; border-radius: 4px 0 0 4px; color: var(--night); background: #ffe14d; }
+#worst { position: absolute; inset-block: 0; margin-right: -2px; padding-inline: 4px; border-radius: 4px 0 0 4px; color: var(--night); background: #ffe14d; }
 
 @media (max-height: 700px) {
   .gauges { gap: 0; padding-block: 4px; }
@@ -32,6 +34,6 @@ svg { width: 100%; height: 26px; }
 }
 
 @media (max-width: 800px) {
-  .gauges { padding-inline: 8px; font-size: 0.75rem; }
+  .gauges { padding-inline: 8px; font-size: min(0.75rem, var(--largest)); }
   #pitch { font-size: 1em; }
 }
