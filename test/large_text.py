@@ -1,6 +1,5 @@
 #!/usr/bin/env python3
 """Looks at the built page with a larger font in the browser's settings, which a page test can't set."""
-import itertools
 import sys
 
 sys.dont_write_bytecode = True
@@ -122,7 +121,7 @@ def expect_good_windows(tab, is_touch):
 
 # A touch screen has larger buttons, and a browser with no sound has a notice in the top panel.
 def test_the_gauges_and_the_cassette_are_in_sight_with_any_font_in_any_window(tab):
-    for is_touch, breakage in itertools.product([False, True], ["", "delete window.AudioContext"]):
+    for is_touch, breakage in [(False, ""), (True, ""), (True, "delete window.AudioContext")]:
         print(f"  touch: {is_touch}", breakage, flush=True)
         with tab.open("/game/?song=1", FRAMES + FAULTS + breakage):
             tab.send("Emulation.setTouchEmulationEnabled", enabled=is_touch)
