@@ -1,0 +1,94 @@
+// The half second after a button, in which a mouse or a finger can't leap off a pencil.
+import test_tabs { BrowserTab, css, open_tab, wait }
+import ./autopilot
+import ./helpers { FakeSpeaker, play_as, position, start_game }
+import ./speaker { Speaker }
+
+with test_tabs, Speaker = FakeSpeaker {}
+
+const first_pencil = (400.0, 560.0)
+
+// Opens a page that's been showing this button for a while.
+fn open_at(button: Str, window: (Int, Int) = (1280, 800)) -> BrowserTab {
+  tab = open_tab("/?song=1")
+  tab.resize(window.0, window.1)
+  tab.set_frame_rate(10)
+  if button != "Play" { tab.click("Play") }
+  if button == "Swing again" { _ = play_as(tab, autopilot.controls, steps_a_frame: 25) }
+  if button is "Start over" | "Carry on" { tab.click("Pause") }
+  wait(1s)
+  tab
+}
+
+// Both presses are at the button's place, whatever is there by then.
+fn expect_double_press_throws_nothing(tab: BrowserTab, button: Str, is_finger: Bool) {
+  box = tab.bounding_box(button)
+  (x, y) = (box.x + box.width / 2.0, box.y + box.height / 2.0)
+  tab.set_frame_rate(50)
+  tab.point_at(css("main"), x, y)
+  for _ in 0..2 {
+    if is_finger { tab.finger_down(css("main"), x, y) } else { tab.pointer_down() }
+    wait(80ms)
+    if is_finger { tab.finger_up() } else { tab.pointer_up() }
+    wait(80ms)
+  }
+
+  tab.set_frame_rate(10)
+  for _ in 0..20 {
+    wait(500ms)
+    expect tab.texts(css("#advice")) == ["Hold Throw to loop the ringed hook."]
+  }
+
+  expect position(tab) == first_pencil and tab.is_visible("0:00.0") and not tab.is_visible("Paused")
+}
+
+test "a double click on a button leaves the cassette on its pencil" {
+  set_time_limit(300s)
+  button = each("Play", "Start over", "Carry on", "Swing again")
+  expect_double_press_throws_nothing(open_at(button), button, false)
+}
+
+test "so does a double tap" {
+  set_time_limit(120s)
+  button = each("Play", "Start over", "Carry on")
+  expect_double_press_throws_nothing(open_at(button, window: (390, 844)), button, true)
+}
+
+fn press_on_room(tab: BrowserTab) {
+  tab.hover(css(".room"))
+  tab.pointer_down()
+}
+
+test "a press that's held goes when the half second is up, and a key goes at once" {
+  tab = start_game()
+  tab.set_frame_rate(50)
+  wait(1s)
+  tab.click("Pause")
+  tab.click("Start over")
+  wait(200ms)
+  is_key = each(false, true)
+  if is_key { tab.key_down("space") } else { press_on_room(tab) }
+  wait(40ms)
+  expect (position(tab) != first_pencil) == is_key
+  wait(160ms)
+  expect (position(tab) != first_pencil) == is_key
+  wait(200ms)
+  expect position(tab) != first_pencil
+}
+
+test "in mid-air, a press just after Carry on throws at once" {
+  tab = start_game()
+  tab.set_frame_rate(50)
+  tab.key_down("space")
+  wait(800ms)
+  tab.key_up("space")
+  wait(100ms)
+  tab.click("Pause")
+  expect tab.count(css(".target")) == 1
+  tab.click("Carry on")
+  wait(100ms)
+  expect tab.is_visible("Hold Throw again to catch the next one.")
+  press_on_room(tab)
+  wait(20ms)
+  expect tab.is_visible("Keep holding…")
+}
