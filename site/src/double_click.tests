@@ -1,5 +1,5 @@
 // The half second after a button, in which a mouse or a finger can't leap off a pencil.
-import test_tabs { BrowserTab, css, open_tab, wait }
+import test_tabs { BrowserTab, becomes_true, css, open_tab, wait }
 import ./autopilot
 import ./helpers { FakeSpeaker, play_as, position, start_game }
 import ./speaker { Speaker }
@@ -91,4 +91,108 @@ test "in mid-air, a press just after Carry on throws at once" {
   press_on_room(tab)
   wait(20ms)
   expect tab.is_visible("Keep holding…")
+}
+
+type WayIn = play | enter_on_play | shelf | start_over | new_song | carry_on | escape
+
+fn enter_game(way: WayIn) -> BrowserTab {
+  tab = open_tab("/?song=1")
+  tab.set_frame_rate(25)
+  if way is :start_over | :new_song | :carry_on | :escape {
+    tab.click("Play")
+    tab.click("Pause")
+    wait(1s)
+  }
+
+  match way {
+    :play => tab.click("Play")
+    :enter_on_play => tab.press("enter")
+    :shelf => {
+      tab.store(:local, "side-a", `{"best":{"percent":56,"creases":8}}`)
+      tab.click("Shelf")
+      tab.click(css("#shelf li button"))
+    }
+    :start_over => tab.click("Start over")
+    :new_song => tab.click("New song")
+    :carry_on => tab.click("Carry on")
+    :escape => tab.press("escape")
+  }
+
+  tab
+}
+
+test "however a game begins or goes on, a Throw leaves the pencil just when the rule says" {
+  way = each(WayIn.all)
+  target = each("space", ".room", "#throw")
+  (down, up) = each((0ms, 80ms), (160ms, 480ms), (400ms, 560ms), (560ms, 640ms))
+  goes_at = if way == :escape or target == "space" { down } else { max(down, 500ms) }
+  tab = enter_game(way)
+  for tick in 0..9 {
+    now = 80ms * tick
+    expect (position(tab) != first_pencil) == (goes_at < min(now, up))
+    if now == down and target == "space" {
+      tab.key_down("space")
+    } else if now == down {
+      tab.hover(css(target))
+      tab.pointer_down()
+    } else if now == up {
+      if target == "space" { tab.key_up("space") } else { tab.pointer_up() }
+    }
+
+    wait(80ms)
+  }
+}
+
+test "each button has a full half second of its own, which runs on through a pause" {
+  tab = enter_game(:play)
+  wait(400ms)
+  tab.click("Pause")
+  tab.click("Carry on")
+  wait(200ms)
+  tab.press("escape")
+  wait(200ms)
+  press_on_room(tab)
+  wait(80ms)
+  expect position(tab) == first_pencil and not tab.is_visible("Paused")
+  wait(80ms)
+  expect position(tab) != first_pencil
+}
+
+test "in that time a key still throws beside a mouse that's held, and the Brake pad works" {
+  tab = enter_game(:play)
+  is_braking = each(false, true)
+  tab.hover(css(if is_braking { "#brake" } else { ".room" }))
+  tab.pointer_down()
+  wait(400ms)
+  expect tab.attribute(css("#gauge .band"), "x") == if is_braking { "50.0" } else { "10.0" }
+  expect position(tab) == first_pencil
+  tab.key_down("space")
+  wait(40ms)
+  expect position(tab) != first_pencil
+}
+
+test "a press that's held waits for the song too, but no longer" {
+  Speaker.is_busy = true
+  tab = enter_game(:play)
+  press_on_room(tab)
+  wait(1s)
+  expect position(tab) == first_pencil
+  Speaker.is_busy = false
+  wait(200ms)
+  expect position(tab) != first_pencil
+}
+
+test "a press that was held as the pencil began to wind has to be let go, even after Carry on" {
+  tab = enter_game(:play)
+  tab.key_down("space")
+  wait(80ms)
+  tab.key_up("space")
+  expect becomes_true(9s, () => tab.is_visible("No hook in reach."))
+  press_on_room(tab)
+  expect becomes_true(9s, () => tab.is_visible("Dropped! Back to the last pencil."))
+  wait(2s)
+  tab.press("escape")
+  tab.press_in("Carry on", "enter")
+  wait(1s)
+  expect position(tab) == first_pencil and tab.is_visible("Let go, and then hold Throw again.")
 }
