@@ -36,7 +36,7 @@ pub view PauseCard() {
     <div class="row">
       <h2>"Paused"</h2>
       if game.can_carry_on {
-        <button class="small end carry-on" on.click={game.carry_on()}>"Carry on"</button>
+        <button class="small end carry-on" on.click={game.carry_on_by_button()}>"Carry on"</button>
       }
     </div>
     <p>"Hold Throw to carry on from just where you were."</p>

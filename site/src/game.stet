@@ -9,7 +9,7 @@ import ./notes { FloatingNote }
 import ./point { Point, point }
 import ./reel { Pitch }
 import ./routes
-import ./run { Run, step_seconds }
+import ./run { Controls, Run, step_seconds }
 import ./song { Seed, Song }
 import ./speaker
 import ./tape { Stock }
@@ -57,6 +57,7 @@ pub live is_threading = @is_under_way and speaker.is_preparing(@seed)
 pub fn start() {
   reset(@next_stock)
   @phase = :playing
+  allow_for_double_click()
   router.replace(router.with_current_query("?song={@seed}"))
 }
 
@@ -90,6 +91,28 @@ pub live can_carry_on = @phase == :paused and @trip.stance is not :throwing(_) |
 
 pub fn carry_on() {
   if @can_carry_on { @phase = :playing }
+}
+
+pub fn carry_on_by_button() {
+  carry_on()
+  allow_for_double_click()
+}
+
+// A button that starts or carries on a game goes away, so a second click lands on the room or a pad.
+action allow_for_double_click() {
+  restart if running
+
+  await sleep(500ms)
+}
+
+// Until that time is up, only a key leaps off a pencil. A press that has to be let go can't leap
+// anyway, and hiding it would count as letting go.
+fn controls() -> Controls {
+  if allow_for_double_click.running and @trip.stance == :perched and not @trip.must_let_go {
+    return Controls { ..hands.controls, is_holding: hands.is_throwing_by_key }
+  }
+
+  hands.controls
 }
 
 pub fn float_note(at: Point, pitch: Pitch) { @floating.push(FloatingNote { at, pitch }) }
@@ -141,7 +164,7 @@ fn step() {
   if @is_threading {
     @trip.stand_by(hands.controls)
   } else if @phase != :title {
-    @trip.step(hands.controls)
+    @trip.step(controls())
   } else if @trip.stance == :home {
     reset(:standard)
   } else if not @prefers_stillness {
