@@ -4,64 +4,7 @@ import sys
 
 sys.dont_write_bytecode = True
 from lib.chromium import browser
-
-# These are on both sides of each size at which the styles change.
-WINDOWS = [
-    (320, 568), (568, 320), (320, 701), (390, 844), (844, 390), (460, 700), (461, 701), (568, 521), (568, 568),
-    (700, 520), (701, 320), (701, 521), (701, 701), (800, 600), (801, 320), (801, 521), (801, 701), (801, 1024),
-    (1280, 800),
-]
-
-# The page only gets a frame from `play`, at 50 to the second, so that every run is the same.
-FRAMES = """
-const waiting = new Map()
-let requests = 0, now = 0
-window.requestAnimationFrame = callback => (waiting.set(++requests, callback), requests)
-window.cancelAnimationFrame = request => waiting.delete(request)
-window.play = async (seconds, after_each = () => []) => {
-  const found = []
-  for (let frame = 0; frame < Math.round(seconds * 50); frame++) {
-    const due = [...waiting.values()]
-    waiting.clear()
-    now += 20
-    for (const callback of due) callback(now)
-    await scheduler.postTask(() => {})
-    found.push(...after_each())
-  }
-  return found
-}
-"""
-
-# `faults()` lists whatever should be in sight during a game, and isn't.
-FAULTS = """
-const all = selector =>
-  [...document.querySelectorAll(selector)].filter(it => it.checkVisibility({ visibilityProperty: true }))
-const name = it => it.id || it.getAttribute("class") || it.tagName
-const box = it => it.getBoundingClientRect()
-const overlap = (a, b) => a.left < b.right && b.left < a.right && a.top < b.bottom && b.top < a.bottom
-const inside = (a, b) => b.left <= a.left && a.right <= b.right && b.top <= a.top && a.bottom <= b.bottom
-
-// Words can spill out of their element's own box.
-function extent(it) {
-  if (it instanceof SVGElement) return box(it)
-  const words = new Range()
-  words.selectNodeContents(it)
-  return box(words)
-}
-
-window.faults = () => {
-  const found = [], panels = all(".panel, .pad, .insert"), [gauges] = all(".gauges")
-  const readings = all(".readings > span, #worst, #gauge, #lengths")
-  for (const it of [...readings, ...all("#hero, .target, .loop polyline:not([points=''])")]) {
-    if (!inside(extent(it), new DOMRect(0, 0, innerWidth, innerHeight))) found.push(`${name(it)} is cut off`)
-    for (const other of [...panels, ...readings]) {
-      if (!other.contains(it) && overlap(extent(it), box(other))) found.push(`${name(other)} covers ${name(it)}`)
-    }
-  }
-  for (const it of readings) if (!inside(extent(it), box(gauges))) found.push(`${name(it)} spills out`)
-  return found
-}
-"""
+from lib.sight import FAULTS, FRAMES, WINDOWS
 
 
 def start_game(tab):
@@ -76,7 +19,7 @@ def catch_hard(tab, after_each="undefined"):
     found = []
     for is_down, seconds in [(True, 0.8), (False, 0.3), (True, 0.6)]:
         tab.space(is_down)
-        found += tab.value(f"play({seconds}, {after_each})")
+        found += tab.value(f"play({seconds}, 50, {after_each})")
     assert tab.value("all('#worst')[0].innerText") == "157 g", tab.text()
     return sorted(set(found))
 
