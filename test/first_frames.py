@@ -5,9 +5,15 @@ import sys
 
 sys.dont_write_bytecode = True
 from lib.chromium import browser
-from lib.sight import FAULTS, FRAMES
+from lib.sight import FAULTS, FRAMES, WINDOWS
 
 UPRIGHT = [(320, 568), (390, 844), (768, 1024)]
+
+# Space is held and let go by turns, for these tenths of a second, to bring song 1 home.
+TRIP = [
+    28, 4, 19, 1, 27, 3, 22, 2, 2, 15, 29, 4, 19, 1, 27, 3, 22, 2, 2, 15,
+    29, 5, 19, 1, 28, 3, 22, 4, 1, 15, 28, 5, 18, 3, 24, 5, 17, 18,
+]
 
 
 @contextlib.contextmanager
@@ -34,6 +40,38 @@ def test_play_starts_in_the_clear_in_an_upright_window(tab):
         with open_title(tab, window):
             tab.click("Play")
             expect_clear_second(tab, window)
+
+
+def test_so_do_the_title_and_the_pause_card_in_any_window(tab):
+    for window in WINDOWS:
+        with open_title(tab, window):
+            for button in ["Play", "Pause", "Start over"]:
+                tab.click(button)
+                assert not tab.value("faults()"), (window, button, tab.value("faults()"))
+
+
+def bring_home(tab):
+    tab.wait_for_text("Hold Throw to loop the ringed hook.")
+    for turn, tenths in enumerate(TRIP):
+        tab.space(turn % 2 == 0)
+        tab.value(f"play({tenths / 10}, 10)")
+    tab.wait_for_text("Swing again")
+
+
+# The room may still be on its way to the side of the card, or have got there.
+def test_so_does_each_way_on_from_the_finish(tab):
+    for window, milliseconds in [((320, 568), 1000), ((390, 844), 300), ((768, 1024), 1000)]:
+        with open_title(tab, window):
+            tab.click("Play")
+            for way in ["Swing again", "Shelf", "New song"]:
+                tab.value("play(0.1, 10)")
+                bring_home(tab)
+                tab.value(f"move_styles_on({milliseconds})")
+                tab.click(way)
+                if way == "Shelf":
+                    tab.value("move_styles_on(1000)")
+                    tab.click(tab.value("all('#shelf li button')[0].innerText"))
+                expect_clear_second(tab, (window, way))
 
 
 with browser() as tab:
