@@ -77,8 +77,8 @@ main {
 .insert.beside { padding-bottom: 0; scroll-padding-bottom: 6em; }
 .beside > footer { position: sticky; bottom: 0; gap: 4px var(--button-gap, 14px); margin-top: -10px; padding-block: 10px 26px; background: var(--cream); }
 
-.stage { transition: translate 0.8s; }
-main:has(.beside) .stage { translate: min(280px, 29vw) 0; }
+/* The room slides aside, but comes back at once, since a game needs it in place from its first frame. */
+main:has(.beside) .stage { translate: min(280px, 29vw) 0; transition: translate 0.8s; }
 
 @media (orientation: portrait) {
   .beside { inset: auto 10px 10px; translate: none; width: auto; max-width: 520px; max-height: 72%; margin-inline: auto; }
@@ -106,4 +106,4 @@ main { --pause-width: max(320px, 20 * var(--snug-rem)); }
   main:has(.pause) .stage { --aside: calc(var(--pause-width) + 20px); padding-inline: clamp(0px, 100vw - 70vh - var(--aside), var(--aside)) var(--aside); }
 }
 
-@media (prefers-reduced-motion: reduce) { .stage { transition: none; } }
+@media (prefers-reduced-motion: reduce) { main:has(.beside) .stage { transition: none; } }

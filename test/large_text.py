@@ -10,7 +10,6 @@ from lib.sight import FAULTS, FRAMES, WINDOWS
 def start_game(tab):
     tab.click("Play")
     tab.wait_for_text("Hold Throw to loop the ringed hook.")
-    tab.wait_until("the room would settle", lambda: not tab.value("all('.stage')[0].getAnimations().length"))
     tab.value("play(0.02)")
 
 
