@@ -54,10 +54,13 @@ class Tab:
         self.session = self.send("Target.attachToTarget", targetId=target, flatten=True)["sessionId"]
         self.send("Page.enable")
         self.send("Page.addScriptToEvaluateOnNewDocument", source=script)
-        self.send("Page.navigate", url=self.origin + path)
+        self.visit(path)
         yield
         self.session = None
         self.send("Target.closeTarget", targetId=target)
+
+    def visit(self, path):
+        self.send("Page.navigate", url=self.origin + path)
 
     def value(self, expression):
         found = self.send("Runtime.evaluate", expression=expression, returnByValue=True, awaitPromise=True)
