@@ -73,8 +73,10 @@ main {
 /* An insert that's `beside` the room takes one side of the window, and the room moves over. */
 .beside { top: 50%; left: max(12px, 50% - 580px); translate: 0 -50%; width: min(470px, 56%); }
 
-/* Its buttons stay in sight, and the rest scrolls behind them. */
-.insert.beside { padding-bottom: 0; scroll-padding-bottom: 6em; }
+/* Its buttons stay in sight, and the rest scrolls behind them. Whatever has the focus is scrolled clear
+   of them, unless it's one of them. */
+.insert.beside { padding-bottom: 0; }
+.beside:not(:has(> footer:focus-within)) { scroll-padding-bottom: 6em; }
 .beside > footer { position: sticky; bottom: 0; gap: 4px var(--button-gap, 14px); margin-top: -10px; padding-block: 10px 26px; background: var(--cream); }
 
 /* The room slides aside, but comes back at once, since a game needs it in place from its first frame. */
