@@ -98,7 +98,7 @@ pub fn carry_on_by_button() {
   allow_for_double_click()
 }
 
-// A button that starts or carries on a game goes away, so a second click lands on the room or a pad.
+// A button that starts or carries on a game goes away, so a second click can land as a Throw.
 action allow_for_double_click() {
   restart if running
 
