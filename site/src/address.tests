@@ -1,6 +1,6 @@
 // The page's address, which names the song.
 import test_tabs { BrowserTab, css, open_tab }
-import ./helpers { FakeSpeaker }
+import ./helpers { FakeSpeaker, restart }
 import ./song { Seed, Song }
 import ./speaker { Speaker }
 
@@ -20,8 +20,7 @@ fn open_second(address: Str) -> BrowserTab {
 test "a new song is still there after a reload, and Back leaves the page" {
   tab = open_second("/?song=1")
   tab.click("Play")
-  tab.click("Pause")
-  tab.click("New song")
+  restart(tab, "New song")
   title = Song(loaded_song()).title
   expect tab.texts(css("h1")) == [title] and title != "Borrowed Bus Home"
   tab.reload()
@@ -42,8 +41,7 @@ test "once a game starts the address names its song, and adds no step to Back" {
 
     if tab.is_visible("Play") { tab.click("Play") }
     if move != :play {
-      tab.click("Pause")
-      tab.click(if move == :new_song { "New song" } else { "Start over" })
+      restart(tab, if move == :new_song { "New song" } else { "Start over" })
     }
 
     expect "{tab.address()}&".contains("song={loaded_song()}&")

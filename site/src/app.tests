@@ -1,5 +1,5 @@
 import test_tabs { BrowserTab, css, open_tab, wait }
-import ./helpers { FakeSpeaker, catch_hard, heard, position, start_game }
+import ./helpers { FakeSpeaker, catch_hard, heard, open_page, position, restart, start_game }
 
 with test_tabs, speaker.Speaker = FakeSpeaker {}
 
@@ -86,8 +86,7 @@ test "leaving the tab pauses the game" {
 }
 
 test "the song plays as the tape pays out, and stops for a pause" {
-  tab = open_tab("/?song=42")
-  tab.click("Play")
+  tab = start_game(42)
   expect speaker.Speaker.load.calls.map(call => call.args.seed) == [42] and heard().speed == 0.0
   tab.key_down("space")
   wait(500ms)
@@ -108,7 +107,7 @@ test "muting silences the song, but the tape still moves" {
 }
 
 test "the autopilot swings in silence behind the title, and Play starts afresh" {
-  tab = open_tab("/?song=1")
+  tab = open_page()
   expect tab.texts(css("cite")) == ["Borrowed Bus Home"]
   wait(3s)
   expect position(tab).0 > 1000.0 and heard().speed == 0.0
@@ -132,21 +131,17 @@ test "Space throws the loop, and doesn't press the button that was last clicked"
 test "starting over gives a fresh copy of the song, and New song gives another" {
   tab = start_game()
   catch_hard(tab)
-  tab.click("Pause")
-  tab.click("Start over")
+  restart(tab, "Start over")
   expect tab.is_visible("0 creases") and tab.is_visible("Borrowed Bus Home")
   expect heard().place == 0 and heard().creases.is_empty() and speaker.Speaker.load.calls.size == 1
-  tab.click("Pause")
-  tab.click("New song")
+  restart(tab, "New song")
   expect not tab.is_visible("Paused") and speaker.Speaker.load.calls[1].args.seed != 1
 }
 
 test "on a phone, the controls fit, and two thumbs work them at once" {
   set_time_limit(120s)
   (width, height) = each((360, 740), (740, 360))
-  tab = start_game()
-  tab.set_frame_rate(10)
-  tab.resize(width, height)
+  tab = start_game(window: (width, height), frame_rate: 10)
   boxes = tab.bounding_boxes(css(".hud header, .gauges, #brake, #throw"))
   for i, box in boxes {
     expect box.x >= 0.0 and box.x + box.width <= F64(width) and box.y + box.height <= F64(height)
@@ -165,8 +160,7 @@ test "on a phone, the controls fit, and two thumbs work them at once" {
 
 test "the title and the pause are inside a window of any size" {
   set_time_limit(120s)
-  tab = open_tab("/?song=1")
-  tab.set_frame_rate(4)
+  tab = open_page(frame_rate: 4)
   if each(false, true) {
     tab.click("Play")
     tab.click("Pause")

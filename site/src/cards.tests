@@ -1,18 +1,9 @@
 // How the title opens.
-import test_tabs { BoundingBox, BrowserTab, css, open_blank_tab, wait }
-import ./helpers { FakeSpeaker }
+import test_tabs { BoundingBox, BrowserTab, css, wait }
+import ./helpers { FakeSpeaker, open_page }
 import ./speaker
 
 with test_tabs, speaker.Speaker = FakeSpeaker {}
-
-fn open_title(window: (Int, Int)) -> BrowserTab {
-  tab = open_blank_tab()
-  tab.resize(window.0, window.1)
-  tab.visit("/?song=1")
-  tab.set_frame_rate(4)
-  wait(500ms)
-  tab
-}
 
 fn holds(outer: BoundingBox, inner: BoundingBox) -> Bool {
   outer.x <= inner.x <= outer.x + outer.width - inner.width
@@ -28,7 +19,8 @@ fn is_whole(tab: BrowserTab, target: Str) -> Bool {
 
 test "on a small phone the title opens with its name and Play whole, and the rest can be reached" {
   set_time_limit(120s)
-  tab = open_title(each((320, 568), (568, 320), (667, 375), (375, 553)))
+  tab = open_page(window: each((320, 568), (568, 320), (667, 375), (375, 553)), frame_rate: 4)
+  wait(500ms)
   expect is_whole(tab, css("h1")) and tab.texts(css("h1")) == ["Swinging on Side A"]
   expect holds(tab.bounding_box(css(".insert")), tab.bounding_box("Play"))
   tab.scroll_by(css(".insert"), 0.0, 1000.0)

@@ -20,9 +20,7 @@ table Try | hold: Duration | fall: Duration | is_braking: Bool | crease: Crease 
 }
 
 fn make_tries(tries: [Try]) -> BrowserTab {
-  tab = start_game()
-  tab.set_frame_rate(50)
-  wait(100ms)
+  tab = start_game(frame_rate: 50)
   for attempt in tries {
     wait_for_pencil(tab)
     tab.key_down("space")

@@ -1,27 +1,24 @@
 // The half second after a button, in which a mouse or a finger can't leap off a pencil.
-import test_tabs { BrowserTab, becomes_true, css, open_tab, wait }
+import test_tabs { BrowserTab, becomes_true, css, wait }
 import ./autopilot
-import ./helpers { FakeSpeaker, play_as, position, start_game }
+import ./helpers { FakeSpeaker, open_page, play_as, position, restart, start_game }
 import ./speaker { Speaker }
 
 with test_tabs, Speaker = FakeSpeaker {}
 
 const first_pencil = (400.0, 560.0)
 
-// Opens a page that's been showing this button for a while.
-fn open_at(button: Str, window: (Int, Int) = (1280, 800)) -> BrowserTab {
-  tab = open_tab("/?song=1")
-  tab.resize(window.0, window.1)
-  tab.set_frame_rate(10)
+// Goes on from the title until this button has been showing for a second.
+fn go_as_far_as(tab: BrowserTab, button: Str) {
   if button != "Play" { tab.click("Play") }
   if button == "Swing again" { _ = play_as(tab, autopilot.controls, steps_a_frame: 25) }
   if button is "Start over" | "Carry on" { tab.click("Pause") }
   wait(1s)
-  tab
 }
 
 // Both presses are at the button's place, whatever is there by then.
 fn expect_double_press_throws_nothing(tab: BrowserTab, button: Str, is_finger: Bool) {
+  go_as_far_as(tab, button)
   box = tab.bounding_box(button)
   (x, y) = (box.x + box.width / 2.0, box.y + box.height / 2.0)
   tab.set_frame_rate(50)
@@ -45,13 +42,13 @@ fn expect_double_press_throws_nothing(tab: BrowserTab, button: Str, is_finger: B
 test "a double click on a button leaves the cassette on its pencil" {
   set_time_limit(300s)
   button = each("Play", "Start over", "Carry on", "Swing again")
-  expect_double_press_throws_nothing(open_at(button), button, false)
+  expect_double_press_throws_nothing(open_page(frame_rate: 10), button, false)
 }
 
 test "so does a double tap" {
   set_time_limit(120s)
   button = each("Play", "Start over", "Carry on")
-  expect_double_press_throws_nothing(open_at(button, window: (390, 844)), button, true)
+  expect_double_press_throws_nothing(open_page(window: (390, 844), frame_rate: 10), button, true)
 }
 
 fn press_on_room(tab: BrowserTab) {
@@ -60,11 +57,9 @@ fn press_on_room(tab: BrowserTab) {
 }
 
 test "a press that's held goes when the half second is up, and a key goes at once" {
-  tab = start_game()
-  tab.set_frame_rate(50)
+  tab = start_game(frame_rate: 50)
   wait(1s)
-  tab.click("Pause")
-  tab.click("Start over")
+  restart(tab, "Start over")
   wait(200ms)
   is_key = each(false, true)
   if is_key { tab.key_down("space") } else { press_on_room(tab) }
@@ -77,8 +72,7 @@ test "a press that's held goes when the half second is up, and a key goes at onc
 }
 
 test "in mid-air, a press just after Carry on throws at once" {
-  tab = start_game()
-  tab.set_frame_rate(50)
+  tab = start_game(frame_rate: 50)
   tab.key_down("space")
   wait(800ms)
   tab.key_up("space")
@@ -95,15 +89,8 @@ test "in mid-air, a press just after Carry on throws at once" {
 
 type WayIn = play | enter_on_play | shelf | start_over | new_song | carry_on | escape
 
-fn enter_game(way: WayIn) -> BrowserTab {
-  tab = open_tab("/?song=1")
-  tab.set_frame_rate(25)
-  if way is :start_over | :new_song | :carry_on | :escape {
-    tab.click("Play")
-    tab.click("Pause")
-    wait(1s)
-  }
-
+fn come_in_by(tab: BrowserTab, way: WayIn) {
+  if way is :start_over | :new_song | :carry_on | :escape { go_as_far_as(tab, "Carry on") }
   match way {
     :play => tab.click("Play")
     :enter_on_play => tab.press("enter")
@@ -117,8 +104,6 @@ fn enter_game(way: WayIn) -> BrowserTab {
     :carry_on => tab.click("Carry on")
     :escape => tab.press("escape")
   }
-
-  tab
 }
 
 test "however a game begins or goes on, a Throw leaves the pencil just when the rule says" {
@@ -126,7 +111,8 @@ test "however a game begins or goes on, a Throw leaves the pencil just when the 
   target = each("space", ".room", "#throw")
   (down, up) = each((0ms, 80ms), (160ms, 480ms), (400ms, 560ms), (560ms, 640ms))
   goes_at = if way == :escape or target == "space" { down } else { max(down, 500ms) }
-  tab = enter_game(way)
+  tab = open_page(frame_rate: 25)
+  come_in_by(tab, way)
   for tick in 0..9 {
     now = 80ms * tick
     expect (position(tab) != first_pencil) == (goes_at < min(now, up))
@@ -144,7 +130,7 @@ test "however a game begins or goes on, a Throw leaves the pencil just when the 
 }
 
 test "each button has a full half second of its own, which runs on through a pause" {
-  tab = enter_game(:play)
+  tab = start_game(frame_rate: 25)
   wait(400ms)
   tab.click("Pause")
   tab.click("Carry on")
@@ -159,7 +145,7 @@ test "each button has a full half second of its own, which runs on through a pau
 }
 
 test "in that time a key still throws beside a mouse that's held, and the Brake pad works" {
-  tab = enter_game(:play)
+  tab = start_game(frame_rate: 25)
   is_braking = each(false, true)
   tab.hover(css(if is_braking { "#brake" } else { ".room" }))
   tab.pointer_down()
@@ -173,7 +159,7 @@ test "in that time a key still throws beside a mouse that's held, and the Brake 
 
 test "a press that's held waits for the song too, but no longer" {
   Speaker.is_busy = true
-  tab = enter_game(:play)
+  tab = start_game(frame_rate: 25)
   press_on_room(tab)
   wait(1s)
   expect position(tab) == first_pencil
@@ -183,7 +169,7 @@ test "a press that's held waits for the song too, but no longer" {
 }
 
 test "a press that was held as the pencil began to wind has to be let go, even after Carry on" {
-  tab = enter_game(:play)
+  tab = start_game(frame_rate: 25)
   tab.key_down("space")
   wait(80ms)
   tab.key_up("space")

@@ -82,9 +82,8 @@ fn creasing_eight_times(run: Run) -> Controls {
 
 test "on a phone, the finish's buttons are whole without scrolling" {
   set_time_limit(300s)
-  tab = start_game()
+  tab = start_game(window: (320, 568))
   tab.store(:local, "side-a", `{"best":{"percent":0,"creases":0}}`)
-  tab.resize(320, 568)
   _ = play_as(tab, creasing_eight_times, steps_a_frame: 25)
   tab.set_frame_rate(4)
   wait(2s)

@@ -8,9 +8,7 @@ with test_tabs, speaker.Speaker = FakeSpeaker {}
 
 // Swings from the first pencil, falls, and throws again.
 fn throw_late(frame_rate: Int, hold: Duration, fall: Duration) -> BrowserTab {
-  tab = start_game()
-  tab.set_frame_rate(frame_rate)
-  wait(100ms)
+  tab = start_game(frame_rate: frame_rate)
   tab.key_down("space")
   wait(hold)
   tab.key_up("space")

@@ -1,4 +1,4 @@
-import test_tabs { BrowserTab, css, open_tab, wait }
+import test_tabs { BrowserTab, css, open_blank_tab, wait }
 import ./autopilot
 import ./deck { Cue }
 import ./routes
@@ -33,11 +33,45 @@ pub fn position(tab: BrowserTab) -> (F64, F64) {
   (x.to_float() else panic("x is a number"), y.to_float() else panic("y is a number"))
 }
 
-pub fn start_game(song: Seed = 1, stock: Stock = :standard) -> BrowserTab {
-  tab = open_tab("/?song={song}")
-  if stock == :thin { tab.click("Thin tape") }
-  tab.click("Play")
+// Opens a song's title. A test that plays for long is quicker at a low frame rate.
+pub fn open_page(
+  song: Seed = 1,
+  window: (Int, Int)? = none,
+  has_touch: Bool = false,
+  frame_rate: Int? = none,
+) -> BrowserTab {
+  tab = open_blank_tab()
+  if has_touch { tab.add_touch_screen() }
+  if window is some((width, height)) { tab.resize(width, height) }
+  tab.visit("/?song={song}")
+  if frame_rate is some(rate) {
+    tab.set_frame_rate(rate)
+
+    // The page's first frame only starts its clock.
+    wait(1s / rate)
+  }
+
   tab
+}
+
+// Opens the page in the same way, and presses Play.
+pub fn start_game(
+  song: Seed = 1,
+  stock: Stock = :standard,
+  window: (Int, Int)? = none,
+  has_touch: Bool = false,
+  frame_rate: Int? = none,
+) -> BrowserTab {
+  tab = open_page(song, window: window, has_touch: has_touch, frame_rate: frame_rate)
+  if stock == :thin { tab.click("Thin tape") }
+  if has_touch { tab.tap("Play") } else { tab.click("Play") }
+  tab
+}
+
+// Pauses, and presses Start over or New song.
+pub fn restart(tab: BrowserTab, button: Str) {
+  tab.click("Pause")
+  tab.click(button)
 }
 
 // Falls from the first lamp, catches it again with the brake on, and then lets go of both keys.

@@ -1,4 +1,4 @@
-import test_tabs { BrowserTab, becomes_true, css, open_blank_tab, wait }
+import test_tabs { BrowserTab, becomes_true, css, wait }
 import ./helpers { FakeSpeaker, catch_hard, heard, start_game }
 import ./speaker
 
@@ -98,8 +98,7 @@ test "the first swing is coached, and following the words reaches the second hoo
 }
 
 test "a fall with no hook ringed is told that there's none in reach" {
-  tab = start_game()
-  tab.set_frame_rate(50)
+  tab = start_game(frame_rate: 50)
   tab.key_down("space")
   wait(500ms)
   tab.key_up("space")
@@ -121,10 +120,7 @@ test "a hard catch and a drop are each explained" {
 
 test "the pads name their keys, except on a touch screen" {
   is_touch = each(false, true)
-  tab = open_blank_tab()
-  if is_touch { tab.add_touch_screen() }
-  tab.visit("/?song=1")
-  tab.click("Play")
+  tab = start_game(has_touch: is_touch)
   expect tab.texts(css(".pad b")) == ["Brake", "Throw"]
   expect tab.texts(css(".pad kbd")) == if is_touch { [] } else { ["S", "↓", "Space"] }
 }

@@ -1,6 +1,6 @@
-import test_tabs { css, open_tab, wait }
+import test_tabs { css, wait }
 import ./autopilot
-import ./helpers { FakeSpeaker, first_trip, play_through, position, start_game }
+import ./helpers { FakeSpeaker, first_trip, open_page, play_through, position, restart, start_game }
 import ./speaker
 
 with test_tabs, speaker.Speaker = FakeSpeaker {}
@@ -18,10 +18,7 @@ test "a trip counts as soon as it's home, however the page is left" {
       wait(2s)
       tab.click("Start over")
     }
-    :new_song => {
-      tab.click("Pause")
-      tab.click("New song")
-    }
+    :new_song => { restart(tab, "New song") }
     :hide => tab.hide()
     :reload => tab.reload()
   }
@@ -40,8 +37,7 @@ test "the autopilot's trip behind the title doesn't count" {
     steps += 1
   }
 
-  tab = open_tab("/?song=1")
-  tab.set_frame_rate(20)
+  tab = open_page(frame_rate: 20)
   wait(4ms * steps - 500ms)
   expect position(tab).0 > 11_000.0
   tab.set_frame_rate(250)

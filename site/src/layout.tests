@@ -6,14 +6,6 @@ import ./speaker { Speaker }
 
 with test_tabs, Speaker = FakeSpeaker {}
 
-fn start_in(window: (Int, Int)) -> BrowserTab {
-  tab = start_game()
-  tab.set_frame_rate(10)
-  tab.resize(window.0, window.1)
-  wait(100ms)
-  tab
-}
-
 fn is_inside(box: BoundingBox, window: (Int, Int)) -> Bool {
   0.0 <= box.x <= F64(window.0) - box.width and 0.0 <= box.y <= F64(window.1) - box.height
 }
@@ -29,7 +21,7 @@ fn expect_clear_view(tab: BrowserTab, window: (Int, Int)) {
 test "a falling cassette is in sight all the way to the floor" {
   set_time_limit(120s)
   window = each((1280, 800), (844, 390), (320, 568))
-  tab = start_in(window)
+  tab = start_game(window: window, frame_rate: 10)
   tab.key_down("space")
   wait(500ms)
   tab.key_up("space")
@@ -53,7 +45,7 @@ const windows: List<(Int, Int)> = [
 test "no panel hides the cassette or its hooks, and the gauge is whole, in any window" {
   set_time_limit(120s)
   Speaker.can_play = each(true, false)
-  tab = start_in(windows[0])
+  tab = start_game(window: windows[0], frame_rate: 10)
   for (is_holding, time) in [
     (true, 1000ms),
     (false, 700ms),
@@ -73,7 +65,7 @@ test "no panel hides the cassette or its hooks, and the gauge is whole, in any w
 
 test "nor does the pause card" {
   set_time_limit(120s)
-  tab = start_in(windows[0])
+  tab = start_game(window: windows[0], frame_rate: 10)
 
   // On the pencil, the card has Carry on too.
   swing = each(0ms, 300ms, 1900ms)
@@ -86,8 +78,7 @@ test "nor does the pause card" {
 // Song 3's second stretch is a wide gap, and hook 8 is on the far side.
 test "nor do they on the longest loop, across a wide gap" {
   set_time_limit(300s)
-  tab = start_game(3)
-  tab.resize(320, 568)
+  tab = start_game(3, window: (320, 568))
   run = play_until(tab, autopilot.controls, it => it.hook == 8, steps_a_frame: 25)
   expect run.stance == :swinging and run.loop_reach() > 700.0
   tab.key_down("space")

@@ -1,6 +1,6 @@
 // How a game goes when its song is slow to load, or can't be played.
 import test_tabs { css, wait }
-import ./helpers { FakeSpeaker, heard, position, start_game }
+import ./helpers { FakeSpeaker, heard, position, restart, start_game }
 import ./speaker { Speaker }
 
 with test_tabs, Speaker = FakeSpeaker {}
@@ -14,8 +14,7 @@ test "a browser with no sound says so, and the cassette swings" {
 }
 
 test "a throw waits for a new song, and not for the same one" {
-  tab = start_game()
-  tab.set_frame_rate(50)
+  tab = start_game(frame_rate: 50)
   tab.click("Pause")
   Speaker.is_busy = true
   tab.click("New song")
@@ -45,8 +44,7 @@ test "nothing is played or scored until the song has loaded, and then a held Thr
   moves: Moves,
 ) {
   Speaker.is_busy = true
-  tab = start_game()
-  tab.set_frame_rate(10)
+  tab = start_game(frame_rate: 10)
   var is_down = false
   for move in moves {
     match move {
@@ -59,8 +57,7 @@ test "nothing is played or scored until the song has loaded, and then a held Thr
         if is_down { tab.key_up("space") }
         is_down = false
         if move == :new_song { Speaker.is_busy = true }
-        tab.click("Pause")
-        tab.click(if move == :new_song { "New song" } else { "Start over" })
+        restart(tab, if move == :new_song { "New song" } else { "Start over" })
       }
       :finish_loading => Speaker.is_busy = false
     }

@@ -32,8 +32,7 @@ test "the cassette moves along the line, and a drop in the third stretch goes to
 test "the line is plain to see on a small phone" {
   set_time_limit(120s)
   (width, height) = each((320, 568), (568, 320))
-  tab = start_game()
-  tab.resize(width, height)
+  tab = start_game(window: (width, height))
   (line, panel) = (tab.bounding_box(css("#route")), tab.bounding_box(css(".hud header")))
   expect line.width > 0.8 * F64(width)
   others = tab.bounding_boxes(css(".hud h1, .strip, #progress span, nav svg"))

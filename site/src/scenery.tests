@@ -1,7 +1,7 @@
 // The room that the page draws and plays in.
 import test_tabs { BrowserTab, css, open_tab, wait }
 import ./autopilot
-import ./helpers { FakeSpeaker, play_through, position, start_game }
+import ./helpers { FakeSpeaker, open_page, play_through, position, restart, start_game }
 import ./paints
 import ./routes { room_for }
 import ./run { Run }
@@ -31,8 +31,7 @@ fn expect_room(tab: BrowserTab, song: Seed) {
 test "a song has the same room after Start over, after a reload and in another browser" {
   tab = start_game(7)
   expect_room(tab, 7)
-  tab.click("Pause")
-  tab.click("Start over")
+  restart(tab, "Start over")
   expect_room(tab, 7)
   tab.reload()
   expect_room(tab, 7)
@@ -43,8 +42,7 @@ test "New song draws that song's room, which has other kinds of stretch" {
   tab = start_game(7)
   var played: Seed = 7
   for _ in 0..30 {
-    tab.click("Pause")
-    tab.click("New song")
+    restart(tab, "New song")
     song = Speaker.load.calls.last()?.args.seed else panic("no song was loaded")
     expect room_for(song).kinds != room_for(played).kinds
     played = song
@@ -54,8 +52,7 @@ test "New song draws that song's room, which has other kinds of stretch" {
 }
 
 test "the cassette behind the title swings through the named song's room" {
-  tab = open_tab("/?song=7")
-  tab.set_frame_rate(10)
+  tab = open_page(7, frame_rate: 10)
   wait(16s)
   var run = Run(room_for(7)), is_on_route = false
   (x, y) = position(tab)
@@ -76,7 +73,7 @@ test "songs 0, 2, 7 and 999999 can each be played perfectly by the keys" {
 }
 
 test "rooms come in five colors, and song 1's is what it was" {
-  colors = List.filled_by(5, song => wall_color(open_tab("/?song={song}")))
+  colors = List.filled_by(5, song => wall_color(open_page(song)))
   expect Set.of(colors).size == 5 and colors[1] == "#201942"
 }
 

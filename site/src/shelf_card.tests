@@ -1,7 +1,7 @@
 import json
-import test_tabs { BrowserTab, css, open_tab, wait }
+import test_tabs { BrowserTab, css, wait }
 import ./autopilot
-import ./helpers { FakeSpeaker, heard, play_as, play_through, position, start_game }
+import ./helpers { FakeSpeaker, heard, open_page, play_as, play_through, position, start_game }
 import ./routes
 import ./run { Controls, Run }
 import ./shelf
@@ -29,7 +29,7 @@ fn listed(tab: BrowserTab) -> List<Text> {
 fn row(song: song.Seed, best: Str) -> Text { "{Song(song).title} Song {song} {best}" }
 
 test "an empty shelf says how to fill it, and closing it goes back to the title" {
-  tab = open_tab("/?song=1")
+  tab = open_page()
   tab.click("Shelf")
   expect tab.has_text(css("#shelf"), "Bring a song home") and tab.count(css("#shelf li")) == 0
   if each(true, false) { tab.click("Close the shelf") } else { tab.press("escape") }
@@ -37,14 +37,14 @@ test "an empty shelf says how to fill it, and closing it goes back to the title"
 }
 
 test "the single best of old is listed as song 1's" {
-  tab = open_tab("/?song=5")
+  tab = open_page(5)
   tab.store(:local, "side-a", `{"best":{"percent":56,"creases":8}}`)
   tab.reload()
   expect listed(tab) == ["Borrowed Bus Home Song 1 56%, 8 creases"]
 }
 
 test "the shelf lists what was saved, less any bad entry, and picking a song starts it" {
-  tab = open_tab("/?song=1")
+  tab = open_page()
   save(tab, [entry(7, 80, 2), entry(8, 99, 0), entry(9, 60, 1)])
   tab.reload()
   wait(2s)
@@ -75,9 +75,7 @@ test "the shelf opens over the finish, and has a best that another tab saved in 
 test "a full shelf fits a small phone, with its way out in sight" {
   set_time_limit(120s)
   (width, height) = each((320, 568), (568, 320))
-  tab = open_tab("/?song=1")
-  tab.set_frame_rate(4)
-  tab.resize(width, height)
+  tab = open_page(window: (width, height), frame_rate: 4)
   save(tab, List.filled_by(20, i => entry(999_999 - 4 * i, 100, 100 * i)))
   tab.click("Shelf")
   tab.focus(css("#shelf li:last-child button"))
@@ -105,7 +103,7 @@ fn pick(tab: BrowserTab, place: Int) {
 
 test "a trip is judged against its own song's best, and puts that song first" {
   set_time_limit(120s)
-  tab = open_tab("/?song=1")
+  tab = open_page()
   save(tab, [entry(7, 100, 0), entry(9, 10, 1)])
   pick(tab, 2)
   nine = bring_home(tab, autopilot.controls)

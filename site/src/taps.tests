@@ -1,7 +1,7 @@
 // Tapping buttons while other fingers are down.
-import test_tabs { BrowserTab, css, open_blank_tab, wait }
+import test_tabs { BrowserTab, css, wait }
 import ./autopilot
-import ./helpers { FakeSpeaker, heard, play_as, position }
+import ./helpers { FakeSpeaker, heard, open_page, play_as, position, start_game }
 import ./run { Controls }
 import ./speaker
 
@@ -9,22 +9,6 @@ with test_tabs, speaker.Speaker = FakeSpeaker {}
 
 const thumb = 1
 const forefinger = 2
-
-fn open_phone(window: (Int, Int)) -> BrowserTab {
-  tab = open_blank_tab()
-  tab.add_touch_screen()
-  tab.resize(window.0, window.1)
-  tab.visit("/?song=1")
-  tab.set_frame_rate(10)
-  tab
-}
-
-fn start_on_phone(window: (Int, Int)) -> BrowserTab {
-  tab = open_phone(window)
-  tab.tap("Play")
-  wait(1s)
-  tab
-}
 
 fn touch(tab: BrowserTab, target: Str, finger: Int) {
   box = tab.bounding_box(target)
@@ -41,7 +25,8 @@ fn is_muted(tab: BrowserTab) -> Bool { tab.attribute("Mute", "aria-pressed") == 
 
 test "another finger pauses in mid-swing, and the swing goes on from the same hook" {
   set_time_limit(120s)
-  tab = start_on_phone(each((390, 844), (844, 390)))
+  tab = start_game(window: each((390, 844), (844, 390)), has_touch: true, frame_rate: 10)
+  wait(1s)
   pad = css(each("#throw", ".room"))
   touch(tab, pad, thumb)
   wait(1s)
@@ -59,7 +44,8 @@ test "another finger pauses in mid-swing, and the swing goes on from the same ho
 
 test "with a thumb on Brake, Mute, Pause and Carry on all work, and the brake stays on" {
   set_time_limit(120s)
-  tab = start_on_phone((390, 844))
+  tab = start_game(window: (390, 844), has_touch: true, frame_rate: 10)
+  wait(1s)
   touch(tab, css("#brake"), thumb)
   tap(tab, "Mute")
   expect is_muted(tab)
@@ -91,7 +77,7 @@ fn Hand.tap(self, target: Str) {
 
 test "each button of the title and the game does its job once, whenever another finger is down" {
   set_time_limit(120s)
-  tab = open_phone((390, 844))
+  tab = open_page(window: (390, 844), has_touch: true, frame_rate: 10)
   on_card = Hand { tab, overlap: each(Overlap.all), thumb_rest: css(".insert h1") }
   on_card.tap("Thin tape")
   expect tab.is_checked("Thin tape")
@@ -117,9 +103,7 @@ test "each button of the title and the game does its job once, whenever another 
 
 test "so does each button of the finish and the shelf" {
   set_time_limit(300s)
-  tab = open_phone((390, 1100))
-  tab.tap("Thin tape")
-  tab.tap("Play")
+  tab = start_game(stock: :thin, window: (390, 1100), has_touch: true)
   _ = play_as(
     tab,
     run => Controls { ..autopilot.controls(run), is_braking: true },
@@ -156,7 +140,8 @@ test "so does each button of the finish and the shelf" {
 
 test "a tap lets go of nothing, unless it starts a game" {
   set_time_limit(120s)
-  tab = start_on_phone((390, 844))
+  tab = start_game(window: (390, 844), has_touch: true, frame_rate: 10)
+  wait(1s)
   touch(tab, css("#brake"), thumb)
   touch(tab, css("#throw"), 3)
   wait(500ms)
@@ -172,7 +157,8 @@ test "a tap lets go of nothing, unless it starts a game" {
 
 test "a finger that wobbles still taps, and one that slides away or is interrupted doesn't" {
   set_time_limit(120s)
-  tab = start_on_phone((390, 844))
+  tab = start_game(window: (390, 844), has_touch: true, frame_rate: 10)
+  wait(1s)
   touch(tab, css("#brake"), thumb)
   for y in [20.0, 200.0] {
     tab.finger_down("Mute", 16.0, 16.0, finger: forefinger)

@@ -1,7 +1,9 @@
 // Choosing thin tape, and what a player at the page sees and hears of it.
-import test_tabs { BrowserTab, css, open_blank_tab, open_tab, wait }
+import test_tabs { BrowserTab, css, open_tab, wait }
 import ./autopilot
-import ./helpers { FakeSpeaker, first_trip, heard, play_as, position, start_game }
+import ./helpers {
+  FakeSpeaker, first_trip, heard, open_page, play_as, position, restart, start_game,
+}
 import ./recording
 import ./run { Controls, Run }
 import ./song { Song }
@@ -26,13 +28,8 @@ fn is_game_at(tab: BrowserTab, grams: Int) -> Bool {
     and red_of(tab, "#gauge") == (some("{grams}"), some("{170 - grams}"))
 }
 
-fn restart(tab: BrowserTab, button: Str) {
-  tab.click("Pause")
-  tab.click(button)
-}
-
 test "the switch starts off, lasts through a reload, and chooses the tape of each later game" {
-  tab = open_tab("/?song=1")
+  tab = open_page()
   expect not tab.is_checked("Thin tape") and warns_of(tab, 130)
   tab.click("Play")
   expect is_game_at(tab, 130)
@@ -55,7 +52,7 @@ test "the switch starts off, lasts through a reload, and chooses the tape of eac
 }
 
 test "a game that's picked from the shelf follows the switch" {
-  tab = open_tab("/?song=1")
+  tab = open_page()
   tab.store(:local, "side-a", `{"best":{"percent":56,"creases":8}}`)
   tab.click("Thin tape")
   tab.click("Shelf")
@@ -75,7 +72,7 @@ test "a trip keeps its tape when another tab works the switch" {
 }
 
 test "in a browser that can't save, the choice lasts for the visit" {
-  tab = open_tab("/?song=1")
+  tab = open_page()
   tab.set_storage_full(true)
   tab.click("Thin tape")
   tab.hide()
@@ -88,7 +85,7 @@ test "in a browser that can't save, the choice lasts for the visit" {
 }
 
 test "a saved choice that can't be read is off, and the switch still works" {
-  tab = open_tab("/?song=1")
+  tab = open_page()
   tab.store(:local, "side-a-thin-tape", each("", "thin", "1", "null"))
   tab.reload()
   expect not tab.is_checked("Thin tape")
@@ -101,7 +98,7 @@ test "the cassette behind the title stays on standard tape, on its next trip too
   set_time_limit(120s)
   var run = first_trip()
   while run.stance != :home { run.step(autopilot.controls(run)) }
-  tab = open_tab("/?song=1")
+  tab = open_page()
   tab.click("Thin tape")
   tab.reload()
   tab.set_frame_rate(10)
@@ -281,10 +278,7 @@ fn expect_switch_works(tab: BrowserTab, buttons: [Str]) {
 
 test "on a small phone, the switch works by touch or by the keys, and the buttons stay whole" {
   set_time_limit(300s)
-  tab = open_blank_tab()
-  tab.add_touch_screen()
-  tab.visit("/?song=1")
-  tab.set_frame_rate(4)
+  tab = open_page(has_touch: true, frame_rate: 4)
   expect_switch_works(tab, ["Play"])
   tab.tap("Thin tape")
   tab.tap("Play")
