@@ -1,5 +1,7 @@
 import test_tabs { BrowserTab, css, open_tab, wait }
-import ./helpers { FakeSpeaker, catch_hard, heard, open_page, position, restart, start_game }
+import ./helpers {
+  FakeSpeaker, catch_hard, catch_of_258, heard, open_page, position, restart, start_game,
+}
 
 with test_tabs, speaker.Speaker = FakeSpeaker {}
 
@@ -130,7 +132,7 @@ test "Space throws the loop, and doesn't press the button that was last clicked"
 
 test "starting over gives a fresh copy of the song, and New song gives another" {
   tab = start_game()
-  catch_hard(tab)
+  catch_hard(tab, catch_of_258)
   restart(tab, "Start over")
   expect tab.is_visible("0 creases") and tab.is_visible("Borrowed Bus Home")
   expect heard().place == 0 and heard().creases.is_empty() and speaker.Speaker.load.calls.size == 1

@@ -1,7 +1,10 @@
 // What several hard catches leave on one tape, as a player at the page sees and hears it.
-import test_tabs { BrowserTab, becomes_true, css, wait }
+import test_tabs { BrowserTab, css, wait }
 import ./autopilot
-import ./helpers { FakeSpeaker, heard, play_as, play_through, start_game }
+import ./helpers {
+  FakeSpeaker, LateThrow, catch_hard, catch_of_157, catch_of_258, heard, play_as, play_through,
+  start_game, wait_for_pencil,
+}
 import ./recording
 import ./run { Controls, Run }
 import ./song { Song }
@@ -11,34 +14,22 @@ import ./tape { Crease }
 
 with test_tabs, speaker.Speaker = FakeSpeaker {}
 
-// A try holds Throw from the first pencil, lets go and falls, and then catches hard.
-table Try | hold: Duration | fall: Duration | is_braking: Bool | crease: Crease {
-  a       | 800ms          | 300ms          | false            | Crease { from: 90_615, to: 169_668, tension: 157 }
-  b       | 1200ms         | 500ms          | true             | Crease { from: 155_338, to: 268_476, tension: 223 }
-  c       | 1000ms         | 700ms          | true             | Crease { from: 149_057, to: 295_015, tension: 258 }
-  d       | 1400ms         | 600ms          | true             | Crease { from: 213_945, to: 260_716, tension: 135 }
+// Hard catches from the first pencil, and the crease that each leaves.
+table Try | throw: LateThrow | crease: Crease {
+  a       | catch_of_157     | Crease { from: 90_615, to: 169_668, tension: 157 }
+  b       | LateThrow { hold: 1200ms, fall: 500ms, is_braking: true } | Crease { from: 155_338, to: 268_476, tension: 223 }
+  c       | catch_of_258     | Crease { from: 149_057, to: 295_015, tension: 258 }
+  d       | LateThrow { hold: 1400ms, fall: 600ms, is_braking: true } | Crease { from: 213_945, to: 260_716, tension: 135 }
 }
 
-fn make_tries(tries: [Try]) -> BrowserTab {
+fn game_after(tries: [Try]) -> BrowserTab {
   tab = start_game(frame_rate: 50)
   for attempt in tries {
     wait_for_pencil(tab)
-    tab.key_down("space")
-    wait(attempt.hold)
-    tab.key_up("space")
-    wait(attempt.fall)
-    if attempt.is_braking { tab.key_down("s") }
-    tab.key_down("space")
-    wait(900ms)
-    tab.key_up("space")
-    if attempt.is_braking { tab.key_up("s") }
+    catch_hard(tab, attempt.throw)
   }
 
   tab
-}
-
-fn wait_for_pencil(tab: BrowserTab) {
-  expect becomes_true(15s, () => tab.is_visible("Hold Throw to loop the ringed hook."))
 }
 
 // The song's first four seconds, which is as far as any try reaches, as a file.
@@ -48,7 +39,7 @@ fn opening(creases: [Crease]) -> List<u8> {
 
 test "a catch that overlaps an older crease leaves its own, and spares the song before it" {
   set_time_limit(120s)
-  tab = make_tries([:a, :b])
+  tab = game_after([:a, :b])
   expect tab.texts(css("#advice")) == ["Hard catch! 223 g creased the song at 0:01.5."]
   expect tab.is_visible("2 creases") and tab.count(css(".strip .scar")) == 2
   expect heard().creases == [Try.a.crease, Try.b.crease]
@@ -60,7 +51,7 @@ test "a catch that overlaps an older crease leaves its own, and spares the song 
 
 test "the same catches in the other order leave the same creases and the same sound" {
   set_time_limit(120s)
-  tab = make_tries([:b, :a])
+  tab = game_after([:b, :a])
   expect tab.texts(css("#advice")) == ["Hard catch! 157 g creased the song at 0:00.9."]
   expect tab.is_visible("2 creases") and heard().creases == [Try.b.crease, Try.a.crease]
   expect opening(heard().creases) == opening([Try.a.crease, Try.b.crease])
@@ -68,7 +59,7 @@ test "the same catches in the other order leave the same creases and the same so
 
 test "a light catch inside a deep crease is told and counted, and sounds no different" {
   set_time_limit(120s)
-  tab = make_tries([:c, :d])
+  tab = game_after([:c, :d])
   expect tab.texts(css("#advice")) == ["Hard catch! 135 g creased the song at 0:02.1."]
   expect tab.is_visible("2 creases") and heard().creases == [Try.c.crease, Try.d.crease]
   expect opening(heard().creases) == opening([Try.c.crease])
@@ -76,14 +67,14 @@ test "a light catch inside a deep crease is told and counted, and sounds no diff
 
 test "the same catch twice leaves two creases, which sound like one" {
   set_time_limit(120s)
-  tab = make_tries([:a, :a])
+  tab = game_after([:a, :a])
   expect tab.is_visible("2 creases") and heard().creases == [Try.a.crease, Try.a.crease]
   expect opening(heard().creases) == opening([Try.a.crease])
 }
 
 test "the tape player lists, counts and saves overlapping creases one by one" {
   set_time_limit(120s)
-  tab = make_tries([:a, :b])
+  tab = game_after([:a, :b])
   wait_for_pencil(tab)
   _ = play_through(tab)
   wait(1s)
@@ -99,7 +90,7 @@ test "the tape player lists, counts and saves overlapping creases one by one" {
 // A saved trip has only its count, and may be from when overlapping catches counted as one.
 test "a saved best trip is kept when the same playing now counts more creases" {
   set_time_limit(120s)
-  tab = make_tries([:a, :a])
+  tab = game_after([:a, :a])
   tab.store(:local, "side-a", `{"best":{"percent":98,"creases":1}}`)
   wait_for_pencil(tab)
   _ = play_through(tab)

@@ -1,7 +1,7 @@
 // The half second after a button, in which a mouse or a finger can't leap off a pencil.
 import test_tabs { BrowserTab, becomes_true, css, wait }
 import ./autopilot
-import ./helpers { FakeSpeaker, open_page, play_as, position, restart, start_game }
+import ./helpers { FakeSpeaker, bring_home, open_page, position, restart, start_game }
 import ./speaker { Speaker }
 
 with test_tabs, Speaker = FakeSpeaker {}
@@ -11,7 +11,7 @@ const first_pencil = (400.0, 560.0)
 // Goes on from the title until this button has been showing for a second.
 fn go_as_far_as(tab: BrowserTab, button: Str) {
   if button != "Play" { tab.click("Play") }
-  if button == "Swing again" { _ = play_as(tab, autopilot.controls, steps_a_frame: 25) }
+  if button == "Swing again" { _ = bring_home(tab, autopilot.controls) }
   if button is "Start over" | "Carry on" { tab.click("Pause") }
   wait(1s)
 }

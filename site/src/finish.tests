@@ -1,7 +1,7 @@
 import test_tabs { css, wait }
 import ./autopilot
 import ./deck
-import ./helpers { FakeSpeaker, heard, play_as, play_through, start_game }
+import ./helpers { FakeSpeaker, bring_home, heard, play_as, play_through, start_game }
 import ./recording
 import ./run { Controls, Run }
 import ./song
@@ -39,11 +39,17 @@ test "a clean trip ends with the player rewinding, and playing the whole song" {
   expect heard().speed == 1.0 and heard().place == 1_250_000
 }
 
+// Drops the cassette once, keeps the brake on and catches late.
+fn rough_controls(run: Run) -> Controls {
+  is_waiting = run.stance == :flying and (run.body.velocity.y < 230.0 or run.drops == 0)
+  Controls { is_holding: autopilot.controls(run).is_holding and not is_waiting, is_braking: true }
+}
+
 test "a rough trip is played with every scar in its place, and each can be picked" {
   set_time_limit(120s)
   tab = start_game()
   tab.store(:local, "side-a", `{"best":{"percent":90,"creases":1}}`)
-  run = play_through(tab, is_rough: true)
+  run = play_as(tab, rough_controls)
   creases = run.tape.creases.sorted_by(crease => crease.from)
   wait(4s)
   expect creases.size >= 3 and heard().creases == run.tape.creases
@@ -84,9 +90,7 @@ test "on a phone, the finish's buttons are whole without scrolling" {
   set_time_limit(300s)
   tab = start_game(window: (320, 568))
   tab.store(:local, "side-a", `{"best":{"percent":0,"creases":0}}`)
-  _ = play_as(tab, creasing_eight_times, steps_a_frame: 25)
-  tab.set_frame_rate(4)
-  wait(2s)
+  _ = bring_home(tab, creasing_eight_times)
   expect tab.texts(css("dd"))[1] == "8" and tab.is_visible("A new best!")
   for (width, height) in [(844, 390), (320, 568), (568, 320), (390, 844), (701, 521), (1280, 800)] {
     tab.resize(width, height)

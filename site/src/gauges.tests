@@ -1,21 +1,10 @@
 // The mark that a hard catch leaves on the main gauge.
 import test_tabs { BrowserTab, becomes_true, css, wait }
-import ./helpers { FakeSpeaker, heard, start_game }
+import ./helpers { FakeSpeaker, LateThrow, catch_of_157, heard, start_game, throw_late }
 import ./speaker
 import ./tape { Crease }
 
 with test_tabs, speaker.Speaker = FakeSpeaker {}
-
-// Swings from the first pencil, falls, and throws again.
-fn throw_late(frame_rate: Int, hold: Duration, fall: Duration) -> BrowserTab {
-  tab = start_game(frame_rate: frame_rate)
-  tab.key_down("space")
-  wait(hold)
-  tab.key_up("space")
-  wait(fall)
-  tab.key_down("space")
-  tab
-}
 
 fn tension(tab: BrowserTab) -> Int {
   tab.texts(css("#tension b"))[0].cut(' ').0.to_int() else panic("that isn't a number")
@@ -35,7 +24,8 @@ fn wait_out_catch(tab: BrowserTab) {
 }
 
 test "a hard catch's worst tension is marked for a second and a half, and the needle moves on" {
-  tab = throw_late(50, 800ms, 300ms)
+  tab = start_game(frame_rate: 50)
+  throw_late(tab, catch_of_157)
   expect has_no_mark(tab)
   wait_out_catch(tab)
   expect heard().creases == [Crease { from: 90_615, to: 169_668, tension: 157 }]
@@ -52,7 +42,8 @@ test "a hard catch's worst tension is marked for a second and a half, and the ne
 // The game moves on by at most a tenth of a second in a frame, so it's slow below 10 a second.
 test "the frame that shows a crease marks its tension, at any frame rate" {
   rate = each(1, 3, 10, 24, 60, 144)
-  tab = throw_late(10, 800ms, each(300ms, 500ms, 800ms))
+  tab = start_game(frame_rate: 10)
+  throw_late(tab, LateThrow { hold: 800ms, fall: each(300ms, 500ms, 800ms) })
   tab.set_frame_rate(rate)
   var shown = List<Crease>()
   for _ in 0..max(rate, 10) * 6 / 10 {
@@ -69,7 +60,8 @@ test "the frame that shows a crease marks its tension, at any frame rate" {
 }
 
 test "a pause doesn't use up the mark's time" {
-  tab = throw_late(50, 800ms, 300ms)
+  tab = start_game(frame_rate: 50)
+  throw_late(tab, catch_of_157)
   wait_out_catch(tab)
   tab.press("escape")
   wait(3s)
@@ -77,7 +69,8 @@ test "a pause doesn't use up the mark's time" {
 }
 
 test "a tension off the scale is marked at its end, until a lighter catch takes its place" {
-  tab = throw_late(50, 1000ms, 700ms)
+  tab = start_game(frame_rate: 50)
+  throw_late(tab, LateThrow { hold: 1000ms, fall: 700ms })
   wait(220ms)
   expect is_marked(tab, 229, at: 170)
   tab.key_up("space")
@@ -90,7 +83,8 @@ test "a tension off the scale is marked at its end, until a lighter catch takes 
 
 test "the mark's figure is drawn at the mark" {
   set_time_limit(120s)
-  tab = throw_late(10, 800ms, each(300ms, 700ms))
+  tab = start_game(frame_rate: 10)
+  throw_late(tab, LateThrow { hold: 800ms, fall: each(300ms, 700ms) })
   wait_out_catch(tab)
   (figure, mark) = (tab.bounding_box(css("#worst")), tab.bounding_box(css(".mark")))
   expect (figure.x + figure.width).is_near(mark.x + mark.width / 2.0, 3.0)

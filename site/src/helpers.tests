@@ -1,4 +1,4 @@
-import test_tabs { BrowserTab, css, open_blank_tab, wait }
+import test_tabs { BrowserTab, becomes_true, css, open_blank_tab, wait }
 import ./autopilot
 import ./deck { Cue }
 import ./routes
@@ -74,32 +74,54 @@ pub fn restart(tab: BrowserTab, button: Str) {
   tab.click(button)
 }
 
-// Falls from the first lamp, catches it again with the brake on, and then lets go of both keys.
-pub fn catch_hard(tab: BrowserTab) {
-  tab.key_down("space")
-  wait(1s)
-  tab.key_up("space")
-  wait(700ms)
-  tab.key_down("down")
-  tab.key_down("space")
+// Hold Throw from the first pencil, let go and fall, and then throw again, with or without Brake.
+pub data LateThrow { hold: Duration, fall: Duration, is_braking: Bool = false }
+
+// These are named for the worst tension of their catches, at 50 frames a second.
+pub const catch_of_157 = LateThrow { hold: 800ms, fall: 300ms }
+pub const catch_of_258 = LateThrow { hold: 1s, fall: 700ms, is_braking: true }
+
+// This ends just as the second throw starts, with its keys still down.
+pub fn throw_late(tab: BrowserTab, late: LateThrow, key: Str = "space") {
+  tab.key_down(key)
+  wait(late.hold)
+  tab.key_up(key)
+  wait(late.fall)
+  if late.is_braking { tab.key_down("s") }
+  tab.key_down(key)
+}
+
+// This goes on to hold the catch for 0.9 s, and then lifts the keys.
+pub fn catch_hard(tab: BrowserTab, late: LateThrow, key: Str = "space") {
+  throw_late(tab, late, key: key)
   wait(900ms)
-  tab.key_up("space")
-  tab.key_up("down")
+  tab.key_up(key)
+  if late.is_braking { tab.key_up("s") }
 }
 
-// Plays to the end as the autopilot would. A rough player drops the cassette once, keeps the brake
-// on and catches late.
-pub fn play_through(tab: BrowserTab, is_rough: Bool = false) -> Run {
-  play_as(tab, run => if is_rough { rough_controls(run) } else { autopilot.controls(run) })
+// Waits out a drop, if there is one.
+pub fn wait_for_pencil(tab: BrowserTab) {
+  expect becomes_true(15s, () => tab.is_visible("Hold Throw to loop the ringed hook."))
 }
 
-fn rough_controls(run: Run) -> Controls {
-  is_waiting = run.stance == :flying and (run.body.velocity.y < 230.0 or run.drops == 0)
-  Controls { is_holding: autopilot.controls(run).is_holding and not is_waiting, is_braking: true }
+// Plays to the end as the autopilot would, at 25 frames a second. The finish is still to come.
+pub fn play_through(tab: BrowserTab) -> Run { play_as(tab, autopilot.controls) }
+
+pub fn play_as(tab: BrowserTab, player: fn(Run) -> Controls) -> Run {
+  play_until(tab, player, run => run.stance == :home)
 }
 
-pub fn play_as(tab: BrowserTab, player: fn(Run) -> Controls, steps_a_frame: Int = 10) -> Run {
-  play_until(tab, player, run => run.stance == :home, steps_a_frame: steps_a_frame)
+// Plays to the end at ten frames a second, which is quicker, and waits for the finish.
+pub fn bring_home(tab: BrowserTab, player: fn(Run) -> Controls) -> Run {
+  run = play_until(tab, player, it => it.stance == :home, steps_a_frame: 25)
+  expect run.stance == :home
+  tab.set_frame_rate(4)
+  wait(2s)
+  run
+}
+
+pub fn always_braking(run: Run) -> Controls {
+  Controls { ..autopilot.controls(run), is_braking: true }
 }
 
 // Plays from the first pencil by the keys, and then lifts them. The run that's returned has been

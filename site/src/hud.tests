@@ -1,5 +1,5 @@
 import test_tabs { BrowserTab, becomes_true, css, wait }
-import ./helpers { FakeSpeaker, catch_hard, heard, start_game }
+import ./helpers { FakeSpeaker, catch_hard, catch_of_258, heard, start_game }
 import ./speaker
 
 with test_tabs, speaker.Speaker = FakeSpeaker {}
@@ -59,13 +59,13 @@ test "the three lengths add up on every frame of a rough swing" {
   always(
     () => figures(tab, "#lengths b") is [supply, air, take_up, 410]
       and supply + air + take_up == 410,
-    () => catch_hard(tab),
+    () => catch_hard(tab, catch_of_258),
   )
 }
 
 test "a hard catch shows on the loop and on the strip, at the place that the speaker is given" {
   tab = start_game()
-  catch_hard(tab)
+  catch_hard(tab, catch_of_258)
   [crease] = heard().creases[..] else panic("there should be one crease")
   expect tab.texts(css("#progress .creases")) == ["1 crease"]
     and tab.count(css(".loop .crease")) == 1
@@ -109,7 +109,7 @@ test "a fall with no hook ringed is told that there's none in reach" {
 
 test "a hard catch and a drop are each explained" {
   tab = start_game()
-  catch_hard(tab)
+  catch_hard(tab, catch_of_258)
   [crease] = heard().creases[..] else panic("there should be one crease")
   expect crease.from / 10_000 == 14
   expect tab.is_visible("Hard catch! {crease.tension} g creased the song at 0:01.4.")

@@ -1,7 +1,9 @@
 import json
 import test_tabs { BrowserTab, css, wait }
 import ./autopilot
-import ./helpers { FakeSpeaker, heard, open_page, play_as, play_through, position, start_game }
+import ./helpers {
+  FakeSpeaker, always_braking, bring_home, heard, open_page, play_through, position, start_game,
+}
 import ./routes
 import ./run { Controls, Run }
 import ./shelf
@@ -86,15 +88,10 @@ test "a full shelf fits a small phone, with its way out in sight" {
   expect not tab.overflows_horizontally(css("#shelf, #shelf ol, #shelf li button"))
 }
 
-// Plays at ten frames a second, which is quick, and gives the result as the shelf would list it.
-fn bring_home(tab: BrowserTab, player: fn(Run) -> Controls) -> Text {
-  run = play_as(tab, player, steps_a_frame: 25)
-  wait(1s)
-  expect run.stance == :home
+// A trip's score, as the shelf would list it.
+fn score_of(run: Run) -> Text {
   "{run.tuning.percent()}%, {run.tape.creases.size.with_noun("crease", "creases")}"
 }
-
-fn always_braking(run: Run) -> Controls { Controls { ..autopilot.controls(run), is_braking: true } }
 
 fn pick(tab: BrowserTab, place: Int) {
   tab.click("Shelf")
@@ -106,10 +103,10 @@ test "a trip is judged against its own song's best, and puts that song first" {
   tab = open_page()
   save(tab, [entry(7, 100, 0), entry(9, 10, 1)])
   pick(tab, 2)
-  nine = bring_home(tab, autopilot.controls)
+  nine = score_of(bring_home(tab, autopilot.controls))
   expect tab.is_visible("A new best!") and listed(tab) == [row(9, nine), row(7, "100%, 0 creases")]
   pick(tab, 2)
-  expect bring_home(tab, always_braking) != "100%, 0 creases"
+  expect score_of(bring_home(tab, always_braking)) != "100%, 0 creases"
   expect not tab.is_visible("A new best!")
   expect tab.is_visible("Your best: 100% in tune, with 0 creases.")
   tab.reload()
@@ -137,7 +134,7 @@ test "only a song that's brought home pushes the last one off, which then stays 
   others = List.filled_by(19, i => row(20 - i, "50%, 0 creases"))
   expect listed(tab) == others + [row(1, "56%, 8 creases")]
   tab.click("Play")
-  best = bring_home(tab, autopilot.controls)
+  best = score_of(bring_home(tab, autopilot.controls))
   tab.reload()
   expect listed(tab) == [row(21, best)] + others
 }

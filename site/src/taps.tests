@@ -1,8 +1,6 @@
 // Tapping buttons while other fingers are down.
 import test_tabs { BrowserTab, css, wait }
-import ./autopilot
-import ./helpers { FakeSpeaker, heard, open_page, play_as, position, start_game }
-import ./run { Controls }
+import ./helpers { FakeSpeaker, always_braking, bring_home, heard, open_page, position, start_game }
 import ./speaker
 
 with test_tabs, speaker.Speaker = FakeSpeaker {}
@@ -104,13 +102,8 @@ test "each button of the title and the game does its job once, whenever another 
 test "so does each button of the finish and the shelf" {
   set_time_limit(300s)
   tab = start_game(stock: :thin, window: (390, 1100), has_touch: true)
-  _ = play_as(
-    tab,
-    run => Controls { ..autopilot.controls(run), is_braking: true },
-    steps_a_frame: 25,
-  )
-  tab.set_frame_rate(4)
-  wait(4s)
+  _ = bring_home(tab, always_braking)
+  wait(2s)
   for overlap in Overlap.all {
     hand = Hand { tab, overlap, thumb_rest: css("#condition") }
     hand.tap("Pause the tape")

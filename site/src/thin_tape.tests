@@ -2,7 +2,8 @@
 import test_tabs { BrowserTab, css, open_tab, wait }
 import ./autopilot
 import ./helpers {
-  FakeSpeaker, first_trip, heard, open_page, play_as, position, restart, start_game,
+  FakeSpeaker, LateThrow, always_braking, bring_home, catch_hard, catch_of_157, first_trip, heard,
+  open_page, position, restart, start_game, throw_late,
 }
 import ./recording
 import ./run { Controls, Run }
@@ -122,16 +123,10 @@ test "both gauges are red from the limit, and their green stops short of it" {
   }
 }
 
-// Holds Throw, lets go, and holds it for 0.9 s more. It gives the readings that were shown as over
-// the limit, and then those that weren't.
-fn catch_after(tab: BrowserTab, hold: Duration, fall: Duration) -> (List<Int>, List<Int>) {
-  tab.set_frame_rate(50)
-  wait(100ms)
-  tab.key_down("space")
-  wait(hold)
-  tab.key_up("space")
-  wait(fall)
-  tab.key_down("space")
+// Makes the catch as `catch_hard` does, and reads the gauge in each of its frames. It gives the
+// readings that were shown as over the limit, and then those that weren't.
+fn read_catch(tab: BrowserTab, late: LateThrow) -> (List<Int>, List<Int>) {
+  throw_late(tab, late)
   var over = List<Int>(), under = List<Int>()
   for _ in 0..45 {
     wait(20ms)
@@ -153,16 +148,17 @@ fn creases_heard() -> List<(Int, Int, Int)> {
 }
 
 test "a catch of 123 g creases only thin tape, and leaves both in the same place" {
-  standard = start_game()
-  (standard_over, standard_under) = catch_after(standard, 800ms, 160ms)
+  late = LateThrow { hold: 800ms, fall: 160ms }
+  standard = start_game(frame_rate: 50)
+  (standard_over, standard_under) = read_catch(standard, late)
   expect standard_over == [] and standard_under.max() == 123
   expect creases_heard() == [] and standard.count(css("#worst, .mark")) == 0
   expect standard.texts(css("#progress span")) == ["0:02.1", "4% in tune", "0 creases"]
   place = position(standard)
   standard.click("Pause")
 
-  thin = start_game(stock: :thin)
-  (over, under) = catch_after(thin, 800ms, 160ms)
+  thin = start_game(stock: :thin, frame_rate: 50)
+  (over, under) = read_catch(thin, late)
   expect over == standard_under.filter(it => it > 110)
   expect under == standard_under.filter(it => it <= 110)
   expect creases_heard() == [(77, 141, 123)] and thin.texts(css("#worst")) == ["123 g"]
@@ -173,29 +169,19 @@ test "a catch of 123 g creases only thin tape, and leaves both in the same place
 
 test "a catch of 157 g creases more of a thin tape" {
   (stock, from, to) = each((Stock.standard, 91, 170), (Stock.thin, 88, 193))
-  _ = catch_after(start_game(stock: stock), 800ms, 300ms)
+  catch_hard(start_game(stock: stock, frame_rate: 50), catch_of_157)
   expect creases_heard() == [(from, to, 157)]
 }
 
 test "thin tape stands a catch of 109 g, and after Start over is creased by one of 137 g" {
-  tab = start_game(stock: :thin)
-  (over, under) = catch_after(tab, 800ms, 100ms)
+  tab = start_game(stock: :thin, frame_rate: 50)
+  (over, under) = read_catch(tab, LateThrow { hold: 800ms, fall: 100ms })
   expect over == [] and under.max() == 109
   expect creases_heard() == [] and tab.count(css("#worst, .mark")) == 0
   restart(tab, "Start over")
-  _ = catch_after(tab, 1s, 200ms)
+  catch_hard(tab, LateThrow { hold: 1s, fall: 200ms })
   expect creases_heard() == [(101, 182, 137)]
 }
-
-// Plays at ten frames a second, which is quick, and waits for the finish.
-fn bring_home(tab: BrowserTab, player: fn(Run) -> Controls) -> Run {
-  run = play_as(tab, player, steps_a_frame: 25)
-  tab.set_frame_rate(4)
-  wait(2s)
-  run
-}
-
-fn always_braking(run: Run) -> Controls { Controls { ..autopilot.controls(run), is_braking: true } }
 
 test "a trip on thin tape counts for the best, and the finish names the trip's tape" {
   set_time_limit(120s)
