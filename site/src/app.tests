@@ -1,15 +1,14 @@
-import test_tabs { BrowserTab, css, open_tab, wait }
+import test_tabs { css, open_tab, wait }
 import ./helpers {
-  FakeSpeaker, catch_hard, catch_of_258, heard, open_page, position, restart, start_game,
+  FakeSpeaker, catch_hard, catch_of_258, first_pencil, green_start, has_loop, heard, is_in_window,
+  is_muted, open_page, position, restart, start_game,
 }
 
 with test_tabs, speaker.Speaker = FakeSpeaker {}
 
-fn has_loop(tab: BrowserTab) -> Bool { tab.attribute(css(".loop .song"), "points") != "" }
-
 test "holding Space swings from the ringed lamp, and letting go gathers the loop in" {
   tab = start_game()
-  expect position(tab) == (400.0, 560.0) and not has_loop(tab)
+  expect position(tab) == first_pencil and not has_loop(tab)
   expect tab.attribute(css(".target"), "transform") == "translate(800.0 290.0)"
   tab.key_down("space")
   wait(2s)
@@ -74,8 +73,7 @@ test "a brake that's held all through a pause is still on afterward" {
   tab.key_up("space")
   tab.key_down("space")
   wait(300ms)
-  expect tab.attribute(css("#gauge .band"), "x") == "50.0"
-    and tab.has_text(css("#pitch"), "In tune")
+  expect green_start(tab) == 50.0 and tab.has_text(css("#pitch"), "In tune")
 }
 
 test "leaving the tab pauses the game" {
@@ -115,7 +113,7 @@ test "the autopilot swings in silence behind the title, and Play starts afresh" 
   expect position(tab).0 > 1000.0 and heard().speed == 0.0
   tab.press("space")
   wait(1s)
-  expect position(tab) == (400.0, 560.0) and tab.is_visible("0% in tune")
+  expect position(tab) == first_pencil and tab.is_visible("0% in tune")
 }
 
 test "an address with a bad song number still gives a song" {
@@ -127,7 +125,7 @@ test "Space throws the loop, and doesn't press the button that was last clicked"
   tab = start_game()
   tab.click("Mute")
   tab.press("space")
-  expect tab.attribute("Mute", "aria-pressed") == "true"
+  expect is_muted(tab)
 }
 
 test "starting over gives a fresh copy of the song, and New song gives another" {
@@ -142,22 +140,21 @@ test "starting over gives a fresh copy of the song, and New song gives another" 
 
 test "on a phone, the controls fit, and two thumbs work them at once" {
   set_time_limit(120s)
-  (width, height) = each((360, 740), (740, 360))
-  tab = start_game(window: (width, height), frame_rate: 10)
+  window = each((360, 740), (740, 360))
+  tab = start_game(window: window, frame_rate: 10)
   boxes = tab.bounding_boxes(css(".hud header, .gauges, #brake, #throw"))
   for i, box in boxes {
-    expect box.x >= 0.0 and box.x + box.width <= F64(width) and box.y + box.height <= F64(height)
-    expect not boxes[..i].any(other => other.overlaps(box))
+    expect is_in_window(box, window) and not boxes[..i].any(other => other.overlaps(box))
   }
 
   expect not tab.overflows_horizontally(css(".gauges, .hud header"))
   tab.finger_down(css("#throw"), 30.0, 30.0, finger: 1)
   tab.finger_down(css("#brake"), 30.0, 30.0, finger: 2)
   wait(600ms)
-  expect has_loop(tab) and tab.attribute(css("#gauge .band"), "x") == "50.0"
+  expect has_loop(tab) and green_start(tab) == 50.0
   tab.finger_up(finger: 2)
   wait(600ms)
-  expect has_loop(tab) and tab.attribute(css("#gauge .band"), "x") == "10.0"
+  expect has_loop(tab) and green_start(tab) == 10.0
 }
 
 test "the title and the pause are inside a window of any size" {
@@ -172,9 +169,7 @@ test "the title and the pause are inside a window of any size" {
     (1280, 800), (768, 1024), (568, 320), (360, 740), (320, 568), (280, 653),
   ] {
     tab.resize(width, height)
-    box = tab.bounding_box(css(".insert"))
-    expect 0.0 <= box.x and box.x + box.width <= F64(width)
-    expect 0.0 <= box.y and box.y + box.height <= F64(height)
+    expect is_in_window(tab.bounding_box(css(".insert")), (width, height))
     expect not tab.overflows_horizontally(css(".insert"))
   }
 }

@@ -1,12 +1,12 @@
 // The half second after a button, in which a mouse or a finger can't leap off a pencil.
 import test_tabs { BrowserTab, becomes_true, css, wait }
 import ./autopilot
-import ./helpers { FakeSpeaker, bring_home, open_page, position, restart, start_game }
+import ./helpers {
+  FakeSpeaker, bring_home, first_pencil, green_start, open_page, position, restart, start_game,
+}
 import ./speaker { Speaker }
 
 with test_tabs, Speaker = FakeSpeaker {}
-
-const first_pencil = (400.0, 560.0)
 
 // Goes on from the title until this button has been showing for a second.
 fn go_as_far_as(tab: BrowserTab, button: Str) {
@@ -150,7 +150,7 @@ test "in that time a key still throws beside a mouse that's held, and the Brake 
   tab.hover(css(if is_braking { "#brake" } else { ".room" }))
   tab.pointer_down()
   wait(400ms)
-  expect tab.attribute(css("#gauge .band"), "x") == if is_braking { "50.0" } else { "10.0" }
+  expect green_start(tab) == if is_braking { 50.0 } else { 10.0 }
   expect position(tab) == first_pencil
   tab.key_down("space")
   wait(40ms)

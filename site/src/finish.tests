@@ -1,7 +1,10 @@
 import test_tabs { css, wait }
 import ./autopilot
 import ./deck
-import ./helpers { FakeSpeaker, bring_home, heard, play_as, play_through, start_game }
+import ./helpers {
+  FakeSpeaker, bring_home, heard, is_in_card, is_in_card_above_buttons, is_in_window, play_as,
+  play_through, start_game,
+}
 import ./recording
 import ./run { Controls, Run }
 import ./song
@@ -94,14 +97,8 @@ test "on a phone, the finish's buttons are whole without scrolling" {
   expect tab.texts(css("dd"))[1] == "8" and tab.is_visible("A new best!")
   for (width, height) in [(844, 390), (320, 568), (568, 320), (390, 844), (701, 521), (1280, 800)] {
     tab.resize(width, height)
-    card = tab.bounding_box(css(".insert"))
-    expect card.y >= 0.0 and card.y + card.height <= F64(height)
-    for target in ["Swing again", "New song", "Shelf", css(".best")] {
-      box = tab.bounding_box(target)
-      expect card.x <= box.x and box.x + box.width <= card.x + card.width
-      expect card.y <= box.y and box.y + box.height <= card.y + card.height
-    }
-
-    expect not tab.bounding_box(css(".best")).overlaps(tab.bounding_box(css(".insert > footer")))
+    expect is_in_window(tab.bounding_box(css(".insert")), (width, height))
+    for button in ["Swing again", "New song", "Shelf"] { expect is_in_card(tab, button) }
+    expect is_in_card_above_buttons(tab, css(".best"))
   }
 }

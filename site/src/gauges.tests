@@ -1,14 +1,12 @@
 // The mark that a hard catch leaves on the main gauge.
 import test_tabs { BrowserTab, becomes_true, css, wait }
-import ./helpers { FakeSpeaker, LateThrow, catch_of_157, heard, start_game, throw_late }
+import ./helpers { FakeSpeaker, LateThrow, catch_of_157, heard, numbers_in, start_game, throw_late }
 import ./speaker
 import ./tape { Crease }
 
 with test_tabs, speaker.Speaker = FakeSpeaker {}
 
-fn tension(tab: BrowserTab) -> Int {
-  tab.texts(css("#tension b"))[0].cut(' ').0.to_int() else panic("that isn't a number")
-}
+fn tension(tab: BrowserTab) -> Int { numbers_in(tab, "#tension b")[0] }
 
 // Whether there's one mark, which reads these grams and is at this place on the scale.
 fn is_marked(tab: BrowserTab, grams: Int, at: Int) -> Bool {

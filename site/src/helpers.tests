@@ -1,4 +1,5 @@
-import test_tabs { BrowserTab, becomes_true, css, open_blank_tab, wait }
+// What the tests share: ways to open the page, to play it and to read it back.
+import test_tabs { BoundingBox, BrowserTab, becomes_true, css, open_blank_tab, wait }
 import ./autopilot
 import ./deck { Cue }
 import ./routes
@@ -21,17 +22,6 @@ pub FakeSpeaker is Speaker {
 
 // A trip in song 1's room, at its start.
 pub fn first_trip(stock: Stock = :standard) -> Run { Run(routes.room_for(1), stock: stock) }
-
-// What the speaker was last told to play.
-pub fn heard() -> Cue { Speaker.follow.calls.last()?.args.cue else Cue {} }
-
-// Where the cassette is drawn. Its transform begins "translate(X Y)".
-pub fn position(tab: BrowserTab) -> (F64, F64) {
-  transform = tab.attribute(css("#hero"), "transform") else panic("the cassette has no transform")
-  [x, y, ..] = transform.replace("translate(", "").replace(")", "").words().list()[..]
-    else panic("the transform has another form")
-  (x.to_float() else panic("x is a number"), y.to_float() else panic("y is a number"))
-}
 
 // Opens a song's title. A test that plays for long is quicker at a low frame rate.
 pub fn open_page(
@@ -164,4 +154,58 @@ fn song_in_address(tab: BrowserTab) -> Seed {
 fn set_key(tab: BrowserTab, key: Str, was_down: Bool, is_down: Bool) {
   if is_down and not was_down { tab.key_down(key) }
   if was_down and not is_down { tab.key_up(key) }
+}
+
+// What the speaker was last told to play.
+pub fn heard() -> Cue { Speaker.follow.calls.last()?.args.cue else Cue {} }
+
+// Every room starts here.
+pub const first_pencil = (400.0, 560.0)
+
+// Where the cassette is drawn. Its transform begins "translate(X Y)".
+pub fn position(tab: BrowserTab) -> (F64, F64) {
+  transform = tab.attribute(css("#hero"), "transform") else panic("the cassette has no transform")
+  [x, y, ..] = transform.replace("translate(", "").replace(")", "").words().list()[..]
+    else panic("the transform has another form")
+  (x.to_float() else panic("x is a number"), y.to_float() else panic("y is a number"))
+}
+
+pub fn has_loop(tab: BrowserTab) -> Bool { tab.attribute(css(".loop .song"), "points") != "" }
+
+// The top panel's counter, score and count of creases.
+pub fn progress(tab: BrowserTab) -> List<Text> { tab.texts(css("#progress span")) }
+
+pub fn is_muted(tab: BrowserTab) -> Bool { tab.attribute("Mute", "aria-pressed") == "true" }
+
+// The whole number that each match begins with, as in "157 g".
+pub fn numbers_in(tab: BrowserTab, selector: Str) -> List<Int> {
+  tab.texts(css(selector)).map(text => text.cut(' ').0.to_int() else panic("that isn't a number"))
+}
+
+// An attribute that's a number or a percentage.
+pub fn measure(tab: BrowserTab, selector: Str, attribute: Str) -> F64 {
+  tab.attribute(css(selector), attribute)?.replace("%", "").to_float()
+    else panic("that isn't a number")
+}
+
+// The tension at which the main gauge's green starts, which shows how far the brake is on.
+pub fn green_start(tab: BrowserTab) -> F64 { measure(tab, "#gauge .band", "x") }
+
+pub fn is_inside(inner: BoundingBox, outer: BoundingBox) -> Bool {
+  outer.x <= inner.x <= outer.x + outer.width - inner.width
+    and outer.y <= inner.y <= outer.y + outer.height - inner.height
+}
+
+pub fn is_in_window(box: BoundingBox, window: (Int, Int)) -> Bool {
+  is_inside(box, BoundingBox { x: 0.0, y: 0.0, width: F64(window.0), height: F64(window.1) })
+}
+
+pub fn is_in_card(tab: BrowserTab, target: Str) -> Bool {
+  is_inside(tab.bounding_box(target), tab.bounding_box(css(".insert")))
+}
+
+// A card's buttons stay in sight, and the rest of it scrolls behind them.
+pub fn is_in_card_above_buttons(tab: BrowserTab, target: Str) -> Bool {
+  is_in_card(tab, target)
+    and not tab.bounding_box(target).overlaps(tab.bounding_box(css(".insert > footer")))
 }

@@ -1,28 +1,23 @@
-import test_tabs { BrowserTab, becomes_true, css, wait }
-import ./helpers { FakeSpeaker, catch_hard, catch_of_258, heard, start_game }
+import test_tabs { becomes_true, css, wait }
+import ./helpers {
+  FakeSpeaker, catch_hard, catch_of_258, green_start, heard, measure, numbers_in, progress,
+  start_game,
+}
 import ./speaker
 
 with test_tabs, speaker.Speaker = FakeSpeaker {}
 
-fn number(tab: BrowserTab, selector: Str, attribute: Str) -> F64 {
-  tab.attribute(css(selector), attribute)?.to_float() else panic("that isn't a number")
-}
-
-fn figures(tab: BrowserTab, selector: Str) -> List<Int> {
-  tab.texts(css(selector)).filter_map(text => text.cut(' ').0.to_int())
-}
-
 test "before the first throw, the song is on the left reel and the leader on the right" {
   tab = start_game()
   expect tab.texts(css("#lengths")) == ["Left reel 240 + air 0 + right reel 170 = 410 cm"]
-  expect tab.texts(css("#progress span")) == ["0:00.0", "0% in tune", "0 creases"]
+  expect progress(tab) == ["0:00.0", "0% in tune", "0 creases"]
   expect tab.texts(css(".readings > span"))
     == ["Tension 0 g", "Stopped 0.00×", "Creases over 130 g"]
-  expect number(tab, "#gauge .too-hard", "x") == 130.0
+  expect measure(tab, "#gauge .too-hard", "x") == 130.0
 
   // The packs' areas, less the hubs', are as 240 is to 170.
-  expect number(tab, ".cassette [transform^='translate(-22'] > .pack", "r") == 17.2
-  expect number(tab, ".cassette [transform^='translate(22'] > .pack", "r") == 14.9
+  expect measure(tab, ".cassette [transform^='translate(-22'] > .pack", "r") == 17.2
+  expect measure(tab, ".cassette [transform^='translate(22'] > .pack", "r") == 14.9
 }
 
 test "a second of smooth swinging plays a second of the song, which is four parts in 96" {
@@ -31,33 +26,33 @@ test "a second of smooth swinging plays a second of the song, which is four part
   wait(750ms)
   tab.key_down("s")
   wait(300ms)
-  expect tab.texts(css("#progress span")) == ["0:01.0", "4% in tune", "0 creases"]
+  expect progress(tab) == ["0:01.0", "4% in tune", "0 creases"]
   expect tab.attribute(css(".strip .tuned"), "d")
     == "M0 0h25v100h-25zM25 0h25v100h-25zM50 0h25v100h-25zM75 0h25v100h-25z"
   expect tab.attribute(css(".strip .head"), "d") == "M {heard().place / 1000} 0 v 100"
-  expect figures(tab, "#lengths b")[0] == 229 and tab.has_text(css("#pitch"), "In tune")
-  expect tab.attribute(css("#gauge .needle"), "d") == "M {figures(tab, "#tension b")[0]} -1 v 12"
+  expect numbers_in(tab, "#lengths b")[0] == 229 and tab.has_text(css("#pitch"), "In tune")
+  expect tab.attribute(css("#gauge .needle"), "d") == "M {numbers_in(tab, "#tension b")[0]} -1 v 12"
 }
 
 test "the brake moves the green band up, by key or by its pad" {
   tab = start_game()
-  expect (number(tab, "#gauge .band", "x"), number(tab, "#gauge .band", "width")) == (10.0, 42.0)
+  expect (green_start(tab), measure(tab, "#gauge .band", "width")) == (10.0, 42.0)
   tab.key_down("s")
   wait(400ms)
-  expect (number(tab, "#gauge .band", "x"), number(tab, "#gauge .band", "width")) == (50.0, 65.0)
+  expect (green_start(tab), measure(tab, "#gauge .band", "width")) == (50.0, 65.0)
   tab.key_up("s")
   wait(400ms)
-  expect number(tab, "#gauge .band", "x") == 10.0
+  expect green_start(tab) == 10.0
   tab.hover(css("#brake"))
   tab.pointer_down()
   wait(400ms)
-  expect number(tab, "#gauge .band", "x") == 50.0 and heard().place == 0
+  expect green_start(tab) == 50.0 and heard().place == 0
 }
 
 test "the three lengths add up on every frame of a rough swing" {
   tab = start_game()
   always(
-    () => figures(tab, "#lengths b") is [supply, air, take_up, 410]
+    () => numbers_in(tab, "#lengths b") is [supply, air, take_up, 410]
       and supply + air + take_up == 410,
     () => catch_hard(tab, catch_of_258),
   )
@@ -69,13 +64,13 @@ test "a hard catch shows on the loop and on the strip, at the place that the spe
   [crease] = heard().creases[..] else panic("there should be one crease")
   expect tab.texts(css("#progress .creases")) == ["1 crease"]
     and tab.count(css(".loop .crease")) == 1
-  expect number(tab, ".strip .scar", "x") == F64(crease.from / 1000)
-  expect number(tab, ".strip .scar", "width") == F64(crease.to / 1000 - crease.from / 1000)
+  expect measure(tab, ".strip .scar", "x") == F64(crease.from / 1000)
+  expect measure(tab, ".strip .scar", "width") == F64(crease.to / 1000 - crease.from / 1000)
 
   // The scar outlasts the drop that winds the song back to its start.
   wait(9s)
   expect heard().place == 0 and heard().creases == [crease]
-  expect number(tab, ".strip .scar", "x") == F64(crease.from / 1000)
+  expect measure(tab, ".strip .scar", "x") == F64(crease.from / 1000)
 }
 
 test "the first swing is coached, and following the words reaches the second hook" {

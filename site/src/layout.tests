@@ -1,20 +1,16 @@
 // What the panels leave in sight, in windows of many sizes.
-import test_tabs { BoundingBox, BrowserTab, css, wait }
+import test_tabs { BrowserTab, css, wait }
 import ./autopilot
-import ./helpers { FakeSpeaker, play_until, position, start_game }
+import ./helpers { FakeSpeaker, is_in_window, play_until, position, start_game }
 import ./speaker { Speaker }
 
 with test_tabs, Speaker = FakeSpeaker {}
-
-fn is_inside(box: BoundingBox, window: (Int, Int)) -> Bool {
-  0.0 <= box.x <= F64(window.0) - box.width and 0.0 <= box.y <= F64(window.1) - box.height
-}
 
 // The loop reaches from the cassette to the hook that it holds.
 fn expect_clear_view(tab: BrowserTab, window: (Int, Int)) {
   panels = tab.bounding_boxes(css(".panel, .pad, .insert"))
   for box in tab.bounding_boxes(css("#hero, .target, .loop polyline:not([points=''])")) {
-    expect is_inside(box, window) and not panels.any(panel => panel.overlaps(box))
+    expect is_in_window(box, window) and not panels.any(panel => panel.overlaps(box))
   }
 }
 
@@ -91,7 +87,7 @@ fn expect_good_windows(tab: BrowserTab) {
     expect_clear_view(tab, window)
     panels = tab.bounding_boxes(css(".panel, .pad, .insert"))
     for i, panel in panels {
-      expect is_inside(panel, window) and not panels[..i].any(other => other.overlaps(panel))
+      expect is_in_window(panel, window) and not panels[..i].any(other => other.overlaps(panel))
     }
 
     expect not tab.overflows_horizontally(css(".panel, .gauges p:not(.flag)"))

@@ -1,6 +1,8 @@
 // How a game goes when its song is slow to load, or can't be played.
 import test_tabs { css, wait }
-import ./helpers { FakeSpeaker, heard, position, restart, start_game }
+import ./helpers {
+  FakeSpeaker, first_pencil, green_start, heard, position, progress, restart, start_game,
+}
 import ./speaker { Speaker }
 
 with test_tabs, Speaker = FakeSpeaker {}
@@ -20,12 +22,12 @@ test "a throw waits for a new song, and not for the same one" {
   tab.click("New song")
   tab.key_down("space")
   wait(1s)
-  expect tab.texts(css("#progress span")) == ["0:00.0", "0% in tune", "0 creases"]
-  expect tab.texts(css("#advice")) == ["Threading the tape…"] and position(tab) == (400.0, 560.0)
+  expect progress(tab) == ["0:00.0", "0% in tune", "0 creases"]
+  expect tab.texts(css("#advice")) == ["Threading the tape…"] and position(tab) == first_pencil
   wait(1s)
   Speaker.is_busy = false
   wait(550ms)
-  expect tab.texts(css("#progress span")) == ["0:00.5", "2% in tune", "0 creases"]
+  expect progress(tab) == ["0:00.5", "2% in tune", "0 creases"]
   expect heard().speed > 0.97 and not tab.is_visible("Threading the tape…")
   tab.key_up("space")
   tab.click("Pause")
@@ -34,7 +36,7 @@ test "a throw waits for a new song, and not for the same one" {
   expect tab.is_visible("Hold Throw to loop the ringed hook.")
   tab.key_down("space")
   wait(550ms)
-  expect tab.texts(css("#progress span")) == ["0:00.5", "2% in tune", "0 creases"]
+  expect progress(tab) == ["0:00.5", "2% in tune", "0 creases"]
 }
 
 type Move = flip_throw | mute | start_over | new_song | finish_loading
@@ -65,7 +67,7 @@ test "nothing is played or scored until the song has loaded, and then a held Thr
     wait(200ms)
     expect tab.is_visible("Threading the tape…") == Speaker.is_busy
     if Speaker.is_busy {
-      expect heard().place == 0 and position(tab) == (400.0, 560.0) and tab.is_visible("0% in tune")
+      expect heard().place == 0 and position(tab) == first_pencil and tab.is_visible("0% in tune")
     } else if is_down {
       expect heard().place > 0
     }
@@ -78,7 +80,7 @@ test "a game that's waiting goes ahead once it's plain that the song can't be pl
   tab.key_down("space")
   tab.key_down("s")
   wait(1s)
-  expect position(tab) == (400.0, 560.0) and tab.attribute(css("#gauge .band"), "x") == "50.0"
+  expect position(tab) == first_pencil and green_start(tab) == 50.0
   Speaker.can_play = false
   Speaker.is_busy = false
   wait(1s)

@@ -1,6 +1,6 @@
 // Ending a pause without a throw.
 import test_tabs { BrowserTab, becomes_true, css, wait }
-import ./helpers { FakeSpeaker, position, start_game }
+import ./helpers { FakeSpeaker, first_pencil, has_loop, position, progress, start_game }
 import ./speaker
 
 with test_tabs, speaker.Speaker = FakeSpeaker {}
@@ -15,8 +15,8 @@ test "on a pencil, Carry on or Escape ends a pause and throws nothing" {
   expect tab.is_visible("Paused")
   carry_on(tab)
   wait(1s)
-  expect not tab.is_visible("Paused") and position(tab) == (400.0, 560.0)
-  expect tab.texts(css("#progress span"))[0] == "0:00.0"
+  expect not tab.is_visible("Paused") and position(tab) == first_pencil
+  expect progress(tab)[0] == "0:00.0"
 }
 
 test "in a fall, they let it go on" {
@@ -29,7 +29,7 @@ test "in a fall, they let it go on" {
   paused_at = position(tab)
   carry_on(tab)
   wait(600ms)
-  expect position(tab).1 > paused_at.1 + 100.0 and tab.attribute(css(".loop .song"), "points") == ""
+  expect position(tab).1 > paused_at.1 + 100.0 and not has_loop(tab)
 }
 
 test "with a loop thrown or held, only Throw ends a pause" {
@@ -71,5 +71,5 @@ test "a pause while the cassette is wound in can be ended too" {
   tab.press("escape")
   carry_on(tab)
   wait(2s)
-  expect position(tab) == (400.0, 560.0)
+  expect position(tab) == first_pencil
 }

@@ -1,14 +1,11 @@
 import test_tabs { BrowserTab, css, wait }
 import ./autopilot
-import ./helpers { FakeSpeaker, play_until, start_game }
+import ./helpers { FakeSpeaker, is_inside, measure, play_until, start_game }
 import ./speaker
 
 with test_tabs, speaker.Speaker = FakeSpeaker {}
 
-fn place_of(tab: BrowserTab, mark: Str) -> F64 {
-  x = tab.attribute(css("#route {mark}"), "x") else panic("the mark has no place")
-  x.replace("%", "").to_float() else panic("that isn't a percentage")
-}
+fn place_of(tab: BrowserTab, mark: Str) -> F64 { measure(tab, "#route {mark}", "x") }
 
 // The pencils are at 400, 3250, 6170 and 9200, and the player's door is at 11,990.
 test "the line has the four pencils and the tape player, and the cassette starts on the first" {
@@ -38,7 +35,6 @@ test "the line is plain to see on a small phone" {
   others = tab.bounding_boxes(css(".hud h1, .strip, #progress span, nav svg"))
   for mark in tab.bounding_boxes(css("#route svg")) {
     expect mark.height >= 10.0 and not others.any(other => other.overlaps(mark))
-    expect panel.x <= mark.x and mark.x + mark.width <= panel.x + panel.width
-    expect panel.y <= mark.y and mark.y + mark.height <= panel.y + panel.height
+    expect is_inside(mark, panel)
   }
 }

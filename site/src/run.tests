@@ -1,5 +1,5 @@
 import ./autopilot
-import ./helpers { first_trip }
+import ./helpers { first_pencil, first_trip }
 import ./routes
 import ./song { Seed }
 
@@ -22,7 +22,7 @@ fn Run.fly_until(edit self, is_done: fn(Run) -> Bool, uses_brake: Bool = true) {
 test "the cassette waits on its pencil until a loop is thrown" {
   var run = first_trip()
   run.keep(Controls { is_braking: true }, 2000)
-  expect run.body.at == point(400.0, 560.0) and run.tape == Tape()
+  expect (run.body.at.x, run.body.at.y) == first_pencil and run.tape == Tape()
   run.keep(hold, 200)
   expect run.stance == :swinging and run.tip == point(800.0, 290.0)
 }

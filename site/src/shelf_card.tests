@@ -2,7 +2,8 @@ import json
 import test_tabs { BrowserTab, css, wait }
 import ./autopilot
 import ./helpers {
-  FakeSpeaker, always_braking, bring_home, heard, open_page, play_through, position, start_game,
+  FakeSpeaker, always_braking, bring_home, first_pencil, heard, is_in_window, open_page,
+  play_through, position, progress, start_game,
 }
 import ./routes
 import ./run { Controls, Run }
@@ -54,8 +55,8 @@ test "the shelf lists what was saved, less any bad entry, and picking a song sta
   tab.click("Shelf")
   tab.click(css("#shelf li:nth-child(2) button"))
   expect tab.count(css("#shelf")) == 0 and tab.address() == "/?song=9"
-  expect tab.texts(css("h1")) == [Song(9).title] and position(tab) == (400.0, 560.0)
-  expect tab.texts(css("#progress span")) == ["0:00.0", "0% in tune", "0 creases"]
+  expect tab.texts(css("h1")) == [Song(9).title] and position(tab) == first_pencil
+  expect progress(tab) == ["0:00.0", "0% in tune", "0 creases"]
   expect Speaker.load.calls.last()?.args.seed == 9
 }
 
@@ -71,18 +72,18 @@ test "the shelf opens over the finish, and has a best that another tab saved in 
   expect tab.is_visible("Mint condition") and heard().place >= place > 0
   tab.click("Shelf")
   tab.click(css("#shelf li:nth-child(1) button"))
-  expect tab.texts(css("#progress span")) == ["0:00.0", "0% in tune", "0 creases"]
+  expect progress(tab) == ["0:00.0", "0% in tune", "0 creases"]
 }
 
 test "a full shelf fits a small phone, with its way out in sight" {
   set_time_limit(120s)
-  (width, height) = each((320, 568), (568, 320))
-  tab = open_page(window: (width, height), frame_rate: 4)
+  window = each((320, 568), (568, 320))
+  tab = open_page(window: window, frame_rate: 4)
   save(tab, List.filled_by(20, i => entry(999_999 - 4 * i, 100, 100 * i)))
   tab.click("Shelf")
   tab.focus(css("#shelf li:last-child button"))
   for box in tab.bounding_boxes(css("#shelf, #shelf .icon, #shelf li:last-child")) {
-    expect 0.0 <= box.x <= F64(width) - box.width and 0.0 <= box.y <= F64(height) - box.height
+    expect is_in_window(box, window)
   }
 
   expect not tab.overflows_horizontally(css("#shelf, #shelf ol, #shelf li button"))

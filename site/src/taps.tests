@@ -1,6 +1,9 @@
 // Tapping buttons while other fingers are down.
 import test_tabs { BrowserTab, css, wait }
-import ./helpers { FakeSpeaker, always_braking, bring_home, heard, open_page, position, start_game }
+import ./helpers {
+  FakeSpeaker, always_braking, bring_home, first_pencil, green_start, heard, is_muted, open_page,
+  position, progress, start_game,
+}
 import ./speaker
 
 with test_tabs, speaker.Speaker = FakeSpeaker {}
@@ -18,9 +21,6 @@ fn tap(tab: BrowserTab, target: Str) {
   tab.finger_up(finger: forefinger)
 }
 
-fn counter(tab: BrowserTab) -> Text { tab.texts(css("#progress span"))[0] }
-fn is_muted(tab: BrowserTab) -> Bool { tab.attribute("Mute", "aria-pressed") == "true" }
-
 test "another finger pauses in mid-swing, and the swing goes on from the same hook" {
   set_time_limit(120s)
   tab = start_game(window: each((390, 844), (844, 390)), has_touch: true, frame_rate: 10)
@@ -29,9 +29,9 @@ test "another finger pauses in mid-swing, and the swing goes on from the same ho
   touch(tab, pad, thumb)
   wait(1s)
   tap(tab, "Pause")
-  (paused_at, time) = (position(tab), counter(tab))
+  (paused_at, time) = (position(tab), progress(tab)[0])
   wait(1s)
-  expect tab.is_visible("Paused") and time != "0:00.0" and counter(tab) == time
+  expect tab.is_visible("Paused") and time != "0:00.0" and progress(tab)[0] == time
   tab.finger_up(finger: thumb)
   touch(tab, css("#throw"), thumb)
   wait(1s)
@@ -52,8 +52,8 @@ test "with a thumb on Brake, Mute, Pause and Carry on all work, and the brake st
   tap(tab, "Pause")
   tap(tab, "Carry on")
   wait(1s)
-  expect not tab.is_visible("Paused") and tab.attribute(css("#gauge .band"), "x") == "50.0"
-  expect position(tab) == (400.0, 560.0)
+  expect not tab.is_visible("Paused") and green_start(tab) == 50.0
+  expect position(tab) == first_pencil
   tab.finger_up(finger: thumb)
   tap(tab, "Mute")
   expect is_muted(tab)
@@ -95,7 +95,7 @@ test "each button of the title and the game does its job once, whenever another 
     on_brake.tap(button)
     wait(700ms)
     expect not tab.is_visible("Paused") and speaker.Speaker.load.calls.size == songs_loaded
-    expect position(tab) == (400.0, 560.0) and tab.count(css(".pad.held")) == 0
+    expect position(tab) == first_pencil and tab.count(css(".pad.held")) == 0
   }
 }
 
@@ -128,7 +128,7 @@ test "so does each button of the finish and the shelf" {
     Hand { ..hand, thumb_rest: css("#shelf h2") }.tap(css("#shelf li button"))
   }
 
-  expect counter(tab) == "0:00.0" and tab.is_visible("Creases over 130 g")
+  expect progress(tab)[0] == "0:00.0" and tab.is_visible("Creases over 130 g")
 }
 
 test "a tap lets go of nothing, unless it starts a game" {
@@ -145,7 +145,7 @@ test "a tap lets go of nothing, unless it starts a game" {
 
   tap(tab, each("Start over", "New song"))
   wait(1s)
-  expect tab.count(css(".pad.held")) == 0 and position(tab) == (400.0, 560.0)
+  expect tab.count(css(".pad.held")) == 0 and position(tab) == first_pencil
 }
 
 test "a finger that wobbles still taps, and one that slides away or is interrupted doesn't" {

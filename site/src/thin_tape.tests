@@ -3,10 +3,10 @@ import test_tabs { BrowserTab, css, open_tab, wait }
 import ./autopilot
 import ./helpers {
   FakeSpeaker, LateThrow, always_braking, bring_home, catch_hard, catch_of_157, first_trip, heard,
-  open_page, position, restart, start_game, throw_late,
+  is_in_card, is_in_card_above_buttons, numbers_in, open_page, position, progress, restart,
+  start_game, throw_late,
 }
 import ./recording
-import ./run { Controls, Run }
 import ./song { Song }
 import ./speaker
 import ./strip { time_at }
@@ -130,16 +130,12 @@ fn read_catch(tab: BrowserTab, late: LateThrow) -> (List<Int>, List<Int>) {
   var over = List<Int>(), under = List<Int>()
   for _ in 0..45 {
     wait(20ms)
-    over += grams_in(tab, "#tension.over b")
-    under += grams_in(tab, "#tension:not(.over) b")
+    over += numbers_in(tab, "#tension.over b")
+    under += numbers_in(tab, "#tension:not(.over) b")
   }
 
   tab.key_up("space")
   (over, under)
-}
-
-fn grams_in(tab: BrowserTab, selector: Str) -> List<Int> {
-  tab.texts(css(selector)).filter_map(text => text.cut(' ').0.to_int())
 }
 
 // Each crease's ends, to the nearest hundredth of a second, and its grams.
@@ -153,7 +149,7 @@ test "a catch of 123 g creases only thin tape, and leaves both in the same place
   (standard_over, standard_under) = read_catch(standard, late)
   expect standard_over == [] and standard_under.max() == 123
   expect creases_heard() == [] and standard.count(css("#worst, .mark")) == 0
-  expect standard.texts(css("#progress span")) == ["0:02.1", "4% in tune", "0 creases"]
+  expect progress(standard) == ["0:02.1", "4% in tune", "0 creases"]
   place = position(standard)
   standard.click("Pause")
 
@@ -163,7 +159,7 @@ test "a catch of 123 g creases only thin tape, and leaves both in the same place
   expect under == standard_under.filter(it => it <= 110)
   expect creases_heard() == [(77, 141, 123)] and thin.texts(css("#worst")) == ["123 g"]
   expect thin.texts(css("#advice")) == ["Hard catch! 123 g creased the song at 0:00.7."]
-  expect thin.texts(css("#progress span")) == ["0:02.1", "4% in tune", "1 crease"]
+  expect progress(thin) == ["0:02.1", "4% in tune", "1 crease"]
   expect position(thin) == place
 }
 
@@ -232,31 +228,22 @@ test "a scar that only thin tape would have can be picked, heard and saved" {
   expect file.body != recording.wav(samples, creases.filter(it => it != light))
 }
 
-// Whether it's whole in the card, and not behind the buttons that stay in sight.
-fn is_in_sight(tab: BrowserTab, target: Str) -> Bool {
-  (box, card) = (tab.bounding_box(target), tab.bounding_box(css(".insert")))
-  is_behind = target == "Thin tape" and box.overlaps(tab.bounding_box(css(".insert > footer")))
-  card.x <= box.x <= card.x + card.width - box.width
-    and card.y <= box.y <= card.y + card.height - box.height
-    and not is_behind
-}
-
 // The first of `buttons` comes just after the switch. This leaves the switch as it was.
 fn expect_switch_works(tab: BrowserTab, buttons: [Str]) {
   was_on = tab.is_checked("Thin tape")
   for (width, height) in [(320, 568), (568, 320)] {
     tab.resize(width, height)
     tab.scroll_by(css(".insert"), 0.0, -1000.0)
-    expect buttons.all(button => is_in_sight(tab, button))
+    expect buttons.all(button => is_in_card(tab, button))
     tab.focus(buttons[0])
     tab.press("shift+tab")
-    expect tab.is_focused("Thin tape") and is_in_sight(tab, "Thin tape")
+    expect tab.is_focused("Thin tape") and is_in_card_above_buttons(tab, "Thin tape")
     tab.press("space")
     expect tab.is_checked("Thin tape") != was_on
 
     tab.scroll_by(css(".insert"), 0.0, -1000.0)
     tab.scroll_by(css(".insert"), 0.0, 1000.0)
-    expect is_in_sight(tab, "Thin tape")
+    expect is_in_card_above_buttons(tab, "Thin tape")
     tab.tap("Thin tape")
     expect tab.is_checked("Thin tape") == was_on
   }
