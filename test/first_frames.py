@@ -4,7 +4,7 @@ import contextlib
 import sys
 
 sys.dont_write_bytecode = True
-from lib.chromium import browser
+from lib.chromium import run_tests
 from lib.sight import FAULTS, FRAMES, WINDOWS
 
 UPRIGHT = [(320, 568), (390, 844), (768, 1024)]
@@ -42,7 +42,7 @@ def test_play_starts_in_the_clear_in_an_upright_window(tab):
             expect_clear_second(tab, window)
 
 
-def test_so_do_the_title_and_the_pause_card_in_any_window(tab):
+def test_play_pause_and_start_over_leave_the_view_clear_in_any_window(tab):
     for window in WINDOWS:
         with open_title(tab, window):
             for button in ["Play", "Pause", "Start over"]:
@@ -59,7 +59,7 @@ def bring_home(tab):
 
 
 # The room may still be on its way to the side of the card, or have got there.
-def test_so_does_each_way_on_from_the_finish(tab):
+def test_each_way_on_from_the_finish_starts_in_the_clear(tab):
     for window, milliseconds in [((320, 568), 1000), ((390, 844), 300), ((768, 1024), 1000)]:
         with open_title(tab, window):
             tab.click("Play")
@@ -74,8 +74,4 @@ def test_so_does_each_way_on_from_the_finish(tab):
                 expect_clear_second(tab, (window, way))
 
 
-with browser() as tab:
-    for name, test in list(globals().items()):
-        if name.startswith("test_"):
-            print(name, flush=True)
-            test(tab)
+run_tests(globals())

@@ -3,7 +3,7 @@
 import sys
 
 sys.dont_write_bytecode = True
-from lib.chromium import browser
+from lib.chromium import run_tests
 from lib.sight import FAULTS, FRAMES, WINDOWS
 
 
@@ -83,8 +83,4 @@ def test_the_gauges_and_the_cassette_are_in_sight_with_any_font_in_any_window(ta
             expect_good_windows(tab, is_touch)
 
 
-with browser() as tab:
-    for name, test in list(globals().items()):
-        if name.startswith("test_"):
-            print(name, flush=True)
-            test(tab)
+run_tests(globals())

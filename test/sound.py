@@ -5,7 +5,7 @@ import sys
 import time
 
 sys.dont_write_bytecode = True
-from lib.chromium import browser
+from lib.chromium import run_tests
 
 CANT_PLAY = "This browser can't play the song."
 
@@ -144,8 +144,4 @@ def test_an_output_that_will_not_wake_is_given_up_until_it_does(tab):
         assert CANT_PLAY not in tab.text()
 
 
-with browser() as tab:
-    for name, test in list(globals().items()):
-        if name.startswith("test_"):
-            print(name, flush=True)
-            test(tab)
+run_tests(globals())

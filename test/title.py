@@ -3,7 +3,7 @@
 import sys
 
 sys.dont_write_bytecode = True
-from lib.chromium import browser
+from lib.chromium import run_tests
 from lib.sight import FAULTS, FRAMES, WINDOWS
 
 TITLE = """
@@ -20,7 +20,8 @@ window.title_faults = () => {
 }
 """
 
-with browser() as tab:
+
+def test_the_title_opens_at_its_top_with_any_font_in_any_window(tab):
     for font, is_touch in [(16, False), (24, True)]:
         with tab.open("/game/?song=1", FRAMES + FAULTS + TITLE):
             tab.wait_for_text("Thin tape")
@@ -32,3 +33,6 @@ with browser() as tab:
                 tab.wait_for_text("Thin tape")
                 found = tab.value("play(0.1).then(title_faults)")
                 assert not found, (font, window, found)
+
+
+run_tests(globals())

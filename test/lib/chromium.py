@@ -142,3 +142,12 @@ def browser():
         finally:
             process.terminate()
             process.wait()
+
+
+def run_tests(script):
+    """Takes a script's `globals()`, and runs each of its `test_` functions in one browser."""
+    with browser() as tab:
+        for name, test in list(script.items()):
+            if name.startswith("test_"):
+                print(name, flush=True)
+                test(tab)
