@@ -5,15 +5,10 @@ import sys
 
 sys.dont_write_bytecode = True
 from lib.chromium import run_tests
+from lib.playing import bring_home
 from lib.sight import FAULTS, FRAMES, WINDOWS
 
 UPRIGHT = [(320, 568), (390, 844), (768, 1024)]
-
-# Space is held and let go by turns, for these tenths of a second, to bring song 1 home.
-TRIP = [
-    28, 4, 19, 1, 27, 3, 22, 2, 2, 15, 29, 4, 19, 1, 27, 3, 22, 2, 2, 15,
-    29, 5, 19, 1, 28, 3, 22, 4, 1, 15, 28, 5, 18, 3, 24, 5, 17, 18,
-]
 
 
 @contextlib.contextmanager
@@ -48,14 +43,6 @@ def test_play_pause_and_start_over_leave_the_view_clear_in_any_window(tab):
             for button in ["Play", "Pause", "Start over"]:
                 tab.click(button)
                 assert not tab.value("faults()"), (window, button, tab.value("faults()"))
-
-
-def bring_home(tab):
-    tab.wait_for_text("Hold Throw to loop the ringed hook.")
-    for turn, tenths in enumerate(TRIP):
-        tab.space(turn % 2 == 0)
-        tab.value(f"play({tenths / 10}, 10)")
-    tab.wait_for_text("Swing again")
 
 
 # The room may still be on its way to the side of the card, or have got there.

@@ -4,13 +4,8 @@ import sys
 
 sys.dont_write_bytecode = True
 from lib.chromium import run_tests
+from lib.playing import start_game
 from lib.sight import FAULTS, FRAMES, WINDOWS
-
-
-def start_game(tab):
-    tab.click("Play")
-    tab.wait_for_text("Hold Throw to loop the ringed hook.")
-    tab.value("play(0.02)")
 
 
 def catch_hard(tab, after_each="undefined"):

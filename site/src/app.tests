@@ -1,7 +1,7 @@
 import test_tabs { css, open_tab, wait }
 import ./helpers {
-  FakeSpeaker, catch_hard, catch_of_258, first_pencil, green_start, has_loop, heard, is_in_window,
-  is_muted, open_page, position, restart, start_game,
+  FakeSpeaker, catch_hard, catch_of_157, catch_of_258, first_pencil, green_start, has_loop, heard,
+  is_in_window, is_muted, open_page, position, progress, restart, start_game,
 }
 
 with test_tabs, speaker.Speaker = FakeSpeaker {}
@@ -179,4 +179,18 @@ test "nothing that's clicked or pressed at random breaks the page" {
   tab = open_tab("/")
   tab.set_frame_rate(4)
   tab.run_random_steps(30)
+}
+
+test "with reduced motion, the cassette behind the title keeps still, and a game plays as usual" {
+  set_time_limit(120s)
+  tab = open_page()
+  tab.set_reduced_motion(true)
+  tab.reload()
+  tab.set_frame_rate(50)
+  wait(5s)
+  expect position(tab) == first_pencil
+  tab.click("Play")
+  catch_hard(tab, catch_of_157)
+  expect progress(tab) == ["0:02.5", "5% in tune", "1 crease"] and position(tab) == (821.5, 912.3)
+  expect tab.texts(css("#advice")) == ["Hard catch! 157 g creased the song at 0:00.9."]
 }

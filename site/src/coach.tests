@@ -1,6 +1,10 @@
+import test_tabs { css }
 import ./autopilot
-import ./helpers { first_trip }
+import ./helpers {
+  FakeSpeaker, catch_hard, catch_of_157, first_trip, play_until, start_game, wait_for_pencil,
+}
 import ./run { Controls }
+import ./speaker { Speaker }
 
 test "someone who's still holding on at a pencil is told to let go" {
   var run = first_trip()
@@ -34,4 +38,19 @@ test "the coach asks for a throw only at a ringed hook, and else says so" (moves
       if line == "No hook in reach." { expect run.target() is none }
     }
   }
+}
+
+test "the coach calls the last swing, even after a crease and a drop"
+    with test_tabs, Speaker = FakeSpeaker {} {
+  set_time_limit(120s)
+  tab = start_game(frame_rate: 50)
+  catch_hard(tab, catch_of_157)
+  wait_for_pencil(tab)
+  _ = play_until(
+    tab,
+    autopilot.controls,
+    it => it.hook == it.room.hooks.size - 1,
+    steps_a_frame: 25,
+  )
+  expect tab.texts(css("#advice")) == ["One last swing, and let go into the tape player!"]
 }

@@ -1,9 +1,9 @@
-import test_tabs { css, wait }
+import test_tabs { BrowserTab, css, wait }
 import ./autopilot
 import ./deck
 import ./helpers {
-  FakeSpeaker, bring_home, heard, is_in_card, is_in_card_above_buttons, is_in_window, play_as,
-  play_through, start_game,
+  FakeSpeaker, bring_home, catch_hard, catch_of_157, heard, is_in_card, is_in_card_above_buttons,
+  is_in_window, is_muted, play_as, play_through, start_game, wait_for_pencil,
 }
 import ./recording
 import ./run { Controls, Run }
@@ -101,4 +101,46 @@ test "on a phone, the finish's buttons are whole without scrolling" {
     for button in ["Swing again", "New song", "Shelf"] { expect is_in_card(tab, button) }
     expect is_in_card_above_buttons(tab, css(".best"))
   }
+}
+
+// Makes the catch of 157 g, waits for the drop, and goes on to the finish with no other crease.
+fn bring_home_one_scar(tab: BrowserTab) {
+  tab.set_frame_rate(50)
+  wait(500ms)
+  catch_hard(tab, catch_of_157)
+  wait_for_pencil(tab)
+  _ = bring_home(tab, autopilot.controls)
+  expect tab.texts(css(".scars button")) == ["0:00.9 · 157 g"]
+}
+
+test "the notes that rise from the tape player are crooked just on a scar that can be heard" {
+  set_time_limit(120s)
+  tab = start_game()
+  bring_home_one_scar(tab)
+  tab.set_frame_rate(50)
+  tab.click("Pause the tape")
+  wait(3s)
+  tab.click("0:00.9 · 157 g")
+  expect tab.is_visible("0:00.0 of 0:24.0") and heard().speed == 1.0
+  has_scars = each(true, false)
+  if not has_scars { tab.click("Scars") }
+  wait(1800ms)
+  expect tab.is_visible("0:01.8 of 0:24.0") and tab.count(css(".quaver")) > 2
+  expect tab.count(css(".quaver[transform$='rotate(50)']")) == if has_scars { 2 } else { 0 }
+}
+
+test "Scars is back on at the next finish, and Mute lasts until a reload" {
+  set_time_limit(300s)
+  tab = start_game()
+  bring_home_one_scar(tab)
+  tab.click("Scars")
+  expect not tab.is_checked("Scars")
+  tab.click("Mute")
+  tab.click("Swing again")
+  expect is_muted(tab)
+  bring_home_one_scar(tab)
+  expect tab.is_checked("Scars") and is_muted(tab)
+  tab.reload()
+  tab.click("Play")
+  expect not is_muted(tab)
 }

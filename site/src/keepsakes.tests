@@ -1,6 +1,8 @@
 import test_tabs { css, wait }
 import ./autopilot
-import ./helpers { FakeSpeaker, first_trip, open_page, play_through, position, restart, start_game }
+import ./helpers {
+  FakeSpeaker, bring_home, first_trip, open_page, play_through, position, restart, start_game,
+}
 import ./speaker
 
 with test_tabs, speaker.Speaker = FakeSpeaker {}
@@ -79,4 +81,14 @@ test "a browser that can't save still plays, and shows the best" {
   expect tab.is_visible("Your best: 98% in tune, with 0 creases.")
   tab.click("Swing again")
   expect tab.is_visible("0% in tune") and tab.stored(:local, "side-a-shelf") is none
+}
+
+// A page test's clipboard never refuses, so test/clipboard.py tries that.
+test "Copy a link says that it has copied one" {
+  set_time_limit(120s)
+  tab = start_game()
+  _ = bring_home(tab, autopilot.controls)
+  tab.click("Copy a link")
+  expect tab.texts(css(".notice")) == ["Copied a link to a fresh tape of this song."]
+  expect tab.copied()?.ends_with("/?song=1") == true
 }

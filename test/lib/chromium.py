@@ -86,8 +86,12 @@ class Tab:
         self.wait_until(f"there'd be a button {label!r}", lambda: self.value(find))
         box = self.value(find)
         x, y = box["x"] + box["width"] / 2, box["y"] + box["height"] / 2
-        for kind in ["mousePressed", "mouseReleased"]:
-            self.send("Input.dispatchMouseEvent", type=kind, x=x, y=y, button="left", clickCount=1)
+        for is_down in [True, False]:
+            self.mouse(is_down, x, y)
+
+    def mouse(self, is_down, x, y, button="left"):
+        kind = "mousePressed" if is_down else "mouseReleased"
+        self.send("Input.dispatchMouseEvent", type=kind, x=x, y=y, button=button, clickCount=1)
 
     def resize(self, width, height):
         self.send("Emulation.setDeviceMetricsOverride", width=width, height=height, deviceScaleFactor=1, mobile=False)
