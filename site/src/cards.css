@@ -13,7 +13,6 @@ div.row { flex-wrap: nowrap; gap: var(--button-gap, 14px); }
 .insert button.carry-on { background: var(--amber); }
 .track { flex: 1 1 12em; margin: 0; }
 cite { font-weight: 700; }
-.tape-switch { justify-self: start; font-weight: 700; }
 
 .insert.pause { font-size: min(1em, var(--snug-rem)); }
 .pause button { min-height: min(var(--control-height), 2.75 * var(--snug-rem)); }

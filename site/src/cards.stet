@@ -1,6 +1,8 @@
 // The title and the pause, which look like a cassette's paper insert.
+import ./current_song
 import ./game
 import ./shelf_card { ShelfButton }
+import ./tape_switch { TapeSwitch }
 
 pub view TitleCard() {
   <section class="insert beside light">
@@ -19,14 +21,14 @@ pub view TitleCard() {
       </dd>
       <dt class="hurt">"Careful"</dt>
       <dd>
-        "A catch of over {game.next_stock.limit} g creases the song for good. You'll hear it at the tape player."
+        "A catch of over {tape_switch.stock.limit} g creases the song for good. You'll hear it at the tape player."
       </dd>
     </dl>
     <TapeSwitch/>
     <footer class="row">
       <button class="primary" autofocus on.click={game.start()}>"Play"</button>
       <ShelfButton/>
-      <p class="track">"Sound on, for " <cite>{game.music.title}</cite></p>
+      <p class="track">"Sound on, for " <cite>{current_song.music.title}</cite></p>
     </footer>
   </section>
 }
@@ -42,18 +44,6 @@ pub view PauseCard() {
     <p>"Hold Throw to carry on from just where you were."</p>
     <Restarts again="Start over"/>
   </section>
-}
-
-pub view TapeSwitch() {
-  <label class="tape-switch">
-    <input
-      type="checkbox"
-      role="switch"
-      checked={game.next_stock == :thin}
-      on.change={game.set_thin_tape(checked)}
-    />
-    "Thin tape"
-  </label>
 }
 
 pub view Restarts(again: Str) {

@@ -1,6 +1,7 @@
 // The card beside the tape player: how the trip went, and the controls for hearing its scars.
 import icons { Icon }
-import ./cards { Restarts, TapeSwitch }
+import ./cards { Restarts }
+import ./current_song
 import ./game
 import ./keepsakes { BestTrip, Keepsakes }
 import ./listening { SoundButton }
@@ -9,6 +10,7 @@ import ./player
 import ./shelf_card { ShelfButton }
 import ./strip { Strip, time_at }
 import ./tape { Crease }
+import ./tape_switch { TapeSwitch }
 
 // The card takes the focus itself, so that a late press of Space doesn't hit a button.
 pub view FinishCard() {
@@ -17,7 +19,7 @@ pub view FinishCard() {
   <section class="insert beside light" tabindex="-1" autofocus aria-label="The tape player">
     <hgroup>
       <p id="condition">{playback.condition(@creases.size)}</p>
-      <h2>{game.music.title}</h2>
+      <h2>{current_song.music.title}</h2>
       if game.trip.tape.stock == :thin { <p id="stock">"On thin tape"</p> }
     </hgroup>
     <dl>
@@ -45,7 +47,12 @@ view Controls() {
 
   <div class="controls">
     <div class="timeline">
-      <Strip music={game.music} heard={game.trip.tuning} creases={player.cue.creases} head={@head}/>
+      <Strip
+        music={current_song.music}
+        heard={game.trip.tuning}
+        creases={player.cue.creases}
+        head={@head}
+      />
       <input
         type="range"
         aria-label="Place in the song"

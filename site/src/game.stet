@@ -1,18 +1,17 @@
 // The state of the game, and the loop that moves it on.
-import router
-import storage
 import ./autopilot
 import ./camera { Camera }
+import ./current_song
 import ./deck { Cue }
 import ./hands { Control, Press }
 import ./notes { FloatingNote }
 import ./point { Point, point }
 import ./reel { Pitch }
-import ./routes
 import ./run { Controls, Run, step_seconds }
 import ./song { Seed, Song }
 import ./speaker
 import ./tape { Stock }
+import ./tape_switch
 
 // After a longer gap than this, in seconds, the game carries on from where it was.
 const longest_frame = 0.1
@@ -20,22 +19,11 @@ const longest_frame = 0.1
 pub type Phase = title | playing | paused | finished
 
 pub var phase = Phase.title
-pub var seed = seed_in_address() else random_seed()
-pub live bedroom = routes.room_for(@seed)
-pub var trip = Run(@bedroom)
+pub var trip = Run(current_song.bedroom)
 pub var lens = Camera.framing(@trip)
 pub var floating: List<FloatingNote> = []
 
 var prefers_stillness = Window.matches_media("(prefers-reduced-motion: reduce)")
-
-live wants_thin = storage.slot("side-a-thin-tape", false, shows_notice: false)
-
-// The tape that the next game starts with. A trip has its own.
-pub live next_stock: Stock = if @wants_thin.value { :thin } else { :standard }
-
-pub fn set_thin_tape(is_on: Bool) { @wants_thin.set(is_on) }
-
-pub live music = Song(@seed)
 
 // What should be heard until the finish, where the tape player takes over.
 pub live cue = Cue {
@@ -45,31 +33,28 @@ pub live cue = Cue {
   is_creasing: @phase == :playing and @trip.was_strained_within(longest_frame),
 }
 
-fn seed_in_address() -> Seed? { Seed.of(try router.query("song")?.to_int()) }
-fn random_seed() -> Seed { Random.below(1_000_000) }
-
 pub live is_under_way = @phase is :playing | :paused
 
 // A game stands still until its song can be heard.
-pub live is_threading = @is_under_way and speaker.is_preparing(@seed)
+pub live is_threading = @is_under_way and speaker.is_preparing(current_song.seed)
 
-// Starts from the first pencil, with a fresh copy of the song. A reload comes back to that song.
+// Starts from the first pencil, with a fresh copy of the song.
 pub fn start() {
-  reset(@next_stock)
+  reset(tape_switch.stock)
   @phase = :playing
   allow_for_double_click()
-  router.replace(router.with_current_query("?song={@seed}"))
+  current_song.put_in_address()
 }
 
 pub fn start_song(chosen: Seed) {
-  @seed = chosen
+  current_song.choose(chosen)
   start()
 }
 
-pub fn start_new_song() { start_song(routes.song_after(@seed, random_seed())) }
+pub fn start_new_song() { start_song(current_song.draw_another()) }
 
 fn reset(stock: Stock) {
-  @trip = Run(@bedroom, stock: stock)
+  @trip = Run(current_song.bedroom, stock: stock)
   @floating = []
   @lens = Camera.framing(@trip)
   hands.lift_all()
@@ -151,7 +136,7 @@ task animate {
     }
 
     notes.float_on(edit @floating, seconds)
-    if notes.struck(@music, head, @trip.tape.head()) is some(height) {
+    if notes.struck(current_song.music, head, @trip.tape.head()) is some(height) {
       float_note(@trip.body.at - point(70.0, height * 6.0), @trip.reel.pitch())
     }
 

@@ -1,6 +1,7 @@
 // What lies over the room while the game is being played.
 import icons { Icon }
 import ./coach
+import ./current_song
 import ./game
 import ./gauges { Gauges }
 import ./hands { Control }
@@ -11,7 +12,7 @@ import ./strip { Strip, time_at }
 pub view Hud() {
   <div class="hud">
     <header class="panel">
-      <h1>{game.music.title}</h1>
+      <h1>{current_song.music.title}</h1>
       <p id="progress">
         <span>{time_at(game.trip.tape.head())}</span>
         <span class="in-tune">"{game.trip.tuning.percent()}% in tune"</span>
@@ -25,13 +26,13 @@ pub view Hud() {
       </nav>
       <div class="song">
         <Strip
-          music={game.music}
+          music={current_song.music}
           heard={game.trip.tuning}
           creases={game.trip.tape.creases}
           head={game.trip.tape.head()}
         />
       </div>
-      <div class="route"><RouteLine bedroom={game.bedroom} x={game.trip.body.at.x}/></div>
+      <div class="route"><RouteLine bedroom={current_song.bedroom} x={game.trip.body.at.x}/></div>
     </header>
     <p id="advice" role="status">
       if coach.advice(game.trip, is_threading: game.is_threading) is some(line) {

@@ -4,6 +4,7 @@ import icons { Icon }
 import json { Json }
 import storage
 import worker
+import ./current_song
 import ./game
 import ./recording
 import ./shelf { Best, Shelf }
@@ -31,7 +32,7 @@ task keep_best {
   run while game.phase != :title and game.trip.stance == :home
 
   trip = Best { percent: game.trip.tuning.percent(), creases: game.trip.tape.creases.size }
-  (seed, single_best) = (game.seed, @records.value.best)
+  (seed, single_best) = (current_song.seed, @records.value.best)
   @is_new_best = @saved.change(it => {
     it.inherit(single_best)
     it.bring_home(seed, trip)
@@ -39,7 +40,7 @@ task keep_best {
 }
 
 pub view BestTrip() {
-  if @bests.best_of(game.seed) is some(best) {
+  if @bests.best_of(current_song.seed) is some(best) {
     <p class="best">
       if @is_new_best { <strong>"A new best!"</strong> " " }
       <span id="best">
@@ -53,7 +54,7 @@ pub view Keepsakes() {
   var notice = ""
 
   fn save_song() {
-    (seed, title, creases) = (game.seed, game.music.title, game.trip.tape.creases)
+    (seed, title, creases) = (current_song.seed, current_song.music.title, game.trip.tape.creases)
     if await worker.run(() => recording.wav(synth.record(Song(seed)), creases)) is some(bytes) {
       Files.download(Files.from_bytes("{title}.wav", "audio/wav", bytes))
     } else {
@@ -62,7 +63,7 @@ pub view Keepsakes() {
   }
 
   fn copy_link() {
-    link = "{window.location.origin}{window.location.pathname}?song={game.seed}"
+    link = "{window.location.origin}{window.location.pathname}?song={current_song.seed}"
     @notice = if await Clipboard.write(link) {
       "Copied a link to a fresh tape of this song."
     } else {

@@ -1,5 +1,6 @@
 // Keeps the speaker in step with the game.
 import icons { Icon }
+import ./current_song
 import ./deck { Cue }
 import ./game
 import ./player
@@ -11,9 +12,9 @@ live source = if game.phase == :finished { player.cue } else { game.cue }
 live cue = if @is_muted { Cue { place: @source.place, skips: @source.skips } } else { @source }
 
 task load_song {
-  restart on game.seed
+  restart on current_song.seed
 
-  speaker.load(game.seed)
+  speaker.load(current_song.seed)
 }
 
 // A browser that has nothing to play through may never wake its output, and never say so.

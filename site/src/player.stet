@@ -1,4 +1,5 @@
 // The state of the tape player, from the cassette's arrival until the next game.
+import ./current_song
 import ./game
 import ./notes
 import ./playback { Playback }
@@ -40,8 +41,11 @@ task play {
 // Notes rise from the player, from left to right by pitch. One that's on a crease comes out
 // crooked.
 fn show_note(from: Int, to: Int) {
-  height = notes.struck(game.music, from, to) else return
+  height = notes.struck(current_song.music, from, to) else return
   is_scarred = @cue.creases.any(crease => crease.covers(to))
-  at = point(game.bedroom.player_door().x + height * 26.0, game.bedroom.player().y - 90.0)
+  at = point(
+    current_song.bedroom.player_door().x + height * 26.0,
+    current_song.bedroom.player().y - 90.0,
+  )
   game.float_note(at, if is_scarred { :sharp } else { :in_tune })
 }

@@ -1,6 +1,7 @@
 // The picture of the room, with the cassette and its loop.
 import ./camera { Camera }
 import ./cassette { Cassette }
+import ./current_song
 import ./furniture { TapePlayer }
 import ./game
 import ./gauges { TensionBar }
@@ -28,9 +29,9 @@ fn view_box(lens: Camera) -> Text {
 // The room goes on outside the view box, to fill the window.
 pub view Stage() {
   <svg class="stage" viewBox={view_box(game.lens)} role="img" aria-label="The bedroom">
-    <Scenery bedroom={game.bedroom} paint={paints.paint_for(game.seed)}/>
-    <TapePlayer at={game.bedroom.player()} thump={player.thump}/>
-    if game.trip.target() is some(target) { <Target hook={game.trip.room.hooks[target]}/> }
+    <Scenery bedroom={current_song.bedroom} paint={paints.paint_for(current_song.seed)}/>
+    <TapePlayer at={current_song.bedroom.player()} thump={player.thump}/>
+    if game.trip.target() is some(target) { <Target hook={current_song.bedroom.hooks[target]}/> }
     for i, note in game.floating key i { <Quaver note={note}/> }
     <Loop run={game.trip}/>
     <g

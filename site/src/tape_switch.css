@@ -1,0 +1,1 @@
+.tape-switch { justify-self: start; font-weight: 700; }
