@@ -1,5 +1,6 @@
 // The title and the pause, which look like a cassette's paper insert.
 import ./current_song
+import ./double_click
 import ./game
 import ./shelf_card { ShelfButton }
 import ./tape_switch { TapeSwitch }
@@ -34,11 +35,16 @@ pub view TitleCard() {
 }
 
 pub view PauseCard() {
+  fn carry_on() {
+    game.carry_on()
+    double_click.guard()
+  }
+
   <section class="insert pause light">
     <div class="row">
       <h2>"Paused"</h2>
       if game.can_carry_on {
-        <button class="small end carry-on" on.click={game.carry_on_by_button()}>"Carry on"</button>
+        <button class="small end carry-on" on.click={carry_on()}>"Carry on"</button>
       }
     </div>
     <p>"Hold Throw to carry on from just where you were."</p>

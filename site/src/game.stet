@@ -3,6 +3,7 @@ import ./autopilot
 import ./camera { Camera }
 import ./current_song
 import ./deck { Cue }
+import ./double_click
 import ./hands { Control, Press }
 import ./notes { FloatingNote }
 import ./point { Point, point }
@@ -42,7 +43,7 @@ pub live is_threading = @is_under_way and speaker.is_preparing(current_song.seed
 pub fn start() {
   reset(tape_switch.stock)
   @phase = :playing
-  allow_for_double_click()
+  double_click.guard()
   current_song.put_in_address()
 }
 
@@ -76,28 +77,6 @@ pub live can_carry_on = @phase == :paused and @trip.stance is not :throwing(_) |
 
 pub fn carry_on() {
   if @can_carry_on { @phase = :playing }
-}
-
-pub fn carry_on_by_button() {
-  carry_on()
-  allow_for_double_click()
-}
-
-// A button that starts or carries on a game goes away, so a second click can land as a Throw.
-action allow_for_double_click() {
-  restart if running
-
-  await sleep(500ms)
-}
-
-// Until that time is up, only a key leaps off a pencil. A press that has to be let go can't leap
-// anyway, and hiding it would count as letting go.
-fn controls() -> Controls {
-  if allow_for_double_click.running and @trip.stance == :perched and not @trip.must_let_go {
-    return Controls { ..hands.controls, is_holding: hands.is_throwing_by_key }
-  }
-
-  hands.controls
 }
 
 pub fn float_note(at: Point, pitch: Pitch) { @floating.push(FloatingNote { at, pitch }) }
@@ -149,7 +128,7 @@ fn step() {
   if @is_threading {
     @trip.stand_by(hands.controls)
   } else if @phase != :title {
-    @trip.step(controls())
+    @trip.step(double_click.without_stray_throw(@trip))
   } else if @trip.stance == :home {
     reset(:standard)
   } else if not @prefers_stillness {

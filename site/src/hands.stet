@@ -5,10 +5,9 @@ import ./run { Controls }
 pub type Control = throw | brake
 pub type Press = key(Text) | pointer(Int)
 
-var held = Map<Press, Control>()
+pub var held = Map<Press, Control>()
 
 pub live controls = Controls { is_holding: is_held(:throw), is_braking: is_held(:brake) }
-pub live is_throwing_by_key = @held.any((by, it) => it == :throw and by is :key(_))
 
 fn is_held(control: Control) -> Bool { @held.any((_, it) => it == control) }
 
