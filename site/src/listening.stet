@@ -2,13 +2,22 @@
 import icons { Icon }
 import ./current_song
 import ./deck { Cue }
+import ./frames { longest_frame }
 import ./game
 import ./player
 import ./speaker { Speaker }
 
 var is_muted = false
 
-live source = if game.phase == :finished { player.cue } else { game.cue }
+// What should be heard until the finish, where the tape player takes over.
+live trip_cue = Cue {
+  place: game.trip.tape.head(),
+  speed: if game.phase == :playing { game.trip.reel.speed } else { 0.0 },
+  creases: game.trip.tape.creases,
+  is_creasing: game.phase == :playing and game.trip.was_strained_within(longest_frame),
+}
+
+live source = if game.phase == :finished { player.cue } else { @trip_cue }
 live cue = if @is_muted { Cue { place: @source.place, skips: @source.skips } } else { @source }
 
 task load_song {

@@ -1,7 +1,8 @@
 // The state of the tape player, from the cassette's arrival until the next game.
 import ./current_song
+import ./floating_notes
 import ./game
-import ./notes
+import ./notes { FloatingNote }
 import ./playback { Playback }
 import ./point { point }
 import ./tape { Tape }
@@ -47,5 +48,5 @@ fn show_note(from: Int, to: Int) {
     current_song.bedroom.player_door().x + height * 26.0,
     current_song.bedroom.player().y - 90.0,
   )
-  game.float_note(at, if is_scarred { :sharp } else { :in_tune })
+  floating_notes.add(FloatingNote { at, pitch: if is_scarred { :sharp } else { :in_tune } })
 }

@@ -2,6 +2,7 @@
 import ./camera { Camera }
 import ./cassette { Cassette }
 import ./current_song
+import ./floating_notes
 import ./furniture { TapePlayer }
 import ./game
 import ./gauges { TensionBar }
@@ -32,7 +33,7 @@ pub view Stage() {
     <Scenery bedroom={current_song.bedroom} paint={paints.paint_for(current_song.seed)}/>
     <TapePlayer at={current_song.bedroom.player()} thump={player.thump}/>
     if game.trip.target() is some(target) { <Target hook={current_song.bedroom.hooks[target]}/> }
-    for i, note in game.floating key i { <Quaver note={note}/> }
+    for i, note in floating_notes.all key i { <Quaver note={note}/> }
     <Loop run={game.trip}/>
     <g
       id="hero"
