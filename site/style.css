@@ -12,11 +12,16 @@
   --hurt: #ff5c7a;
   --insert: linear-gradient(var(--amber) 10px, #ff6b57 0 20px, #2fb5a8 0 30px, transparent 0) local, var(--cream);
   --radius: 10px;
+  --font-heading: Georgia, "Times New Roman", serif;
 
   /* A rem that grows with large text only as far as the window can spare. The pause card and the
-     buttons above it go by this, or they'd cover the gauges and squeeze out the picture. */
+     top panel's buttons go by this, or they'd cover the gauges and squeeze out the picture. At
+     4.6vw the card, which is 20 of these wide, takes 92% of the window's width. 2.6vh keeps it at
+     16px in a window up to 615px high, which has no height to spare, and allows 24px from 924px. */
   --snug-rem: min(1rem, max(16px, min(4.6vw, 2.6vh)));
-  --font-heading: Georgia, "Times New Roman", serif;
+
+  /* The look's height for a button, but no more than a fingertip's 44px in those rems. */
+  --snug-button: min(var(--control-height), 2.75 * var(--snug-rem));
 }
 
 body { margin: 0; background: var(--night); }
@@ -49,19 +54,9 @@ main {
 .pitch-sharp { --pitch: var(--amber); }
 .pitch-stopped, .pitch-rewinding { --pitch: var(--dim); }
 
-/* A cassette's paper insert. */
-.insert {
-  position: absolute;
-  display: grid;
-  gap: 16px;
-  max-height: calc(100% - 24px);
-  overflow-y: auto;
-  padding: 52px 28px 26px;
-  border-radius: 10px;
-  color: #2a2140;
-  background: var(--insert);
-  box-shadow: 0 20px 60px #0009;
-}
+/* Every card looks like a cassette's paper insert. Its size and place are `.beside`'s, below, or
+   pause.css's. */
+.insert { display: grid; overflow-y: auto; border-radius: 10px; color: #2a2140; background: var(--insert); }
 
 .insert :is(h1, h2, h3, p) { margin: 0; }
 .insert h2 { font: italic 800 1.9em / 1.1 var(--font-heading); }
@@ -71,11 +66,20 @@ main {
 .insert button.primary { padding-inline: 1.6em; color: var(--cream); background: #2a2140; }
 
 /* An insert that's `beside` the room takes one side of the window, and the room moves over. */
-.beside { top: 50%; left: max(12px, 50% - 580px); translate: 0 -50%; width: min(470px, 56%); }
+.beside {
+  position: absolute;
+  top: 50%;
+  left: max(12px, 50% - 580px);
+  translate: 0 -50%;
+  width: min(470px, 56%);
+  max-height: calc(100% - 24px);
+  gap: 16px;
+  padding: 52px 28px 0;
+  box-shadow: 0 20px 60px #0009;
+}
 
 /* Its buttons stay in sight, and the rest scrolls behind them. Whatever has the focus is scrolled clear
    of them, unless it's one of them. */
-.insert.beside { padding-bottom: 0; }
 .beside:not(:has(> footer:focus-within)) { scroll-padding-bottom: 6em; }
 .beside > footer { position: sticky; bottom: 0; gap: 4px var(--button-gap, 14px); margin-top: -10px; padding-block: 10px 26px; background: var(--cream); }
 
@@ -88,24 +92,9 @@ main:has(.beside) .stage { translate: min(280px, 29vw) 0; transition: translate 
 }
 
 @media (max-width: 700px), (max-height: 520px) {
-  .insert { gap: 10px; padding: 42px 16px 14px; font-size: 0.875rem; }
+  .beside { gap: 10px; padding: 42px 16px 0; font-size: 0.875rem; }
   .beside > footer { margin: 0 -16px; padding: 8px 16px; box-shadow: 0 -4px 8px #2a214026; --button-gap: 6px; }
   .insert.beside > footer > button, .insert.beside > footer > div > button { padding-inline: 0.75em; }
-}
-
-/* The pause card takes the coach's row in a tall window. In a wide one it's beside the picture, which
-   stays in the middle if there's room. */
-main { --pause-width: max(320px, 20 * var(--snug-rem)); }
-.insert.pause { position: relative; width: min(var(--pause-width), 100% - 24px); max-height: none; box-shadow: none; }
-
-@media (orientation: portrait) {
-  .pause { grid-area: advice / 1; place-self: end center; margin-block: 6px; }
-  main:has(.pause) #advice { visibility: hidden; }
-}
-
-@media (orientation: landscape) {
-  .pause { grid-area: picture / 1; place-self: center end; margin-right: max(12px, 50% - 50vh - 240px); }
-  main:has(.pause) .stage { --aside: calc(var(--pause-width) + 20px); padding-inline: clamp(0px, 100vw - 70vh - var(--aside), var(--aside)) var(--aside); }
 }
 
 @media (prefers-reduced-motion: reduce) { main:has(.beside) .stage { transition: none; } }

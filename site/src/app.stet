@@ -1,10 +1,11 @@
 // The page, and the keys that work it.
 import site
-import ./cards { PauseCard, TitleCard }
+import ./cards { TitleCard }
 import ./finish { FinishCard }
 import ./game
 import ./hands
 import ./hud { Hud, Pad }
+import ./pause { PauseCard }
 import ./speaker { BrowserSpeaker }
 import ./stage { Stage }
 import ./taps
@@ -16,10 +17,7 @@ const config = site.Config { base: "./" }
 fn key_down(event: KeyEvent) {
   speaker.wake()
   if event.ctrl or event.meta or event.alt { return }
-  if event.key == "Escape" and not event.repeat {
-    if game.phase == :paused { game.carry_on() } else { game.pause() }
-  }
-
+  if event.key == "Escape" and not event.repeat { pause.toggle() }
   control = hands.control_of(event.code) else return
   if not game.is_under_way { return }
   event.prevent_default()

@@ -10,19 +10,7 @@ dd { margin: 0; }
 .hurt { background: #ff9db0; }
 
 div.row { flex-wrap: nowrap; gap: var(--button-gap, 14px); }
-.insert button.carry-on { background: var(--amber); }
 .track { flex: 1 1 12em; margin: 0; }
 cite { font-weight: 700; }
-
-.insert.pause { font-size: min(1em, var(--snug-rem)); }
-.pause button { min-height: min(var(--control-height), 2.75 * var(--snug-rem)); }
-.pause .carry-on { min-height: min(var(--control-height), 2.25 * var(--snug-rem)); font-size: min(var(--small), 1em); }
-
-@media (max-width: 700px), (max-height: 700px) { .insert.pause { font-size: calc(0.875 * var(--snug-rem)); } }
-
-@media (max-height: 700px) {
-  .insert.pause { gap: 4px; padding: 36px 16px 10px; }
-  .pause h2 { font-size: 1.3em; }
-}
 
 @media (max-height: 520px) { h1 span { display: inline; font-size: 1em; } }

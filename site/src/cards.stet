@@ -1,6 +1,5 @@
-// The title and the pause, which look like a cassette's paper insert.
+// The title's card, and the buttons that the cards of the pause and the finish share.
 import ./current_song
-import ./double_click
 import ./game
 import ./shelf_card { ShelfButton }
 import ./tape_switch { TapeSwitch }
@@ -31,24 +30,6 @@ pub view TitleCard() {
       <ShelfButton/>
       <p class="track">"Sound on, for " <cite>{current_song.music.title}</cite></p>
     </footer>
-  </section>
-}
-
-pub view PauseCard() {
-  fn carry_on() {
-    game.carry_on()
-    double_click.guard()
-  }
-
-  <section class="insert pause light">
-    <div class="row">
-      <h2>"Paused"</h2>
-      if game.can_carry_on {
-        <button class="small end carry-on" on.click={carry_on()}>"Carry on"</button>
-      }
-    </div>
-    <p>"Hold Throw to carry on from just where you were."</p>
-    <Restarts again="Start over"/>
   </section>
 }
 

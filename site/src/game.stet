@@ -5,8 +5,8 @@ import ./current_song
 import ./double_click
 import ./floating_notes
 import ./hands { Control, Press }
-import ./run { Controls, Run, step_seconds }
-import ./song { Seed, Song }
+import ./run { Run }
+import ./song { Seed }
 import ./speaker
 import ./tape { Stock }
 import ./tape_switch
@@ -50,27 +50,15 @@ fn reset(stock: Stock) {
 pub fn press(take press: Press, control: Control) {
   if not @is_under_way { return }
   hands.press(press, control)
-  if control == :throw and @phase == :paused { @phase = :playing }
+  if control == :throw { resume() }
 }
 
 pub fn pause() {
   if @phase == :playing { @phase = :paused }
 }
 
-// With a loop out, going on with nothing held would drop it.
-pub live can_carry_on = @phase == :paused and @trip.stance is not :throwing(_) | :swinging
-
-pub fn carry_on() {
-  if @can_carry_on { @phase = :playing }
-}
-
-// A key that's let go in another window is never reported.
-task pause_when_away {
-  loop {
-    await Window.wait_for(["blur", "visibilitychange"])
-    pause()
-    hands.lift_all()
-  }
+pub fn resume() {
+  if @phase == :paused { @phase = :playing }
 }
 
 // The card waits a moment, so that a thumb that's still playing doesn't hit one of its buttons.

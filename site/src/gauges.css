@@ -1,4 +1,6 @@
-/* Large text grows only as far as the longest readings still fit on one line. */
+/* Large text grows only as far as the longest readings still fit on one line. With an em of 3.6cqw the
+   panel is about 28em wide, which is enough for them. That depends on `.middle` in hud.css, the
+   container whose width a cqw is 1% of. Without it, a cqw would be 1% of the window. */
 .gauges { display: grid; gap: 4px; padding: 10px 16px; --largest: max(12px, 3.6cqw); font-size: min(1em, var(--largest)); }
 
 p { margin: 0; white-space: nowrap; font-variant-numeric: tabular-nums; }

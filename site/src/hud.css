@@ -9,7 +9,7 @@ footer { grid-row: footer; align-self: end; }
 header { display: grid; grid-template-columns: 1fr auto auto; align-items: center; gap: 0 16px; padding: 4px 12px 6px; }
 h1 { margin: 0; font: italic 700 1.2rem var(--font-heading); white-space: nowrap; overflow: hidden; text-overflow: ellipsis; }
 nav { display: flex; align-items: center; }
-nav :global(button) { --side: min(var(--control-height), 2.75 * var(--snug-rem)); width: var(--side); min-height: var(--side); }
+nav :global(button) { width: var(--snug-button); min-height: var(--snug-button); }
 .song, .route { grid-column: 1 / -1; }
 .route { margin-top: 5px; }
 
@@ -33,6 +33,8 @@ nav :global(button) { --side: min(var(--control-height), 2.75 * var(--snug-rem))
 #advice span { padding: 0.35em 1.1em; }
 
 footer { display: grid; grid-template-columns: 140px minmax(0, 1fr) 140px; gap: var(--space); }
+
+/* gauges.css sizes its text in cqw, which are hundredths of this box's width. */
 .middle { container-type: inline-size; }
 
 .pad {

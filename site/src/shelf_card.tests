@@ -6,7 +6,7 @@ import ./helpers {
   play_through, position, progress, start_game,
 }
 import ./routes
-import ./run { Controls, Run }
+import ./run { Run }
 import ./shelf
 import ./speaker { Speaker }
 

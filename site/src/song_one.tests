@@ -3,7 +3,7 @@
 import random
 import ./autopilot
 import ./helpers { first_trip }
-import ./run { Controls, Run }
+import ./run { Controls }
 
 // The autopilot plays, but twelve times the controls are held at random for a while. This gives
 // where the cassette ends up, the place in the song, the score, the drops and the creases' grams.
