@@ -7,45 +7,18 @@ import ./room { Room }
 import ./tape { Crease, Stock, Tape }
 import ./tuning { Tuning }
 
+part run/flag, run/loop, run/winding
+
 // Steps all have this length, so that the game is the same on every screen.
 pub const step_seconds = 0.004
 
-// A pencil winds back this much of the song.
-pub const pencil_length = 5 * tape.per_second
-
-// The loop has two strands, so each millimeter that it spans takes two of tape.
-const tape_per_millimeter = 2000.0
-
-// The loop is a damped spring.
-const stiffness = 48.0
-const damping = 2.8
-
-// The cassette leans into its swing, as a child would, which makes up for what the brake takes.
-const lean = 42.0
-
-// A locked reel takes nothing, so then it leans only until its swing would rise to this share of
-// the loop's length below the hook. That's 50 degrees to each side.
-const locked_swing_depth = 0.64
-
-const throw_speed = 5000.0
-const gather_speed = 1500.0
 const leap = point(130.0, -40.0)
-const winding_seconds = 1.5
 const seconds_to_give_up = 0.7
-
-// The gauge marks a hard catch for a second and a half, which is longer than any frame.
-const steps_marked = 375
 
 pub data Controls { is_holding: Bool = false, is_braking: Bool = false }
 
-// A pencil is drawing the cassette in from `start`, and winding the head back from `from` to `to`.
-pub data Winding { start: Body, from: Int, to: Int, is_rescue: Bool, progress: F64 = 0.0 }
-
 // A throw is on its way to a position in `room.hooks`.
 pub type Stance = perched | flying | throwing(Int) | swinging | winding(Winding) | home
-
-// One unbroken spell over the limit: its worst tension, and how long ago it was last over.
-data HardCatch { worst: Int, steps_since: Int = 0 }
 
 pub type Run {
   pub readonly room: Room,
@@ -157,10 +130,6 @@ pub fn Run.target(self) -> Int? {
   @room.aim(@body.at, @hook, @stance == :flying and @body.velocity.y > 200.0)
 }
 
-pub fn Run.was_strained_within(self, seconds: F64) -> Bool {
-  @latest_catch is some(latest) and F64(latest.steps_since) * step_seconds < seconds
-}
-
 // The tensions that the gauge shows in green. The reel works the same on any tape, but on thin tape
 // the top of its band would crease, so that part is left out.
 pub fn Run.green(self) -> Band {
@@ -173,15 +142,6 @@ pub fn Run.green(self) -> Band {
 
   band = @reel.band()
   Band { ..band, high: min(band.high, F64(@tape.limit() - 1)) }
-}
-
-// The tension that the gauge marks, if any.
-pub fn Run.mark(self) -> Int? {
-  claim (result is not none) == (@latest_catch is some(latest) and latest.steps_since * 4 <= 1500)
-  claim result is none or result == @latest_catch?.worst
-
-  latest = try @latest_catch
-  if latest.steps_since <= steps_marked { latest.worst } else { none }
 }
 
 pub fn Run.step(edit self, controls: Controls) {
@@ -317,19 +277,6 @@ pub fn Run.stand_by(edit self, controls: Controls) {
   @reel.work_brake(controls.is_braking, step_seconds)
 }
 
-// What the latest hard catch will be after a step at this tension.
-fn Run.catch_after(self, tension: Int) -> HardCatch? {
-  if tension <= @tape.limit() {
-    return @latest_catch.map(latest => HardCatch { ..latest, steps_since: latest.steps_since + 1 })
-  }
-
-  if @tension > @tape.limit() and @latest_catch is some(latest) {
-    return HardCatch { worst: max(latest.worst, tension) }
-  }
-
-  HardCatch { worst: tension }
-}
-
 fn Run.work_loop(edit self, is_holding: Bool) {
   if not is_holding {
     @must_let_go = false
@@ -347,20 +294,6 @@ fn Run.leap_off(edit self) {
   @reel.speed = 1.0
 }
 
-// From the cassette to the far end of the loop.
-fn Run.span(self) -> Point { @tip - @body.at }
-
-// How far the loop would reach if it were just taut.
-pub fn Run.loop_reach(self) -> F64 { F64(@tape.air) / tape_per_millimeter }
-
-fn Run.loop_tension(self) -> Int {
-  stretch = @span().length() - @loop_reach()
-  if @stance != :swinging or stretch <= 0.0 { return 0 }
-  paying = @reel.speed * F64(tape.per_second) / tape_per_millimeter
-  stretching = -@body.velocity.dot(@span().normalize_or_zero()) - paying
-  ((stretch * stiffness + stretching * damping) * grams / gravity).round().to_int_clamped(0, 9999)
-}
-
 fn Run.fly(edit self) {
   proved require @is_in_the_air() and @is_freshly_strained()
 
@@ -374,23 +307,6 @@ fn Run.fly(edit self) {
     @drops += 1
     @start_winding(@pencil, @head_at_pencil, is_rescue: true)
   }
-}
-
-fn Run.pull(self) -> Point {
-  if @stance != :swinging { return point(0.0, 0.0) }
-  up = @span().normalize_or_zero()
-  forward = up.perpendicular()
-  may_lean = @tape.supply > 0 or @is_swing_small()
-  leaning = if may_lean and @body.velocity.dot(forward) > 0.0 { lean } else { 0.0 }
-  up * (F64(@tension) * gravity / grams) + forward * leaning
-}
-
-// This goes by how high the cassette's speed and the loop's stretch could carry it, so it gives the
-// same answer all through a swing.
-fn Run.is_swing_small(self) -> Bool {
-  stretch = max(@span().length() - @loop_reach(), 0.0)
-  rise = (@body.velocity.length_squared() + stiffness * stretch * stretch) / (2.0 * gravity)
-  @body.at.y - rise > @tip.y + locked_swing_depth * @loop_reach()
 }
 
 // Turns the reel, and pays out the tape that it gives.
@@ -420,44 +336,6 @@ fn step_length(speed: F64) -> Size {
   tape.length_of(speed * step_seconds)
 }
 
-fn Run.hang(edit self) {
-  @body.lean_to(@span().x.atan2(-@span().y), step_seconds)
-
-  // The take-up reel gathers any slack.
-  if @span().length() < @loop_reach() { @tape.gather(@taut_length()) }
-}
-
-// The far end of the loop flies to its hook, or else is gathered in.
-fn Run.move_tip(edit self) {
-  proved require @stance is :flying | :throwing(_) and not @tape.is_creasing
-
-  if @stance is :throwing(target) {
-    hook = @room.hooks[target]
-    @tip = toward(@tip, hook.at, throw_speed)
-    if @tip == hook.at { @catch_hook(target) }
-  } else {
-    @tip = toward(@tip, @body.at, gather_speed + @body.velocity.length())
-  }
-
-  @fit_loop()
-}
-
-fn toward(from: Point, to: Point, speed: F64) -> Point {
-  stride = speed * step_seconds
-  if (to - from).length() <= stride { to } else { from + (to - from).normalize_or_zero() * stride }
-}
-
-fn Run.fit_loop(edit self) {
-  proved require not (@tape.is_creasing and @stance == :swinging)
-
-  @tape.fit_loop(@taut_length())
-}
-
-// How much tape the loop would need to be just taut.
-fn Run.taut_length(self) -> Size {
-  (@span().length() * tape_per_millimeter).to_int_clamped(0, tape.total_length)
-}
-
 fn Run.catch_hook(edit self, hook: Int) {
   proved require @stance == :throwing(hook)
     and @tip == @room.hooks[hook].at
@@ -469,44 +347,6 @@ fn Run.catch_hook(edit self, hook: Int) {
     @hook = hook
     @stance = :swinging
   }
-}
-
-fn Run.start_winding(edit self, pencil: Int, to: Int, is_rescue: Bool = false) {
-  proved require @is_pencil(pencil) and 0 <= to <= @tape.head()
-
-  @stance = :winding(Winding { start: @body, from: @tape.head(), to, is_rescue })
-  @pencil = pencil
-  @hook = pencil
-  @head_at_pencil = to
-  @seconds_grounded = 0.0
-  @must_let_go = true
-}
-
-fn Run.wind(edit self, winding: Winding) {
-  proved require identical(@stance, :winding(winding))
-
-  claim @has_followed_reel(old @tape.head())
-
-  progress = min(winding.progress + step_seconds / winding_seconds, 1.0)
-  share = eased(progress)
-  pencil = @room.hooks[@pencil].at
-
-  // The cassette keeps a little of its speed at first, so that it curves in.
-  drift = winding.start.velocity * (progress * winding_seconds * (1.0 - progress).powi(4))
-  @body = Body {
-    at: winding.start.at.mix(pencil, eased(progress * 1.6)) + drift,
-    tilt: (winding.start.tilt.floor_mod(tau) + 3.0 * tau) * (1.0 - share),
-  }
-
-  @tip = if winding.is_rescue { @body.at } else { pencil }
-  @fit_loop()
-
-  left =
-    (F64(winding.from - winding.to) * (1.0 - share)).round().to_int_clamped(0, tape.song_length)
-  length = max(@tape.head() - winding.to - left, 0)
-  @tape.wind_back(length)
-  @reel.speed = -F64(length) / (step_seconds * F64(tape.per_second))
-  @stance = if progress < 1.0 { :winding(Winding { ..winding, progress }) } else { :perched }
 }
 
 fn Run.rest(edit self) {
