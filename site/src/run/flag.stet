@@ -9,6 +9,7 @@ data HardCatch { worst: Int, steps_since: Int = 0 }
 
 // The tension that the gauge marks, if any.
 pub fn Run.mark(self) -> Int? {
+  // Rule 3: the flag keeps the worst tension for 1.5 s of play.
   claim (result is not none) == (@latest_catch is some(latest) and latest.steps_since * 4 <= 1500)
   claim result is none or result == @latest_catch?.worst
 
