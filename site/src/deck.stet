@@ -7,7 +7,9 @@ pub data Cue {
   place: Int = 0,
   speed: F64 = 0.0,
   creases: List<Crease> = [],
-  is_creasing: Bool = false,
+
+  // A hard catch is going on, or ended so lately that a frame could have missed it.
+  was_just_strained: Bool = false,
 
   // This changes each time that the tape is sent straight to a place.
   skips: Int = 0,
@@ -115,7 +117,7 @@ pub fn Deck.follow(edit self, take cue: Cue) {
   }
 
   // A fresh crease is already past the head, so the deck makes the noise of it happening.
-  if cue.is_creasing and not @cue.is_creasing { @crunch = 1.0 }
+  if cue.was_just_strained and not @cue.was_just_strained { @crunch = 1.0 }
 
   // A rewind stops dead when play starts. Easing out of it would leave the deck so far behind that
   // it jumped over the song's opening.

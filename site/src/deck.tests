@@ -111,7 +111,7 @@ test "the deck crunches as a crease is made, but not when it's told of old ones"
   creases = [Crease { from: 0, to: 35_000, tension: 150 }]
   deck.follow(Cue { place: 35_000, creases })
   expect deck.listen(100).all(sample => sample == 0.0)
-  deck.follow(Cue { place: 35_000, creases, is_creasing: true })
+  deck.follow(Cue { place: 35_000, creases, was_just_strained: true })
   expect deck.listen(100).any(sample => sample > 0.1)
 }
 

@@ -8,7 +8,7 @@ pub view Decor(ornament: Ornament, paint: Paint) {
 
   match ornament.decoration {
     :door => <Door x={x} paint={paint}/>
-    :books => <Shelf x={x} y={y}/>
+    :books => <Bookshelf x={x} y={y}/>
     :sunset_poster(tilt) => <Poster x={x} y={y} tilt={tilt}><Sunset/></Poster>
     :record_poster(tilt) => <Poster x={x} y={y} tilt={tilt}><Record/></Poster>
     :night_window => <NightWindow x={x} y={y} paint={paint}/>
@@ -31,7 +31,7 @@ view Door(x: F64, paint: Paint) {
   </g>
 }
 
-view Shelf(x: F64, y: F64) {
+view Bookshelf(x: F64, y: F64) {
   <g transform="translate({x} {y})" opacity="0.4">
     for book in 0..11 {
       height = 100 + book * 37 % 50

@@ -8,7 +8,7 @@ dl { display: flex; gap: 8px 32px; margin: 0; }
 dl div { display: flex; flex-direction: column-reverse; }
 dd { margin: 0; font: 800 2.1em / 1.1 var(--font-sans); }
 
-.controls, .scars { display: grid; gap: 8px; }
+.playback, .scars { display: grid; gap: 8px; }
 #counter { font-variant-numeric: tabular-nums; }
 
 /* The slider can't be seen. It lies over the strip, which shows the place. */

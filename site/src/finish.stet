@@ -28,7 +28,7 @@ pub view FinishCard() {
       <div><dt>"Drops"</dt><dd>{game.trip.drops}</dd></div>
     </dl>
     <BestTrip/>
-    <Controls/>
+    <PlaybackBar/>
     if @creases.is_empty() {
       <p>"No catch went over the limit, so this is the song just as it was recorded."</p>
     } else {
@@ -40,12 +40,13 @@ pub view FinishCard() {
   </section>
 }
 
-view Controls() {
+// The tape player's timeline and buttons.
+view PlaybackBar() {
   live head = player.machine.tape.head()
   live is_stopped = player.machine.transport == :stopped
   live tenths = @head / 10_000
 
-  <div class="controls">
+  <div class="playback">
     <div class="timeline">
       <Strip
         music={current_song.music}

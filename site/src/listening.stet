@@ -14,7 +14,7 @@ live trip_cue = Cue {
   place: game.trip.tape.head(),
   speed: if game.phase == :playing { game.trip.reel.speed } else { 0.0 },
   creases: game.trip.tape.creases,
-  is_creasing: game.phase == :playing and game.trip.was_strained_within(longest_frame),
+  was_just_strained: game.phase == :playing and game.trip.was_strained_within(longest_frame),
 }
 
 live source = if game.phase == :finished { player.cue } else { @trip_cue }

@@ -5,10 +5,12 @@ import ./song { Song }
 import ./tape
 
 const lifetime = 1.6
-const step_length = tape.song_length / song.step_count
+const sixteenth_length = tape.song_length / song.sixteenth_count
 
-pub data FloatingNote { at: Point, pitch: Pitch, age: F64 = 0.0 }
+// A note from the tape player is always at the right pitch, but it may be on a crease.
+pub data FloatingNote { at: Point, pitch: Pitch, is_on_crease: Bool = false, age: F64 = 0.0 }
 
+pub fn FloatingNote.is_crooked(self) -> Bool { @pitch != :in_tune or @is_on_crease }
 pub fn FloatingNote.opacity(self) -> F64 { min(2.0 - 2.0 * @age / lifetime, 1.0) }
 
 pub fn float_on(edit notes: List<FloatingNote>, seconds: F64) {
@@ -23,7 +25,8 @@ pub fn float_on(edit notes: List<FloatingNote>, seconds: F64) {
 // If a note of the melody starts at one of the places `from..to`, this is how many semitones it's
 // above the middle of the tune.
 pub fn struck(music: Song, from: Int, to: Int) -> F64? {
-  note =
-    try music.notes.first_where(it => it.voice == :lead and from <= it.start * step_length < to)
+  note = try music.notes.first_where(
+    it => it.voice == :lead and from <= it.start * sixteenth_length < to
+  )
   F64(note.pitch - music.tonic - 12)
 }

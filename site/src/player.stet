@@ -43,10 +43,8 @@ task play {
 // crooked.
 fn show_note(from: Int, to: Int) {
   height = notes.struck(current_song.music, from, to) else return
-  is_scarred = @cue.creases.any(crease => crease.covers(to))
-  at = point(
-    current_song.bedroom.player_door().x + height * 26.0,
-    current_song.bedroom.player().y - 90.0,
-  )
-  floating_notes.add(FloatingNote { at, pitch: if is_scarred { :sharp } else { :in_tune } })
+  is_on_crease = @cue.creases.any(crease => crease.covers(to))
+  bedroom = current_song.bedroom
+  at = point(bedroom.player_door().x + height * 26.0, bedroom.player_corner().y - 90.0)
+  floating_notes.add(FloatingNote { at, pitch: :in_tune, is_on_crease })
 }

@@ -91,11 +91,11 @@ pub fn Room.new(stretches: [Stretch; 4]) -> Room {
 
 // The tape player stands against the far wall, so it can't be overshot. This is its top left
 // corner.
-pub fn Room.player(self) -> Point { point(@width - player_width, 1230.0) }
+pub fn Room.player_corner(self) -> Point { point(@width - player_width, 1230.0) }
 pub fn Room.player_door(self) -> Point { point(@width - player_width / 2.0, 1440.0) }
 
 pub fn Room.is_at_player(self, at: Point) -> Bool {
-  at.x > @player().x - 60.0 and at.y > @player().y - 120.0
+  at.x > @player_corner().x - 60.0 and at.y > @player_corner().y - 120.0
 }
 
 // The kind of stretch that a position in `hooks` is in.

@@ -109,7 +109,7 @@ test "every hook that stands has something to stand on, and the way to the tape 
     }
   }
 
-  expect room.solids.all(it => it.piece == :ground or it.right < room.player().x)
+  expect room.solids.all(it => it.piece == :ground or it.right < room.player_corner().x)
 }
 
 // People have bests in these rooms, so this figure must never be brought up to date.

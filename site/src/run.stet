@@ -191,13 +191,13 @@ fn Run.play(edit self) {
 
   @reel.turn(F64(@tension), step_seconds)
   from = @tape.head()
-  @tape.pay_out(step_length(@reel.speed))
+  @tape.pay_out(tape_per_step(@reel.speed))
   if @reel.pitch() == :in_tune { @tuning.mark(from, @tape.head()) }
   if @tape.supply == 0 { @reel.speed = 0.0 }
 }
 
 // How much tape the reel gives in one step.
-fn step_length(speed: F64) -> Size {
+fn tape_per_step(speed: F64) -> Size {
   proved require 0.0 <= speed <= reel.top_speed
 
   claim result <= 20_000 and is_step_at(speed, result)

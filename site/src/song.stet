@@ -4,7 +4,7 @@ import random { Rng }
 
 pub const bar_count = 12
 pub const bar_length = 16
-pub const step_count = bar_count * bar_length
+pub const sixteenth_count = bar_count * bar_length
 
 pub type Seed = Int where 0 <= it <= 999_999
 pub type Voice = lead | keys | bell | bass | kick | snare | hat
@@ -130,7 +130,7 @@ fn Song.add_drums(edit self, bar: Int) {
 }
 
 fn Song.add_ending(edit self) {
-  start = step_count - bar_length
+  start = sixteenth_count - bar_length
   @add(:lead, start, 11, 7)
   @add(:bass, start, 11, -14)
   @add_chord(start, 13, 0)

@@ -6,6 +6,7 @@
 .crease { stroke: var(--hurt); stroke-width: 5; }
 
 .quaver { fill: var(--pitch); }
+.quaver.on-crease { fill: var(--amber); }
 
 .target circle {
   fill: #fff2;

@@ -31,7 +31,7 @@ fn view_box(lens: Camera) -> Text {
 pub view Stage() {
   <svg class="stage" viewBox={view_box(game.lens)} role="img" aria-label="The bedroom">
     <Scenery bedroom={current_song.bedroom} paint={paints.paint_for(current_song.seed)}/>
-    <TapePlayer at={current_song.bedroom.player()} thump={player.thump}/>
+    <TapePlayer at={current_song.bedroom.player_corner()} thump={player.thump}/>
     if game.trip.target() is some(target) { <Target hook={current_song.bedroom.hooks[target]}/> }
     for i, note in floating_notes.all key i { <Quaver note={note}/> }
     <Loop run={game.trip}/>
@@ -57,13 +57,14 @@ view NearGauge(run: Run) {
   </g>
 }
 
-// A note that's out of tune is crooked, as well as another color.
+// A note that's out of tune or on a crease is crooked, as well as another color.
 view Quaver(note: FloatingNote) {
   <path
     class="quaver pitch-{note.pitch.name}"
+    class.on-crease={note.is_on_crease}
     d="M 0 0 a 13 10 -20 1 1 -5 -7 V -50 q 30 10 22 34 q -2 -14 -17 -17 Z"
     opacity={note.opacity().to_fixed(2)}
-    transform="{translation(note.at)} rotate({if note.pitch == :in_tune { 0 } else { 50 }})"
+    transform="{translation(note.at)} rotate({if note.is_crooked() { 50 } else { 0 }})"
   />
 }
 

@@ -3,7 +3,8 @@ import ./autopilot
 import ./room { Room }
 import ./run { Controls, Run }
 
-const all_new: List<Stretch> = climbs[..] + wide_gaps + low_passes + quick_runs
+// Every layout that can come after a room's first stretch, apart from song 1's own.
+const later_stretches: List<Stretch> = climbs[..] + wide_gaps + low_passes + quick_runs
 
 // A room that starts with the stretch, and goes on to an ordinary pencil.
 fn starting_with(stretch: Stretch) -> Run {
@@ -18,7 +19,7 @@ fn cross(stretch: Stretch, player: fn(Run) -> Controls) -> Run {
 }
 
 test "the autopilot crosses each in ten seconds of song, all in tune" {
-  run = cross(each(all_new), autopilot.controls)
+  run = cross(each(later_stretches), autopilot.controls)
   expect run.pencil > 0 and run.drops == 0 and run.tape.creases.is_empty()
   expect 980_000 < run.tape.head() < 1_020_000
   expect run.tuning.is_in_tune[..39].all(it => it)
@@ -32,7 +33,7 @@ fn letting_go_at(share: F64, run: Run) -> Controls {
 }
 
 test "letting go early gets through only a descent or a quick run" {
-  stretch = each(all_new + [song_one[0]])
+  stretch = each(later_stretches + [song_one[0]])
   run = cross(stretch, it => letting_go_at(0.25, it))
   expect (run.drops == 0) == (stretch.kind is :descent | :quick_run)
 }
@@ -44,7 +45,7 @@ test "a climb's hooks each rise, by a third of a meter in all" {
 }
 
 test "only a wide gap has to be leapt with no hook ringed" {
-  stretch = each(all_new + [song_one[0]])
+  stretch = each(later_stretches + [song_one[0]])
   var is_blind = false
   _ = cross(stretch, run => {
     if run.stance == :flying and run.target() is none { is_blind = true }
@@ -71,7 +72,7 @@ test "a quick run has six hooks or more, and swinging as in a descent misses som
 }
 
 test "only a low pass hits the furniture if the brake is left off" {
-  stretch = each(all_new + [song_one[0]])
+  stretch = each(later_stretches + [song_one[0]])
   var has_hit = false
   _ = cross(stretch, run => {
     if run.body.is_grounded(run.room) and run.body.at.y < 1500.0 { has_hit = true }

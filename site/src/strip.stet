@@ -5,7 +5,7 @@ import ./tuning { Tuning }
 
 // The strip's own units are hundredths of a second.
 const width = tape.song_length / 1000
-const step_width: F64 = F64(width) / F64(song.step_count)
+const sixteenth_width: F64 = F64(width) / F64(song.sixteenth_count)
 
 // A place as a time, such as 0:07.3. It rounds down, as a tape counter does.
 pub fn time_at(place: Int) -> Text {
@@ -51,7 +51,7 @@ fn melody(music: Song) -> Text {
   for note in music.notes {
     if note.voice != :lead { continue }
     height = (note.pitch - music.tonic) * 7 / 2
-    path += "M{F64(note.start) * step_width} {90 - height}h{F64(note.length) * step_width - 4.0}"
+    path += "M{F64(note.start) * sixteenth_width} {90 - height}h{F64(note.length) * sixteenth_width - 4.0}"
   }
 
   path

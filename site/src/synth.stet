@@ -6,7 +6,7 @@ import ./tape
 pub const sample_rate = 32_000
 pub const sample_count = tape.song_seconds * sample_rate
 
-const step_samples = sample_count / song.step_count
+const sixteenth_samples = sample_count / song.sixteenth_count
 
 // `ring` is how many seconds a note takes to die away after its end. `echo` is the share of it that
 // comes back three sixteenths later.
@@ -33,14 +33,14 @@ pub fn record(music: Song) -> List<F32> {
 fn add_note(edit mix: [F64], note: Note) {
   Sound { volume, ring, echo } = sound_of(note.voice)
   frequency = 440.0 * (F64(note.pitch - 69) / 12.0).exp2()
-  start = note.start * step_samples
-  count = note.length * step_samples + (ring * F64(sample_rate)).to_int_clamped(0, sample_rate)
+  start = note.start * sixteenth_samples
+  count = note.length * sixteenth_samples + (ring * F64(sample_rate)).to_int_clamped(0, sample_rate)
   for i in 0..min(count, mix.size - start) {
     time = F64(i) / F64(sample_rate)
     fade = min(time / 0.003, min(F64(count - i) / (ring * F64(sample_rate)), 1.0))
     level = volume * fade * wave(note.voice, time * frequency, time, start + i)
     mix[start + i] += level
-    later = start + i + 3 * step_samples
+    later = start + i + 3 * sixteenth_samples
     if later < mix.size { mix[later] += level * echo }
   }
 }
