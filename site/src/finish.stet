@@ -3,10 +3,11 @@ import icons { Icon }
 import ./cards { Restarts }
 import ./current_song
 import ./game
-import ./keepsakes { BestTrip, Keepsakes }
+import ./keepsakes { Keepsakes }
 import ./listening { SoundButton }
 import ./playback
 import ./player
+import ./saved_shelf { BestTrip }
 import ./shelf_card { ShelfButton }
 import ./strip { Strip, time_at }
 import ./tape { Crease }

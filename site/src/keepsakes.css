@@ -1,2 +1,1 @@
 .notice { -webkit-user-select: text; user-select: text; overflow-wrap: anywhere; }
-.best strong { padding: 1px 8px; border-radius: 8px; background: var(--tuned); }

@@ -2,7 +2,7 @@
 import icons { Icon }
 import widgets/dialog
 import ./game
-import ./keepsakes
+import ./saved_shelf
 import ./shelf { Entry }
 import ./song { Song }
 
@@ -11,7 +11,7 @@ pub view ShelfButton() {
 
   <button on.click={@is_open = true}>"Shelf"</button>
   if @is_open {
-    <ShelfCard entries={keepsakes.bests.entries} on.close={@is_open = false}/>
+    <ShelfCard entries={saved_shelf.bests.entries} on.close={@is_open = false}/>
   }
 }
 
