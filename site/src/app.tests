@@ -1,7 +1,7 @@
 import test_tabs { css, open_tab, wait }
 import ./helpers {
   FakeSpeaker, catch_hard, catch_of_157, catch_of_258, first_pencil, green_start, has_loop, heard,
-  is_in_window, is_muted, open_page, position, progress, restart, start_game,
+  is_muted, open_page, position, progress, restart, start_game,
 }
 
 with test_tabs, speaker.Speaker = FakeSpeaker {}
@@ -136,42 +136,6 @@ test "starting over gives a fresh copy of the song, and New song gives another" 
   expect heard().place == 0 and heard().creases.is_empty() and speaker.Speaker.load.calls.size == 1
   restart(tab, "New song")
   expect not tab.is_visible("Paused") and speaker.Speaker.load.calls[1].args.seed != 1
-}
-
-test "on a phone, the controls fit, and two thumbs work them at once" {
-  set_time_limit(120s)
-  window = each((360, 740), (740, 360))
-  tab = start_game(window: window, frame_rate: 10)
-  boxes = tab.bounding_boxes(css(".hud header, .gauges, #brake, #throw"))
-  for i, box in boxes {
-    expect is_in_window(box, window) and not boxes[..i].any(other => other.overlaps(box))
-  }
-
-  expect not tab.overflows_horizontally(css(".gauges, .hud header"))
-  tab.finger_down(css("#throw"), 30.0, 30.0, finger: 1)
-  tab.finger_down(css("#brake"), 30.0, 30.0, finger: 2)
-  wait(600ms)
-  expect has_loop(tab) and green_start(tab) == 50.0
-  tab.finger_up(finger: 2)
-  wait(600ms)
-  expect has_loop(tab) and green_start(tab) == 10.0
-}
-
-test "the title and the pause are inside a window of any size" {
-  set_time_limit(120s)
-  tab = open_page(frame_rate: 4)
-  if each(false, true) {
-    tab.click("Play")
-    tab.click("Pause")
-  }
-
-  for (width, height) in [
-    (1280, 800), (768, 1024), (568, 320), (360, 740), (320, 568), (280, 653),
-  ] {
-    tab.resize(width, height)
-    expect is_in_window(tab.bounding_box(css(".insert")), (width, height))
-    expect not tab.overflows_horizontally(css(".insert"))
-  }
 }
 
 test "nothing that's clicked or pressed at random breaks the page" {

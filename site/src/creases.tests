@@ -1,16 +1,16 @@
-// What several hard catches leave on one tape, as a player at the page sees and hears it.
+// What hard catches leave on either tape, as a player at the page sees and hears it.
 import test_tabs { BrowserTab, css, wait }
 import ./autopilot
 import ./helpers {
-  FakeSpeaker, LateThrow, catch_hard, catch_of_157, catch_of_258, heard, play_as, play_through,
-  start_game, wait_for_pencil,
+  FakeSpeaker, LateThrow, catch_hard, catch_of_157, catch_of_258, heard, numbers_in, play_as,
+  play_through, position, progress, restart, start_game, throw_late, wait_for_pencil,
 }
 import ./recording
 import ./run { Controls, Run }
 import ./song { Song }
 import ./speaker
 import ./synth
-import ./tape { Crease }
+import ./tape { Crease, Stock }
 
 with test_tabs, speaker.Speaker = FakeSpeaker {}
 
@@ -113,4 +113,60 @@ test "each hard catch after the song has run out creases its last 3.5 cm" {
   expect tab.texts(css(".scars button")) == ["0:23.6 · 187 g", "0:23.6 · 213 g"]
   expect heard().creases.map(crease => (crease.from, crease.to))
     == [(2_365_000, 2_400_000), (2_365_000, 2_400_000)]
+}
+
+// Makes the catch as `catch_hard` does, and reads the gauge in each of its frames. It gives the
+// readings that were shown as over the limit, and then those that weren't.
+fn read_catch(tab: BrowserTab, late: LateThrow) -> (List<Int>, List<Int>) {
+  throw_late(tab, late)
+  var over = List<Int>(), under = List<Int>()
+  for _ in 0..45 {
+    wait(20ms)
+    over += numbers_in(tab, "#tension.over b")
+    under += numbers_in(tab, "#tension:not(.over) b")
+  }
+
+  tab.key_up("space")
+  (over, under)
+}
+
+// Each crease's ends, to the nearest hundredth of a second, and its grams.
+fn creases_heard() -> List<(Int, Int, Int)> {
+  heard().creases.map(it => ((it.from + 500) / 1000, (it.to + 500) / 1000, it.tension))
+}
+
+test "a catch of 123 g creases only thin tape, and leaves both in the same place" {
+  late = LateThrow { hold: 800ms, fall: 160ms }
+  standard = start_game(frame_rate: 50)
+  (standard_over, standard_under) = read_catch(standard, late)
+  expect standard_over == [] and standard_under.max() == 123
+  expect creases_heard() == [] and standard.count(css("#worst, .mark")) == 0
+  expect progress(standard) == ["0:02.1", "4% in tune", "0 creases"]
+  place = position(standard)
+  standard.click("Pause")
+
+  thin = start_game(stock: :thin, frame_rate: 50)
+  (over, under) = read_catch(thin, late)
+  expect over == standard_under.filter(it => it > 110)
+  expect under == standard_under.filter(it => it <= 110)
+  expect creases_heard() == [(77, 141, 123)] and thin.texts(css("#worst")) == ["123 g"]
+  expect thin.texts(css("#advice")) == ["Hard catch! 123 g creased the song at 0:00.7."]
+  expect progress(thin) == ["0:02.1", "4% in tune", "1 crease"]
+  expect position(thin) == place
+}
+
+test "a catch of 157 g creases more of a thin tape" {
+  (stock, from, to) = each((Stock.standard, 91, 170), (Stock.thin, 88, 193))
+  catch_hard(start_game(stock: stock, frame_rate: 50), catch_of_157)
+  expect creases_heard() == [(from, to, 157)]
+}
+
+test "thin tape stands a catch of 109 g, and after Start over is creased by one of 137 g" {
+  tab = start_game(stock: :thin, frame_rate: 50)
+  (over, under) = read_catch(tab, LateThrow { hold: 800ms, fall: 100ms })
+  expect over == [] and under.max() == 109
+  expect creases_heard() == [] and tab.count(css("#worst, .mark")) == 0
+  restart(tab, "Start over")
+  catch_hard(tab, LateThrow { hold: 1s, fall: 200ms })
+  expect creases_heard() == [(101, 182, 137)]
 }

@@ -1,13 +1,13 @@
-import test_tabs { BrowserTab, css, wait }
+import test_tabs { BrowserTab, css, open_tab, wait }
 import ./autopilot
 import ./deck
 import ./helpers {
-  FakeSpeaker, bring_home, catch_hard, catch_of_157, heard, is_in_card, is_in_card_above_buttons,
-  is_in_window, is_muted, play_as, play_through, start_game, wait_for_pencil,
+  FakeSpeaker, always_braking, bring_home, catch_hard, catch_of_157, heard, is_muted, play_as,
+  play_through, shows_limit, start_game, wait_for_pencil,
 }
 import ./recording
 import ./run { Controls, Run }
-import ./song
+import ./song { Song }
 import ./speaker
 import ./synth
 
@@ -75,32 +75,10 @@ test "a rough trip is played with every scar in its place, and each can be picke
   wait(1s)
   [file] = tab.downloads()[..] else panic("there should be one download")
   expect file.name == "Borrowed Bus Home.wav" and file.body.size == 44 + 24 * 32_000 * 2
-  expect file.body == recording.wav(synth.record(song.Song(1)), run.tape.creases)
+  expect file.body == recording.wav(synth.record(Song(1)), run.tape.creases)
 
   tab.click("Swing again")
   expect heard() == deck.Cue {} and tab.is_visible("0 creases")
-}
-
-// Catches late, with the brake on, until the tape has eight creases.
-fn creasing_eight_times(run: Run) -> Controls {
-  steady = autopilot.controls(run)
-  if run.tape.creases.size >= 8 { return steady }
-  is_waiting = run.stance == :flying and run.body.velocity.y < 230.0
-  Controls { is_holding: steady.is_holding and not is_waiting, is_braking: true }
-}
-
-test "on a phone, the finish's buttons are whole without scrolling" {
-  set_time_limit(300s)
-  tab = start_game(window: (320, 568))
-  tab.store(:local, "side-a", `{"best":{"percent":0,"creases":0}}`)
-  _ = bring_home(tab, creasing_eight_times)
-  expect tab.texts(css("dd"))[1] == "8" and tab.is_visible("A new best!")
-  for (width, height) in [(844, 390), (320, 568), (568, 320), (390, 844), (701, 521), (1280, 800)] {
-    tab.resize(width, height)
-    expect is_in_window(tab.bounding_box(css(".insert")), (width, height))
-    for button in ["Swing again", "New song", "Shelf"] { expect is_in_card(tab, button) }
-    expect is_in_card_above_buttons(tab, css(".best"))
-  }
 }
 
 // Makes the catch of 157 g, waits for the drop, and goes on to the finish with no other crease.
@@ -143,4 +121,53 @@ test "Scars is back on at the next finish, and Mute lasts until a reload" {
   tab.reload()
   tab.click("Play")
   expect not is_muted(tab)
+}
+
+test "a trip on thin tape counts for the best, and the finish names the trip's tape" {
+  set_time_limit(120s)
+  tab = start_game(7, stock: :thin)
+  tab.store(:local, "side-a-shelf", `{"entries":[{"song":7,"best":{"percent":80,"creases":2}}]}`)
+  run = bring_home(tab, autopilot.controls)
+  (percent, creases) = (run.tuning.percent(), run.tape.creases.size)
+  expect percent > 80 and tab.is_visible("On thin tape") and tab.is_visible("A new best!")
+  tab.click("Shelf")
+  expect tab.texts(css("#shelf li"))
+    == ["{Song(7).title} Song 7 {percent}%, {creases.with_noun("crease", "creases")}"]
+  tab.click("Close the shelf")
+
+  // The link is to the song alone.
+  tab.click("Copy a link")
+  expect tab.copied()?.ends_with("/?song=7") == true
+  fresh = open_tab("/?song=7", browser: "a friend's")
+  expect fresh.texts(css("cite")) == [Song(7).title] and not fresh.is_checked("Thin tape")
+  fresh.close()
+
+  tab.click("Thin tape")
+  expect not tab.is_checked("Thin tape") and tab.is_visible("On thin tape")
+  tab.click("Swing again")
+  expect shows_limit(tab, 130)
+  _ = bring_home(tab, autopilot.controls)
+  tab.click("Thin tape")
+  expect tab.is_checked("Thin tape") and not tab.is_visible("On thin tape")
+  tab.click("New song")
+  expect shows_limit(tab, 110)
+}
+
+test "a scar that only thin tape would have can be picked, heard and saved" {
+  set_time_limit(120s)
+  tab = start_game(stock: :thin)
+  creases = bring_home(tab, always_braking).tape.creases
+  light = creases.first_where(it => it.tension <= 130 and it.from > 100_000)
+    else panic("the trip should have a light scar")
+
+  // The switch is for the next game, and leaves this tape as it is.
+  tab.click("Thin tape")
+  tab.click("{time_at(light.from)} · {light.tension} g")
+  expect heard().place == light.from - 100_000 and heard().creases == creases
+  tab.click("Save your tape")
+  wait(1s)
+  [file] = tab.downloads()[..] else panic("there should be one download")
+  samples = synth.record(Song(1))
+  expect file.body == recording.wav(samples, creases)
+  expect file.body != recording.wav(samples, creases.filter(it => it != light))
 }

@@ -1,12 +1,74 @@
-// The mark that a hard catch leaves on the main gauge.
+// The gauges: the three lengths, the needle, the green and the red, and a hard catch's flag.
 import test_tabs { BrowserTab, becomes_true, css, wait }
-import ./helpers { FakeSpeaker, LateThrow, catch_of_157, heard, numbers_in, start_game, throw_late }
+import ./helpers {
+  FakeSpeaker, LateThrow, catch_hard, catch_of_157, catch_of_258, green_start, heard, measure,
+  numbers_in, red_of, start_game, throw_late,
+}
 import ./speaker
-import ./tape { Crease }
+import ./tape { Crease, Stock }
 
 with test_tabs, speaker.Speaker = FakeSpeaker {}
 
 fn tension(tab: BrowserTab) -> Int { numbers_in(tab, "#tension b")[0] }
+
+test "before the first throw, the song is on the left reel and the leader on the right" {
+  tab = start_game()
+  expect tab.texts(css("#lengths")) == ["Left reel 240 + air 0 + right reel 170 = 410 cm"]
+  expect tab.texts(css(".readings > span"))
+    == ["Tension 0 g", "Stopped 0.00×", "Creases over 130 g"]
+  expect measure(tab, "#gauge .too-hard", "x") == 130.0
+
+  // The packs' areas, less the hubs', are as 240 is to 170.
+  expect measure(tab, ".cassette [transform^='translate(-22'] > .pack", "r") == 17.2
+  expect measure(tab, ".cassette [transform^='translate(22'] > .pack", "r") == 14.9
+}
+
+test "after a second of smooth swinging, the gauges show the tape that's left, the pitch and the tension" {
+  tab = start_game()
+  tab.key_down("space")
+  wait(750ms)
+  tab.key_down("s")
+  wait(300ms)
+  expect numbers_in(tab, "#lengths b")[0] == 229 and tab.has_text(css("#pitch"), "In tune")
+  expect tab.attribute(css("#gauge .needle"), "d") == "M {tension(tab)} -1 v 12"
+}
+
+test "the three lengths add up on every frame of a rough swing" {
+  tab = start_game()
+  always(
+    () => numbers_in(tab, "#lengths b") is [supply, air, take_up, 410]
+      and supply + air + take_up == 410,
+    () => catch_hard(tab, catch_of_258),
+  )
+}
+
+test "the brake moves the green band up, by key or by its pad" {
+  tab = start_game()
+  expect (green_start(tab), measure(tab, "#gauge .band", "width")) == (10.0, 42.0)
+  tab.key_down("s")
+  wait(400ms)
+  expect (green_start(tab), measure(tab, "#gauge .band", "width")) == (50.0, 65.0)
+  tab.key_up("s")
+  wait(400ms)
+  expect green_start(tab) == 10.0
+  tab.hover(css("#brake"))
+  tab.pointer_down()
+  wait(400ms)
+  expect green_start(tab) == 50.0 and heard().place == 0
+}
+
+test "both gauges are red from the limit, and their green stops short of it" {
+  (stock, red, green_width) = each((Stock.standard, 130, "65.0"), (Stock.thin, 110, "59.0"))
+  tab = start_game(stock: stock)
+  tab.key_down("space")
+  tab.key_down("s")
+  wait(400ms)
+  for gauge in ["#gauge", ".stage"] {
+    expect red_of(tab, gauge) == (some("{red}"), some("{170 - red}"))
+    expect tab.attribute(css("{gauge} .band"), "x") == "50.0"
+    expect tab.attribute(css("{gauge} .band"), "width") == green_width
+  }
+}
 
 // Whether there's one mark, which reads these grams and is at this place on the scale.
 fn is_marked(tab: BrowserTab, grams: Int, at: Int) -> Bool {

@@ -191,6 +191,18 @@ pub fn measure(tab: BrowserTab, selector: Str, attribute: Str) -> F64 {
 // The tension at which the main gauge's green starts, which shows how far the brake is on.
 pub fn green_start(tab: BrowserTab) -> F64 { measure(tab, "#gauge .band", "x") }
 
+// Where a gauge's red starts, and how wide it is.
+pub fn red_of(tab: BrowserTab, gauge: Str) -> (Text?, Text?) {
+  red = css("{gauge} .too-hard")
+  (tab.attribute(red, "x"), tab.attribute(red, "width"))
+}
+
+// Whether the main gauge's words and its red both give this limit.
+pub fn shows_limit(tab: BrowserTab, grams: Int) -> Bool {
+  tab.texts(css("#limit")) == ["Creases over {grams} g"]
+    and red_of(tab, "#gauge") == (some("{grams}"), some("{170 - grams}"))
+}
+
 pub fn is_inside(inner: BoundingBox, outer: BoundingBox) -> Bool {
   outer.x <= inner.x <= outer.x + outer.width - inner.width
     and outer.y <= inner.y <= outer.y + outer.height - inner.height

@@ -1,7 +1,11 @@
-// What the panels leave in sight, in windows of many sizes.
+// What the panels and the cards leave in sight, in windows of many sizes.
 import test_tabs { BrowserTab, css, wait }
 import ./autopilot
-import ./helpers { FakeSpeaker, is_in_window, play_until, position, start_game }
+import ./helpers {
+  FakeSpeaker, always_braking, bring_home, green_start, has_loop, is_in_card,
+  is_in_card_above_buttons, is_in_window, open_page, play_until, position, start_game,
+}
+import ./run { Controls, Run }
 import ./speaker { Speaker }
 
 with test_tabs, Speaker = FakeSpeaker {}
@@ -96,5 +100,109 @@ fn expect_good_windows(tab: BrowserTab) {
     // Shrinking the room to a speck would keep it clear of the panels too.
     hero = tab.bounding_box(css("#hero"))
     expect max(hero.width, hero.height) >= 16.0
+  }
+}
+
+test "the title and the pause are inside a window of any size" {
+  set_time_limit(120s)
+  tab = open_page(frame_rate: 4)
+  if each(false, true) {
+    tab.click("Play")
+    tab.click("Pause")
+  }
+
+  for (width, height) in [
+    (1280, 800), (768, 1024), (568, 320), (360, 740), (320, 568), (280, 653),
+  ] {
+    tab.resize(width, height)
+    expect is_in_window(tab.bounding_box(css(".insert")), (width, height))
+    expect not tab.overflows_horizontally(css(".insert"))
+  }
+}
+
+test "on a phone, the controls fit, and two thumbs work them at once" {
+  set_time_limit(120s)
+  window = each((360, 740), (740, 360))
+  tab = start_game(window: window, frame_rate: 10)
+  boxes = tab.bounding_boxes(css(".hud header, .gauges, #brake, #throw"))
+  for i, box in boxes {
+    expect is_in_window(box, window) and not boxes[..i].any(other => other.overlaps(box))
+  }
+
+  expect not tab.overflows_horizontally(css(".gauges, .hud header"))
+  tab.finger_down(css("#throw"), 30.0, 30.0, finger: 1)
+  tab.finger_down(css("#brake"), 30.0, 30.0, finger: 2)
+  wait(600ms)
+  expect has_loop(tab) and green_start(tab) == 50.0
+  tab.finger_up(finger: 2)
+  wait(600ms)
+  expect has_loop(tab) and green_start(tab) == 10.0
+}
+
+test "on a small phone the title opens with its name and Play whole, and the rest can be reached" {
+  set_time_limit(120s)
+  tab = open_page(window: each((320, 568), (568, 320), (667, 375), (375, 553)), frame_rate: 4)
+  wait(500ms)
+  expect is_in_card_above_buttons(tab, css("h1")) and tab.texts(css("h1")) == ["Swinging on Side A"]
+  expect is_in_card(tab, "Play")
+  tab.scroll_by(css(".insert"), 0.0, 1000.0)
+  expect is_in_card_above_buttons(tab, css("dd:last-child"))
+    and is_in_card_above_buttons(tab, "Thin tape")
+  tab.reload()
+  tab.press(each("enter", "space"))
+  expect tab.is_visible("Hold Throw to loop the ringed hook.")
+}
+
+// The first of `buttons` comes just after the switch. This leaves the switch as it was.
+fn expect_switch_works(tab: BrowserTab, buttons: [Str]) {
+  was_on = tab.is_checked("Thin tape")
+  for (width, height) in [(320, 568), (568, 320)] {
+    tab.resize(width, height)
+    tab.scroll_by(css(".insert"), 0.0, -1000.0)
+    expect buttons.all(button => is_in_card(tab, button))
+    tab.focus(buttons[0])
+    tab.press("shift+tab")
+    expect tab.is_focused("Thin tape") and is_in_card_above_buttons(tab, "Thin tape")
+    tab.press("space")
+    expect tab.is_checked("Thin tape") != was_on
+
+    tab.scroll_by(css(".insert"), 0.0, -1000.0)
+    tab.scroll_by(css(".insert"), 0.0, 1000.0)
+    expect is_in_card_above_buttons(tab, "Thin tape")
+    tab.tap("Thin tape")
+    expect tab.is_checked("Thin tape") == was_on
+  }
+}
+
+test "on a small phone, the switch works by touch or by the keys, and the buttons stay whole" {
+  set_time_limit(300s)
+  tab = open_page(has_touch: true, frame_rate: 4)
+  expect_switch_works(tab, ["Play"])
+  tab.tap("Thin tape")
+  tab.tap("Play")
+  _ = bring_home(tab, always_braking)
+  expect tab.is_visible("On thin tape") and tab.count(css(".scars button")) > 0
+  expect_switch_works(tab, ["Swing again", "New song"])
+}
+
+// Catches late, with the brake on, until the tape has eight creases.
+fn creasing_eight_times(run: Run) -> Controls {
+  steady = autopilot.controls(run)
+  if run.tape.creases.size >= 8 { return steady }
+  is_waiting = run.stance == :flying and run.body.velocity.y < 230.0
+  Controls { is_holding: steady.is_holding and not is_waiting, is_braking: true }
+}
+
+test "on a phone, the finish's buttons are whole without scrolling" {
+  set_time_limit(300s)
+  tab = start_game(window: (320, 568))
+  tab.store(:local, "side-a", `{"best":{"percent":0,"creases":0}}`)
+  _ = bring_home(tab, creasing_eight_times)
+  expect tab.texts(css("dd"))[1] == "8" and tab.is_visible("A new best!")
+  for (width, height) in [(844, 390), (320, 568), (568, 320), (390, 844), (701, 521), (1280, 800)] {
+    tab.resize(width, height)
+    expect is_in_window(tab.bounding_box(css(".insert")), (width, height))
+    for button in ["Swing again", "New song", "Shelf"] { expect is_in_card(tab, button) }
+    expect is_in_card_above_buttons(tab, css(".best"))
   }
 }
