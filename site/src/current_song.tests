@@ -6,6 +6,11 @@ import ./speaker { Speaker }
 
 with test_tabs, Speaker = FakeSpeaker {}
 
+test "an address with a bad song number still gives a song" {
+  tab = open_tab("/?song={each("", "-1", "x", "1000000")}")
+  expect tab.is_visible("Play") and speaker.Speaker.load.calls.size == 1
+}
+
 fn loaded_song() -> Seed {
   Speaker.load.calls.last()?.args.seed else panic("no song was loaded")
 }

@@ -1,10 +1,63 @@
+// What keys, a mouse and fingers do to Throw and Brake. test/controls.py has a mouse's other
+// buttons.
 import test_tabs { BrowserTab, css, wait }
 import ./helpers {
-  FakeSpeaker, catch_hard, catch_of_157, green_start, has_loop, position, progress, start_game,
+  FakeSpeaker, catch_hard, catch_of_157, first_pencil, green_start, has_loop, is_muted, position,
+  progress, start_game,
 }
 import ./speaker
 
 with test_tabs, speaker.Speaker = FakeSpeaker {}
+
+test "holding Space swings from the ringed lamp, and letting go gathers the loop in" {
+  tab = start_game()
+  expect position(tab) == first_pencil and not has_loop(tab)
+  expect tab.attribute(css(".target"), "transform") == "translate(800.0 290.0)"
+  tab.key_down("space")
+  wait(2s)
+  (x, y) = position(tab)
+
+  // The loop began 483 mm long, and two seconds of song add 100 mm, less the slack of the leap.
+  expect x > 800.0 and 530.0 < (x - 800.0).hypot(y - 290.0) < 583.0 and has_loop(tab)
+  tab.key_up("space")
+  wait(600ms)
+  expect not has_loop(tab)
+}
+
+test "a tap that's too short to reach the lamp leaves it ringed, for the next press to catch" {
+  tab = start_game()
+  tab.key_down("space")
+  wait(50ms)
+  tab.key_up("space")
+  wait(100ms)
+  expect tab.count(css(".target")) == 1
+  expect tab.attribute(css(".target"), "transform") == "translate(800.0 290.0)"
+  tab.key_down("space")
+  wait(50ms)
+  expect tab.is_visible("Keep holding…")
+  wait(200ms)
+  expect has_loop(tab)
+}
+
+test "the loop stays on its hook until the last key or finger is lifted" {
+  tab = start_game()
+  tab.key_down("space")
+  tab.finger_down(css(".room"), 600.0, 400.0)
+  wait(500ms)
+  tab.key_up("space")
+  wait(600ms)
+  expect has_loop(tab)
+  tab.cancel_touch()
+  wait(600ms)
+  expect not has_loop(tab)
+}
+
+test "Space throws the loop, and doesn't press the button that was last clicked" {
+  tab = start_game()
+  tab.click("Mute")
+  tab.press("space")
+  expect is_muted(tab)
+}
 
 table Key | word: Str | is_brake: Bool {
   space   | "space"   | false

@@ -1,4 +1,4 @@
-// How a game goes when its song is slow to load, or can't be played.
+// What the speaker is told, and how a game goes when its song is slow to load or can't be played.
 import test_tabs { css, wait }
 import ./helpers {
   FakeSpeaker, first_pencil, green_start, heard, position, progress, restart, start_game,
@@ -6,6 +6,27 @@ import ./helpers {
 import ./speaker { Speaker }
 
 with test_tabs, Speaker = FakeSpeaker {}
+
+test "the song plays as the tape pays out, and stops for a pause" {
+  tab = start_game(42)
+  expect speaker.Speaker.load.calls.map(call => call.args.seed) == [42] and heard().speed == 0.0
+  tab.key_down("space")
+  wait(500ms)
+  expect heard().speed.is_near(1.0, 0.03) and 47_000 < heard().place < 51_000
+  tab.press("escape")
+  expect heard().speed == 0.0
+}
+
+test "muting silences the song, but the tape still moves" {
+  tab = start_game()
+  tab.click("Mute")
+  tab.key_down("up")
+  wait(500ms)
+  tab.key_up("up")
+  expect heard().speed == 0.0 and heard().place > 47_000
+  tab.click("Mute")
+  expect heard().speed > 0.9
+}
 
 test "a browser with no sound says so, and the cassette swings" {
   Speaker.can_play = false

@@ -1,9 +1,47 @@
-// Ending a pause without a throw.
+// Pausing, and each way to carry on. test/controls.py has the window that loses the focus.
 import test_tabs { BrowserTab, becomes_true, css, wait }
-import ./helpers { FakeSpeaker, first_pencil, has_loop, position, progress, start_game }
+import ./helpers {
+  FakeSpeaker, first_pencil, green_start, has_loop, position, progress, start_game,
+}
 import ./speaker
 
 with test_tabs, speaker.Speaker = FakeSpeaker {}
+
+test "a pause keeps the swing, which goes on at the next press" {
+  tab = start_game()
+  tab.key_down("space")
+  wait(1s)
+  tab.press("escape")
+  tab.key_up("space")
+  paused_at = position(tab)
+  wait(3s)
+  expect tab.is_visible("Paused") and position(tab) == paused_at
+  tab.key_down("space")
+  wait(700ms)
+  expect not tab.is_visible("Paused") and has_loop(tab) and position(tab).0 > paused_at.0
+}
+
+test "a brake that's held all through a pause is still on afterward" {
+  tab = start_game()
+  tab.key_down("space")
+  wait(750ms)
+  tab.key_down("s")
+  wait(300ms)
+  tab.press("escape")
+  tab.key_up("space")
+  tab.key_down("space")
+  wait(300ms)
+  expect green_start(tab) == 50.0 and tab.has_text(css("#pitch"), "In tune")
+}
+
+test "leaving the tab pauses the game" {
+  tab = start_game()
+  tab.key_down("space")
+  wait(500ms)
+  tab.hide()
+  tab.show()
+  expect tab.is_visible("Paused")
+}
 
 fn carry_on(tab: BrowserTab) {
   if each(true, false) { tab.click("Carry on") } else { tab.press("escape") }

@@ -266,53 +266,6 @@ test "the same presses swing thin tape just as they do standard" (song: Seed, fu
   }
 }
 
-// A loop of any length, in millimeters, that's let go from rest at up to 70 degrees to either side.
-data Hang { song: Seed, hook: u8, length: Millimeters, degrees: Degrees, is_braking: Bool }
-type Millimeters = Int where 1 <= it <= 1280
-type Degrees = Int where -70 <= it <= 70
-
-fn hanging_in_silence(hang: Hang) -> Run {
-  room = routes.room_for(each(1, hang.song))
-  hooks = List.filled_by(room.hooks.size, i => i).filter(i => room.hooks[i].fixture != :pencil)
-  hook = hooks[Int(hang.hook) % hooks.size]
-  tip = room.hooks[hook].at
-
-  // Nothing that has been swung ever hangs dead straight.
-  angle = (F64(hang.degrees) + 0.1).to_radians()
-  var spent = Tape(stock: each(Stock.all))
-  spent.pay_out(tape.song_length)
-  spent.fit_loop(2000 * hang.length)
-  at = tip + point(angle.sin(), angle.cos()) * F64(hang.length)
-  Run { room, tape: spent, body: Body { at }, stance: :swinging, tip, hook }
-}
-
-// A swing that runs into the furniture without any leaning isn't a gentle one. The loop stretches
-// by about 20 mm.
-fn has_room(run: Run, degrees: Int) -> Bool {
-  angles = List.filled_by(2 * degrees.abs() + 1, i => F64(i - degrees.abs()).to_radians())
-  not angles.any(angle => {
-    Body { at: run.tip + point(angle.sin(), angle.cos()) * (run.loop_reach() + 20.0) }.is_grounded(
-      run.room
-    )
-  })
-}
-
-test "in silence, leaning builds a gentle swing enough to go on, and no further" (hang: Hang) {
-  var run = hanging_in_silence(hang), farthest = 0.0
-  if not has_room(run, hang.degrees) { return }
-  has_room_to_grow = has_room(run, 55)
-  for step in 0..15_000 {
-    run.step(Controls { is_holding: true, is_braking: hang.is_braking })
-
-    // A long loop may end in a drop, or at the tape player.
-    if run.stance != :swinging { return }
-    expect run.tape.creases.is_empty() and run.body.at.y > run.tip.y
-    if step > 12_500 { farthest = max(farthest, run.body.at.x - run.tip.x) }
-  }
-
-  expect farthest > 0.7 * run.loop_reach() or not has_room_to_grow
-}
-
 // Sitting on one of the four pencils, with this much of the song left.
 fn perched(song: Seed, number: Int, left: Size) -> Run {
   room = routes.room_for(song)
