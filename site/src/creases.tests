@@ -49,7 +49,7 @@ test "a catch that overlaps an older crease leaves its own, and spares the song 
   expect opening(heard().creases)[..untouched] == opening([Try.a.crease])[..untouched]
 }
 
-test "the same catches in the other order leave the same creases and the same sound" {
+test "two overlapping catches leave the same creases and the same sound in either order" {
   set_time_limit(120s)
   tab = game_after([:b, :a])
   expect tab.texts(css("#advice")) == ["Hard catch! 157 g creased the song at 0:00.9."]

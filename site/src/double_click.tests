@@ -45,7 +45,7 @@ test "a double click on a button leaves the cassette on its pencil" {
   expect_double_press_throws_nothing(open_page(frame_rate: 10), button, false)
 }
 
-test "so does a double tap" {
+test "a double tap on a button leaves the cassette on its pencil" {
   set_time_limit(120s)
   button = each("Play", "Start over", "Carry on")
   expect_double_press_throws_nothing(open_page(window: (390, 844), frame_rate: 10), button, true)
@@ -56,7 +56,7 @@ fn press_on_room(tab: BrowserTab) {
   tab.pointer_down()
 }
 
-test "a press that's held goes when the half second is up, and a key goes at once" {
+test "after a button, a mouse that's held throws in half a second, and a key throws at once" {
   tab = start_game(frame_rate: 50)
   wait(1s)
   restart(tab, "Start over")
@@ -106,7 +106,7 @@ fn come_in_by(tab: BrowserTab, way: WayIn) {
   }
 }
 
-test "however a game begins or goes on, a Throw leaves the pencil just when the rule says" {
+test "however a game begins or goes on, only a button makes a mouse's Throw wait half a second" {
   way = each(WayIn.all)
   target = each("space", ".room", "#throw")
   (down, up) = each((0ms, 80ms), (160ms, 480ms), (400ms, 560ms), (560ms, 640ms))
@@ -144,7 +144,7 @@ test "each button has a full half second of its own, which runs on through a pau
   expect position(tab) != first_pencil
 }
 
-test "in that time a key still throws beside a mouse that's held, and the Brake pad works" {
+test "just after a button, a key still throws beside a mouse that's held, and the Brake pad works" {
   tab = start_game(frame_rate: 25)
   is_braking = each(false, true)
   tab.hover(css(if is_braking { "#brake" } else { ".room" }))
@@ -157,7 +157,7 @@ test "in that time a key still throws beside a mouse that's held, and the Brake 
   expect position(tab) != first_pencil
 }
 
-test "a press that's held waits for the song too, but no longer" {
+test "a press that's held past the half second waits for the song to load, and then throws" {
   Speaker.is_busy = true
   tab = start_game(frame_rate: 25)
   press_on_room(tab)

@@ -23,7 +23,7 @@ test "before the first throw, the song is on the left reel and the leader on the
   expect measure(tab, ".cassette [transform^='translate(22'] > .pack", "r") == 14.9
 }
 
-test "after a second of smooth swinging, the gauges show the tape that's left, the pitch and the tension" {
+test "in a smooth swing, the gauges show the tape that's left, the pitch and the tension" {
   tab = start_game()
   tab.key_down("space")
   wait(750ms)
@@ -119,7 +119,7 @@ test "the frame that shows a crease marks its tension, at any frame rate" {
   expect shown.size == 1
 }
 
-test "a pause doesn't use up the mark's time" {
+test "a pause doesn't use up the time that a hard catch is marked for" {
   tab = start_game(frame_rate: 50)
   throw_late(tab, catch_of_157)
   wait_out_catch(tab)
@@ -141,7 +141,7 @@ test "a tension off the scale is marked at its end, until a lighter catch takes 
   expect is_marked(tab, 185, at: 170)
 }
 
-test "the mark's figure is drawn at the mark" {
+test "a hard catch's worst tension is written at its mark on the gauge" {
   set_time_limit(120s)
   tab = start_game(frame_rate: 10)
   throw_late(tab, LateThrow { hold: 800ms, fall: each(300ms, 700ms) })

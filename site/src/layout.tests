@@ -63,7 +63,7 @@ test "no panel hides the cassette or its hooks, and the gauge is whole, in any w
   }
 }
 
-test "nor does the pause card" {
+test "the pause card hides neither the cassette, its hooks nor the gauge, in any window" {
   set_time_limit(120s)
   tab = start_game(window: windows[0], frame_rate: 10)
 
@@ -76,7 +76,7 @@ test "nor does the pause card" {
 }
 
 // Song 3's second stretch is a wide gap, and hook 8 is on the far side.
-test "nor do they on the longest loop, across a wide gap" {
+test "no panel hides the cassette or its hooks on the longest loop, across a wide gap" {
   set_time_limit(300s)
   tab = start_game(3, window: (320, 568))
   run = play_until(tab, autopilot.controls, it => it.hook == 8, steps_a_frame: 25)
@@ -174,7 +174,7 @@ fn expect_switch_works(tab: BrowserTab, buttons: [Str]) {
   }
 }
 
-test "on a small phone, the switch works by touch or by the keys, and the buttons stay whole" {
+test "on a small phone, the tape switch works by touch or by the keys, and the buttons stay whole" {
   set_time_limit(300s)
   tab = open_page(has_touch: true, frame_rate: 4)
   expect_switch_works(tab, ["Play"])

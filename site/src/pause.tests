@@ -57,7 +57,7 @@ test "on a pencil, Carry on or Escape ends a pause and throws nothing" {
   expect progress(tab)[0] == "0:00.0"
 }
 
-test "in a fall, they let it go on" {
+test "in a fall, Carry on or Escape ends a pause and the fall goes on" {
   tab = start_game()
   tab.key_down("space")
   wait(800ms)
@@ -100,7 +100,7 @@ test "an Escape that's held down counts once" {
   }
 }
 
-test "a pause while the cassette is wound in can be ended too" {
+test "while the cassette is wound in, Carry on or Escape ends a pause" {
   tab = start_game()
   tab.key_down("space")
   wait(500ms)

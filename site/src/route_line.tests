@@ -8,7 +8,7 @@ with test_tabs, speaker.Speaker = FakeSpeaker {}
 fn place_of(tab: BrowserTab, mark: Str) -> F64 { measure(tab, "#route {mark}", "x") }
 
 // The pencils are at 400, 3250, 6170 and 9200, and the player's door is at 11,990.
-test "the line has the four pencils and the tape player, and the cassette starts on the first" {
+test "the route's line has the four pencils and the tape player, and the cassette starts on the first" {
   tab = start_game()
   expect tab.count(css("#route .pencil")) == 4
   expect List.filled_by(4, i => place_of(tab, ".pencil:nth-of-type({i + 1})"))
@@ -16,7 +16,7 @@ test "the line has the four pencils and the tape player, and the cassette starts
   expect place_of(tab, ".player") == 100.0 and place_of(tab, ".here") == 0.0
 }
 
-test "the cassette moves along the line, and a drop in the third stretch goes to the third pencil" {
+test "the cassette moves along the route's line, and a drop goes back to its stretch's pencil" {
   set_time_limit(120s)
   tab = start_game()
   run = play_until(tab, autopilot.controls, it => it.hook == 12)
@@ -26,7 +26,7 @@ test "the cassette moves along the line, and a drop in the third stretch goes to
   expect place_of(tab, ".here") == 49.8
 }
 
-test "the line is plain to see on a small phone" {
+test "the route's line is plain to see on a small phone" {
   set_time_limit(120s)
   (width, height) = each((320, 568), (568, 320))
   tab = start_game(window: (width, height))

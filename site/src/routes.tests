@@ -9,7 +9,7 @@ fn places(song: Seed) -> Text {
 }
 
 // So the tests of these songs cover them all.
-test "every song has the hooks and furniture of one that's tried here" (song: Seed) {
+test "every song but song 1 has the hooks and furniture of one of songs 2 to 649" (song: Seed) {
   if song == 1 { return }
   expect room_for(song) == room_for(2 + (song - 2).floor_mod(route_count))
 }

@@ -39,7 +39,7 @@ test "a saved best is taken just if a trip could have made it" (percent: i8, cre
   expect read(text)?.best_of(5) == expected
 }
 
-test "a bad entry is left out, and the rest stay" {
+test "a bad entry on a saved shelf is left out, and the rest stay" {
   bad = each(
     `{"song":5,"best":{"percent":101,"creases":0}}`,
     `{"song":5,"best":{"percent":99,"creases":0}}`,

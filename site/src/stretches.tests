@@ -18,7 +18,7 @@ fn cross(stretch: Stretch, player: fn(Run) -> Controls) -> Run {
   run
 }
 
-test "the autopilot crosses each in ten seconds of song, all in tune" {
+test "the autopilot crosses each stretch in ten seconds of song, all in tune" {
   run = cross(each(later_stretches), autopilot.controls)
   expect run.pencil > 0 and run.drops == 0 and run.tape.creases.is_empty()
   expect 980_000 < run.tape.head() < 1_020_000

@@ -12,7 +12,7 @@ fn warns_of(tab: BrowserTab, grams: Int) -> Bool {
   tab.has_text(css(".hurt + dd"), "A catch of over {grams} g creases")
 }
 
-test "the switch starts off, lasts through a reload, and chooses the tape of each later game" {
+test "the tape switch starts off, lasts through a reload, and chooses each later game's tape" {
   tab = open_page()
   expect not tab.is_checked("Thin tape") and warns_of(tab, 130)
   tab.click("Play")
@@ -35,7 +35,7 @@ test "the switch starts off, lasts through a reload, and chooses the tape of eac
   expect not tab.is_checked("Thin tape") and warns_of(tab, 130)
 }
 
-test "a game that's picked from the shelf follows the switch" {
+test "a game that's picked from the shelf follows the tape switch" {
   tab = open_page()
   tab.store(:local, "side-a", `{"best":{"percent":56,"creases":8}}`)
   tab.click("Thin tape")
@@ -55,7 +55,7 @@ test "a trip keeps its tape when another tab works the switch" {
   expect shows_limit(tab, 130)
 }
 
-test "in a browser that can't save, the choice lasts for the visit" {
+test "in a browser that can't save, the choice of tape lasts for the visit" {
   tab = open_page()
   tab.set_storage_full(true)
   tab.click("Thin tape")
@@ -68,7 +68,7 @@ test "in a browser that can't save, the choice lasts for the visit" {
   expect shows_limit(tab, 110) and tab.stored(:local, "side-a-thin-tape") is none
 }
 
-test "a saved choice that can't be read is off, and the switch still works" {
+test "a saved choice of tape that can't be read is off, and the switch still works" {
   tab = open_page()
   tab.store(:local, "side-a-thin-tape", each("", "thin", "1", "null"))
   tab.reload()

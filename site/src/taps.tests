@@ -99,7 +99,7 @@ test "each button of the title and the game does its job once, whenever another 
   }
 }
 
-test "so does each button of the finish and the shelf" {
+test "each button of the finish and the shelf does its job once, whenever another finger is down" {
   set_time_limit(300s)
   tab = start_game(stock: :thin, window: (390, 1100), has_touch: true)
   _ = bring_home(tab, always_braking)
